@@ -1,0 +1,74 @@
+// What callers pass in, and the checks that it goes through.
+import ./geometry { Pose, Rotation }
+
+// Lengths are squared and divided by one another, which stays within an F64's range up to here.
+const largest_length = 1e60
+
+// An F64 can't be trusted with less than this fraction of a value, after a few operations on it.
+pub const rounding = 1e-14
+
+// Lets a value that's exactly on a limit count the same way, whichever way it was rounded.
+pub const allowance = 1.000001
+
+// The poses of the two bodies at one moment, both in the same frame, such as a tracker's.
+pub data Sample { base: Pose, moving: Pose }
+
+// How far a measured pose may be from the truth. `distance` is in the poses' unit of length, and
+// applies to the moving body's origin. `angle` is in radians.
+pub data Tolerance { distance: F64, angle: F64 }
+
+// A case that has a number gives the index of the sample that's at fault.
+pub type InputError =
+  | no_samples
+  | bad_tolerance
+  | bad_position(Int)
+  | bad_rotation(Int)
+  | too_far_for_tolerance(Int)
+
+InputError is Shown {
+  fn text(self) -> Text {
+    match self {
+      :no_samples => "there are no samples"
+      :bad_tolerance => "tolerances must be from 1e-60 (1e-14 for the angle) to 1e60"
+      :bad_position(index) => "sample {index} has a coordinate that isn't from -1e60 to 1e60"
+      :bad_rotation(index) => "sample {index} has a quaternion that's zero or isn't finite"
+      :too_far_for_tolerance(index) =>
+        "sample {index} is so far from the origin that rounding exceeds the distance tolerance"
+    }
+  }
+}
+
+// Checks the input, and returns the moving body's pose in the base's frame for each sample.
+// Nothing later sees the samples themselves, so nothing depends on what the bodies did together.
+pub fn relative_poses(samples: [Sample], tolerance: Tolerance) -> List<Pose> fails InputError {
+  if not tolerance.is_valid() { fail :bad_tolerance }
+  if samples.is_empty() { fail :no_samples }
+
+  var poses = List<Pose>()
+  for index, sample in samples {
+    base = checked_pose(sample.base, index, tolerance)
+    moving = checked_pose(sample.moving, index, tolerance)
+    into_base = base.turn.inverse()
+    poses.push(Pose {
+      turn: into_base.times(moving.turn),
+      at: into_base.rotate(moving.at - base.at),
+    })
+  }
+
+  poses
+}
+
+fn Tolerance.is_valid(self) -> Bool {
+  1.0 / largest_length <= @distance <= largest_length and rounding <= @angle <= largest_length
+}
+
+// A quaternion means the same rotation at any length, so it's normalized and not refused.
+fn checked_pose(pose: Pose, index: Int, tolerance: Tolerance) -> Pose fails InputError {
+  size = pose.at.max_abs_component()
+  if not pose.at.is_finite() or size > largest_length { fail :bad_position(index) }
+  turn = pose.turn.normalize() else fail :bad_rotation(index)
+
+  // Rounding would decide which joints fit.
+  if size * rounding > tolerance.distance { fail :too_far_for_tolerance(index) }
+  Pose { turn, at: pose.at }
+}
