@@ -1,0 +1,74 @@
+// Expresses a rigid motion as a turn about a line and a slide along it.
+import ./geometry {
+  Line, Pose, Rotation, Vector, preferred_sense, real_part, rotation_about, vector, vector_part,
+}
+import ./input { Tolerance, allowance, rounding }
+
+// How many tolerances a motion has to span before its axis is trusted.
+const clear_motion = 10.0
+
+// A turn about `axis`, in radians and by the right-hand rule, with a slide along its direction.
+pub data Screw { axis: Line, turn: F64, slide: F64 }
+
+// A motion's screw. Either case holds the exact motion, but with `too_slight`, errors within the
+// tolerances could have put the axis somewhere quite different.
+pub type ScrewForm = clear(Screw) | too_slight(Screw)
+
+// Returns the screw as a rigid motion. `screw.motion().times(pose)` applies it to a pose.
+pub fn Screw.motion(self) -> Pose {
+  turned = rotation_about(@axis.point, Rotation.from_rotation_vector(@axis.direction * @turn))
+  Pose { turn: turned.turn, at: turned.at + @axis.direction * @slide }
+}
+
+// Returns the screw whether or not its axis can be trusted.
+pub fn ScrewForm.even_if_slight(self) -> Screw {
+  match self {
+    :clear(screw) | :too_slight(screw) => screw
+  }
+}
+
+// Whether a turn or a slide is large enough to fix an axis, given the tolerance in the same unit.
+pub fn fixes_axis(motion: F64, tolerance: F64) -> Bool {
+  motion * allowance >= clear_motion * tolerance
+}
+
+pub fn screw_form(motion: Pose, tolerance: Tolerance) -> ScrewForm {
+  screw = screw_of(motion)
+
+  // Once there's any turn at all, it decides where the axis lies, however long the slide is.
+  is_clear = if screw.turn == 0.0 {
+    fixes_axis(screw.slide, tolerance.distance)
+  } else {
+    fixes_axis(screw.turn, tolerance.angle)
+  }
+
+  if is_clear { :clear(screw) } else { :too_slight(screw) }
+}
+
+// The turn is from 0 to pi, and the axis is given by its point that's nearest to the origin.
+fn screw_of(motion: Pose) -> Screw {
+  half_sine = vector_part(motion.turn).length()
+  if half_sine <= rounding { return pure_slide(motion.at) }
+
+  half_cosine = real_part(motion.turn).abs()
+  along = vector_part(motion.turn) / half_sine
+  is_half_turn = half_cosine <= rounding
+  direction = if is_half_turn {
+    preferred_sense(along)
+  } else {
+    along * real_part(motion.turn).sign()
+  }
+
+  // The origin moves along a chord of its circle about the axis, which crosses the chord's
+  // bisector.
+  slide = motion.at.dot(direction)
+  chord = motion.at - direction * slide
+  point = (chord + direction.cross(chord) * (half_cosine / half_sine)) / 2.0
+  Screw { axis: Line { point, direction }, turn: 2.0 * half_sine.atan2(half_cosine), slide }
+}
+
+fn pure_slide(shift: Vector) -> Screw {
+  // With no motion at all, one direction is as good as another.
+  direction = shift.normalize() else vector(0.0, 0.0, 1.0)
+  Screw { axis: Line { point: Vector.zero(), direction }, turn: 0.0, slide: shift.length() }
+}
