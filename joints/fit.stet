@@ -1,0 +1,44 @@
+// Measures how well a joint explains the poses. Every answer is judged here, whatever the search
+// that proposed it believed.
+import /motion/geometry { Pose }
+import /motion/input { Tolerance, allowance }
+import ./joint { Joint, Position }
+
+// How far a sample is from the joint's pose at that sample's position. `distance` is between the
+// two places of the moving body's origin, and `angle` is that of the rotation between the poses.
+pub data Residual { distance: F64, angle: F64 }
+
+// Where a sample is within a joint, and what that leaves unexplained.
+pub data Placement { position: Position, residual: Residual }
+
+// A joint, with one placement for each sample, in the samples' order.
+pub data Fit { joint: Joint, placements: List<Placement> }
+
+// A residual that's over by less than a millionth of the tolerance counts as rounding.
+pub fn Residual.is_within(self, tolerance: Tolerance) -> Bool {
+  @distance <= tolerance.distance * allowance and @angle <= tolerance.angle * allowance
+}
+
+pub fn Fit.is_within(self, tolerance: Tolerance) -> Bool {
+  @placements.all(placement => placement.residual.is_within(tolerance))
+}
+
+// Takes one position for each pose, of the sort that the joint has.
+pub fn measure(joint: Joint, positions: [Position], poses: [Pose]) -> Fit {
+  require positions.size == poses.size
+
+  var placements = List<Placement>()
+  for index, position in positions {
+    expected = joint.pose_at(position) else panic("a search gave a position for another joint")
+    placements.push(Placement { position, residual: residual_between(expected, poses[index]) })
+  }
+
+  Fit { joint, placements }
+}
+
+pub fn residual_between(a: Pose, b: Pose) -> Residual {
+  Residual {
+    distance: (a.at - b.at).length(),
+    angle: a.turn.times(b.turn.inverse()).to_rotation_vector().length(),
+  }
+}

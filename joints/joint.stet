@@ -1,0 +1,59 @@
+// The kinds of joint, and the poses that each allows.
+import /motion/geometry { Line, Pose, Rotation, Vector, rotation_about }
+import /motion/screw_form { Screw }
+
+// The kinds of joint, from the simplest to the least simple.
+pub type Kind = fixed | sliding | hinged | screw | ball
+
+// How the moving body is attached, in the base's frame. `home` is its pose at position zero.
+pub data Joint { home: Pose, geometry: Geometry }
+
+pub type Geometry =
+  | fixed
+  // The direction of travel, which has a length of 1.
+  | sliding(Vector)
+  | hinged(Line)
+  // The axis, and the slide along it for each radian of turn. That's negative for a left-hand
+  // thread.
+  | screw(Line, F64)
+  // The center.
+  | ball(Vector)
+
+// Where the moving body is within its joint, measured from the joint's home.
+pub type Position =
+  // For a fixed joint.
+  | still
+  // For a sliding joint.
+  | distance(F64)
+  // For a hinged or screw joint. It counts whole turns too.
+  | angle(F64)
+  // For a ball joint. The rotation is about the center, in the base's frame.
+  | rotation(Rotation)
+
+pub fn Joint.kind(self) -> Kind {
+  match @geometry {
+    :fixed => :fixed
+    :sliding(_) => :sliding
+    :hinged(_) => :hinged
+    :screw(_, _) => :screw
+    :ball(_) => :ball
+  }
+}
+
+// Returns the moving body's pose in the base's frame, or none if the position is for another kind
+// of joint.
+pub fn Joint.pose_at(self, position: Position) -> Pose? {
+  motion = match (@geometry, position) {
+    (:fixed, :still) => Pose.identity()
+    (:sliding(direction), :distance(distance)) => Pose {
+      turn: Rotation.identity(),
+      at: direction * distance,
+    }
+    (:hinged(axis), :angle(turn)) => Screw { axis, turn, slide: 0.0 }.motion()
+    (:screw(axis, pitch), :angle(turn)) => Screw { axis, turn, slide: pitch * turn }.motion()
+    (:ball(center), :rotation(rotation)) => rotation_about(center, rotation)
+    else => return none
+  }
+
+  motion.times(@home)
+}
