@@ -1,0 +1,170 @@
+// Improves a guess at a joint by Gauss-Newton steps, on errors that are measured in tolerances.
+//
+// The unknowns are the joint's parameters and each sample's coordinates within it. A step solves
+// for the parameters alone, and each sample then settles by itself, so its time is linear.
+import /motion/geometry { Pose, Vector, vector }
+import /motion/input { Tolerance }
+import ./linear { LeastSquares, Row, max_unknowns }
+import ./twist { Twist }
+
+// A search that's going anywhere needs far fewer steps than these.
+const max_steps = 100
+const max_settling_steps = 12
+const max_halvings = 30
+
+// The derivatives of a sample's error, by its coordinates and then by the joint's parameters.
+pub type Slopes = [Twist; max_unknowns]
+
+// A joint in a form that can be adjusted smoothly. Coordinates beyond its freedoms stay at zero.
+pub trait Model: Owned + Copy {
+  freedom_count(self) -> Int
+  parameter_count(self) -> Int
+
+  // The difference from a measured pose to the joint's pose at these coordinates.
+  error(self, pose: Pose, coordinates: Vector) -> Twist
+
+  // Fills in just the slopes by the coordinates.
+  coordinate_slopes(self, pose: Pose, coordinates: Vector, edit slopes: Slopes)
+
+  // Fills in the slopes that follow those.
+  parameter_slopes(self, pose: Pose, coordinates: Vector, edit slopes: Slopes)
+
+  // Returns the joint with one step added to each of its parameters.
+  stepped(self, steps: [F64]) -> Self
+}
+
+// A joint, and each sample's coordinates within it.
+pub data Estimate<M: Model> { model: M, coordinates: List<Vector> }
+
+// What's being minimized.
+type Objective { tolerance: Tolerance }
+
+// Returns the least-squares estimate that's downhill from `guess`.
+pub fn refine<M: Model>(guess: Estimate<M>, poses: [Pose], tolerance: Tolerance) -> Estimate<M> {
+  Objective { tolerance }.minimize(guess, poses)
+}
+
+fn Objective.minimize<M: Model>(self, guess: Estimate<M>, poses: [Pose]) -> Estimate<M> {
+  var (estimate, cost) = @settle_all(guess.model, guess.coordinates, poses)
+  for _ in 0..max_steps {
+    problem = @linearize(estimate, poses)
+    if is_negligible(problem.gain(), cost) { break }
+    (better, lower_cost) = @descend(estimate, cost, problem.solve(), poses) else break
+    estimate = better
+    cost = lower_cost
+  }
+
+  estimate
+}
+
+// Stopping well above the rounding of the cost keeps rounding from deciding which steps are taken.
+fn is_negligible(gain: F64, cost: F64) -> Bool { gain <= 1e-9 * cost + 1e-18 }
+
+// Takes the step, or else the largest of its halvings that lowers the cost.
+fn Objective.descend<M: Model>(
+  self,
+  from: Estimate<M>,
+  cost: F64,
+  step: Row,
+  poses: [Pose],
+) -> (Estimate<M>, F64)? {
+  var steps = copy step[from.model.freedom_count()..]
+  for _ in 0..max_halvings {
+    (trial, trial_cost) = @settle_all(from.model.stepped(steps), from.coordinates, poses)
+    if trial_cost < cost { return (trial, trial_cost) }
+    for edit part in steps { part /= 2.0 }
+  }
+
+  none
+}
+
+// Returns the equations for the next step of the joint's parameters.
+fn Objective.linearize<M: Model>(self, estimate: Estimate<M>, poses: [Pose]) -> LeastSquares {
+  model = estimate.model
+  freedoms = model.freedom_count()
+  unknowns = freedoms + model.parameter_count()
+  var problem = LeastSquares(unknowns), slopes = [Twist {}; max_unknowns]
+  for index, coordinates in estimate.coordinates {
+    model.coordinate_slopes(poses[index], coordinates, edit slopes)
+    model.parameter_slopes(poses[index], coordinates, edit slopes)
+    @add_equations(edit problem, model.error(poses[index], coordinates), slopes[..unknowns])
+    problem.eliminate_first(freedoms)
+  }
+
+  // A parameter that the samples leave open stays where it is.
+  for unknown in freedoms..unknowns { problem.damp(unknown, 1e-9) }
+  problem
+}
+
+// Settles each sample from its old coordinates, and returns the total cost too.
+fn Objective.settle_all<M: Model>(
+  self,
+  take model: M,
+  starts: [Vector],
+  poses: [Pose],
+) -> (Estimate<M>, F64) {
+  var coordinates = List<Vector>(), total = 0.0
+  for index, start in starts {
+    (settled, cost) = @settle(model, poses[index], start)
+    coordinates.push(settled)
+    total += cost
+  }
+
+  (Estimate { model, coordinates }, total)
+}
+
+// Returns the coordinates near `start` at which one pose costs least, and that cost.
+fn Objective.settle<M: Model>(self, model: M, pose: Pose, start: Vector) -> (Vector, F64) {
+  freedoms = model.freedom_count()
+  var coordinates = start, error = model.error(pose, start), slopes = [Twist {}; max_unknowns]
+  for _ in 0..max_settling_steps {
+    var problem = LeastSquares(freedoms)
+    model.coordinate_slopes(pose, coordinates, edit slopes)
+    @add_equations(edit problem, error, slopes[..freedoms])
+    cost = @cost(error)
+    solution = problem.solve()
+    var step = vector(solution[0], solution[1], solution[2])
+
+    // A step this small is safe, though the cost couldn't confirm it.
+    if is_negligible(problem.gain(), cost) { return (coordinates + step, cost - problem.gain()) }
+
+    for halvings in 0..=max_halvings {
+      if halvings == max_halvings { return (coordinates, cost) }
+      error = model.error(pose, coordinates + step)
+      if @cost(error) < cost { break }
+      step /= 2.0
+    }
+
+    coordinates += step
+  }
+
+  (coordinates, @cost(error))
+}
+
+fn Objective.cost(self, error: Twist) -> F64 {
+  scaled = error.in_tolerances(@tolerance)
+  scaled.dot(scaled)
+}
+
+fn Objective.add_equations(self, edit problem: LeastSquares, error: Twist, slopes: [Twist]) {
+  @add_part(edit problem, error, slopes, twist => twist.turn / @tolerance.angle)
+  @add_part(edit problem, error, slopes, twist => twist.shift / @tolerance.distance)
+}
+
+// Adds the equations for the error's angle or for its distance, whichever `part` picks out.
+fn Objective.add_part(
+  self,
+  edit problem: LeastSquares,
+  error: Twist,
+  slopes: [Twist],
+  part: fn(Twist) -> Vector,
+) {
+  var rows = [[0.0; max_unknowns]; 3]
+  for unknown, slope in slopes {
+    scaled = part(slope)
+    for axis in 0..3 { rows[axis][unknown] = scaled.component(axis) }
+  }
+
+  miss = part(error)
+  for axis in 0..3 { problem.add(rows[axis], -miss.component(axis)) }
+}

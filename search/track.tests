@@ -1,0 +1,60 @@
+import math { pi }
+import random
+import /tests/helpers {
+  is_same_pose, random_direction, random_pose, shifted, turned, usual, x_axis, y_axis, z_axis,
+}
+import ./linear { max_unknowns }
+import ./solver { Estimate, refine }
+
+fn random_track(kind: TrackKind, edit rng: random.Rng) -> Track {
+  rate = Twist { turn: random_direction(edit rng), shift: random_direction(edit rng) }
+  Track(kind, random_pose(edit rng), rate, usual)
+}
+
+test "a hinged track circles its axis" {
+  track = Track(:hinged, shifted(x_axis), Twist { turn: z_axis, shift: y_axis }, usual)
+  expect is_same_pose(
+    track.pose_at(pi / 3.0),
+    turned(Vector.zero(), z_axis, pi / 3.0).times(shifted(x_axis)),
+  )
+}
+
+test "each kind has as many parameters as its geometry does" {
+  var rng = random.new(1)
+  expect TrackKind.all.map(kind => random_track(kind, edit rng).parameter_count()) == [6, 7, 9, 10]
+}
+
+test "the slopes match finite differences" (kind: TrackKind, seed: u32) {
+  var rng = random.new(seed), slopes = [Twist {}; max_unknowns]
+  track = random_track(kind, edit rng)
+  at = rng.normal()
+  pose = track.pose_at(at)
+  track.coordinate_slopes(pose, x_axis * at, edit slopes)
+  track.parameter_slopes(pose, x_axis * at, edit slopes)
+  if kind != :fixed {
+    expect (difference(pose, track.pose_at(at + 1e-7)) / 1e-7 - slopes[0]).length() < 1e-6
+  }
+
+  for parameter in 0..track.parameter_count() {
+    steps =
+      List.filled_by(track.parameter_count(), index => if index == parameter { 1e-6 } else { 0.0 })
+    slope = track.stepped(steps).error(pose, x_axis * at) / 1e-6
+    expect (slope - slopes[track.freedom_count() + parameter]).length() < 1e-7
+  }
+}
+
+test "the solver finds its way back from a rough guess" (kind: TrackKind, seed: u32) {
+  var rng = random.new(seed)
+  track = random_track(kind, edit rng)
+  places = [-1.0, -0.4, 0.0, 0.3, 1.2]
+  poses = places.map(place => track.pose_at(place))
+  guess = Estimate {
+    model: track.stepped(List.filled_by(track.parameter_count(), _ => 5.0 * rng.normal())),
+    coordinates: places.map(place => x_axis * (place + 0.05 * rng.normal())),
+  }
+
+  refined = refine(guess, poses, usual)
+  for index, pose in poses {
+    expect is_same_pose(refined.model.pose_at(refined.coordinates[index].x), pose)
+  }
+}
