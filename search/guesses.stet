@@ -1,0 +1,94 @@
+// First guesses at a track, for the solver to improve. Each is exact if the poses are.
+import /motion/geometry { Pose, Vector, vector }
+import /motion/input { Tolerance }
+import ./linear { LeastSquares, max_unknowns, mean, scatter, widest_direction }
+import ./solver { Estimate }
+import ./track { Track, TrackKind }
+import ./turning { angles_about, steadiest_direction, unwrapped, unwrapped_by_height }
+import ./twist { Sweep, Twist, difference }
+
+// Returns at least one guess, with the likeliest first.
+pub fn guesses(kind: TrackKind, poses: [Pose], tolerance: Tolerance) -> List<Estimate<Track>> {
+  match kind {
+    :fixed | :sliding => [from_travel(kind, poses, tolerance)]
+    :hinged => {
+      direction = steadiest_direction(poses)
+      angles = angles_about(direction, poses)
+      [from_angles(kind, direction, angles, poses, tolerance), from_travel(kind, poses, tolerance)]
+    }
+    :screw => {
+      // A pose doesn't show how many whole turns led to it, so the samples' order has to. If
+      // they were shuffled, their heights along the axis put them back in order.
+      direction = steadiest_direction(poses)
+      angles = angles_about(direction, poses)
+      heights = poses.map(pose => pose.at.dot(direction))
+      [
+        from_angles(kind, direction, unwrapped(angles), poses, tolerance),
+        from_angles(kind, direction, unwrapped_by_height(angles, heights), poses, tolerance),
+        from_travel(kind, poses, tolerance),
+      ]
+    }
+  }
+}
+
+// Follows the straight line through the body's origins. That suits a hinge or a screw too, when
+// its turn is so slight that it's lost in the errors of the angles.
+fn from_travel(kind: TrackKind, poses: [Pose], tolerance: Tolerance) -> Estimate<Track> {
+  places = poses.map(pose => pose.at)
+  center = mean(places)
+  direction = widest_direction(scatter(places))
+  distances = places.map(place => (place - center).dot(direction))
+
+  var moment = Vector.zero(), inertia = tolerance.distance * tolerance.distance
+  for index, distance in distances {
+    moment += difference(poses[0], poses[index]).turn * distance
+    inertia += distance * distance
+  }
+
+  rate = Twist { turn: moment / inertia, shift: direction }
+  Estimate {
+    model: Track(kind, Pose { turn: poses[0].turn, at: center }, rate, tolerance),
+    coordinates: distances.map(distance => vector(distance, 0.0, 0.0)),
+  }
+}
+
+// Takes the axis's direction and the angles as given, which makes the rest a linear problem. The
+// first angle has to be a whole number of turns.
+fn from_angles(
+  kind: TrackKind,
+  direction: Vector,
+  angles: [F64],
+  poses: [Pose],
+  tolerance: Tolerance,
+) -> Estimate<Track> {
+  across = direction.unit_perpendicular() else panic("the direction has a length of 1")
+  var shifts: List<Vector> = [across, direction.cross(across)]
+  if kind == :screw { shifts.push(direction) }
+
+  // The unknowns are the start's three coordinates, and then how much there is of each shift.
+  var problem = LeastSquares(3 + shifts.size)
+  for index, angle in angles {
+    sweep = Sweep(direction * angle)
+    for axis in 0..3 {
+      var row = [0.0; max_unknowns]
+      row[axis] = 1.0
+      for which, shift in shifts { row[3 + which] = sweep.carry(shift * angle).component(axis) }
+      problem.add(row, poses[index].at.component(axis))
+    }
+  }
+
+  // If the body never turns, the shift is left at zero and isn't decided by rounding.
+  for unknown in 3..3 + shifts.size {
+    problem.damp(unknown, 1e-12 * min(tolerance.angle, 1.0).powi(2))
+  }
+
+  solution = problem.solve()
+  var rate = Twist { turn: direction }
+  for which, shift in shifts { rate.shift += shift * solution[3 + which] }
+
+  start = Pose { turn: poses[0].turn, at: vector(solution[0], solution[1], solution[2]) }
+  Estimate {
+    model: Track(kind, start, rate, tolerance),
+    coordinates: angles.map(angle => vector(angle, 0.0, 0.0)),
+  }
+}
