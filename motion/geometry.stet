@@ -17,6 +17,8 @@ pub data Line { point: Vector, direction: Vector }
 // turn points. Its parts are irrational, so that no axis that people choose is square to it.
 pub const tie_breaker = vector(1.0, 2.0.sqrt(), 7.0.sqrt()) / 10.0.sqrt()
 
+pub const unit_axes = [vector(1.0, 0.0, 0.0), vector(0.0, 1.0, 0.0), vector(0.0, 0.0, 1.0)]
+
 pub fn vector(x: F64, y: F64, z: F64) -> Vector { Vector { x, y, z } }
 
 // Returns whichever of `direction` and its opposite is nearer to the tie breaker.

@@ -1,6 +1,7 @@
 // Restates a solved model as a joint and its samples' positions, with the first sample at home.
 import /joints/joint { Geometry, Joint, Position }
-import /motion/geometry { Line, Vector, preferred_sense }
+import /motion/geometry { Line, Pose, Vector, preferred_sense }
+import ./ball { Ball }
 import ./solver { Estimate }
 import ./track { Track }
 import ./turning { unwrapped }
@@ -52,4 +53,15 @@ fn forward(direction: Vector, amounts: [F64]) -> (Vector, List<F64>) {
 
   // Adding zero keeps the first sample's position from being -0.
   (direction * sense, amounts.map(amount => amount * sense + 0.0))
+}
+
+pub fn describe_ball(estimate: Estimate<Ball>, poses: [Pose]) -> Proposal {
+  ball = estimate.model
+  home = ball.corrected(poses[0], estimate.coordinates[0])
+  positions = List.filled_by(poses.size, index => {
+    reached = ball.corrected(poses[index], estimate.coordinates[index])
+    Position.rotation(reached.turn.times(home.turn.inverse()))
+  })
+
+  Proposal { joint: Joint { home, geometry: :ball(ball.center) }, positions }
 }

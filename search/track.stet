@@ -2,7 +2,7 @@
 //
 // The body follows a steady twist from a starting pose. Unlike an axis and a point on it, a twist
 // stays well behaved as the axis moves far away, which is where slight motion tends to put it.
-import /motion/geometry { Pose, Rotation, Vector, vector }
+import /motion/geometry { Pose, Rotation, Vector, unit_axes }
 import /motion/input { Tolerance }
 import ./solver { Model, Slopes }
 import ./twist { Sweep, Twist, difference, nudged }
@@ -21,25 +21,16 @@ pub type Track {
   rate_changes: List<Twist>,
 }
 
-const turns = [
-  Twist { turn: vector(1.0, 0.0, 0.0) },
-  Twist { turn: vector(0.0, 1.0, 0.0) },
-  Twist { turn: vector(0.0, 0.0, 1.0) },
-]
-
-const shifts = [
-  Twist { shift: vector(1.0, 0.0, 0.0) },
-  Twist { shift: vector(0.0, 1.0, 0.0) },
-  Twist { shift: vector(0.0, 0.0, 1.0) },
-]
+const turns: List<Twist> = unit_axes.map(turn => Twist { turn })
+const shifts: List<Twist> = unit_axes.map(shift => Twist { shift })
 
 // Returns a track of this kind, with the nearest rate that the kind allows. Unless the kind is
 // fixed, that rate mustn't be zero.
 pub fn Track.new(kind: TrackKind, start: Pose, wanted_rate: Twist, tolerance: Tolerance) -> Track {
   rate = allowed_rate(kind, wanted_rate.in_tolerances(tolerance))
   forbidden: List<Twist> = match kind {
-    :fixed => turns.list() + shifts.list()
-    :sliding => turns.list() + [rate]
+    :fixed => turns + shifts
+    :sliding => turns + [rate]
     :hinged => [rate, Twist { turn: rate.shift, shift: rate.turn }]
     :screw => [rate]
   }
@@ -76,7 +67,7 @@ fn square_to(direction: Vector, whole: Vector) -> Vector {
 fn complement(twists: [Twist]) -> List<Twist> {
   var basis = twists.map(twist => twist / twist.length())
   for _ in twists.size..6 {
-    remainders = (turns.list() + shifts.list()).map(unit => remainder(unit, basis))
+    remainders = (turns + shifts).map(unit => remainder(unit, basis))
     longest = remainders.max_by(twist => twist.length()) else panic("there are six remainders")
     basis.push(longest / longest.length())
   }

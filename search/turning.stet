@@ -1,6 +1,7 @@
 // What the rotations say about an axis, before any distances are considered.
 import math { pi, tau }
-import /motion/geometry { Pose, Vector, real_part, vector, vector_part }
+import extra/space
+import /motion/geometry { Pose, Vector, real_part, unit_axes, vector_part }
 import /motion/input { allowance }
 import ./linear { Matrix, narrowest_direction, scatter }
 
@@ -8,9 +9,7 @@ import ./linear { Matrix, narrowest_direction, scatter }
 // tips of the body's own three axes move least in that direction.
 pub fn steadiest_direction(poses: [Pose]) -> Vector {
   var spread = Matrix.from_scale(Vector.zero())
-  for axis in [vector(1.0, 0.0, 0.0), vector(0.0, 1.0, 0.0), vector(0.0, 0.0, 1.0)] {
-    spread += scatter(poses.map(pose => pose.turn.rotate(axis)))
-  }
+  for axis in unit_axes { spread += scatter(poses.map(pose => pose.turn.rotate(axis))) }
 
   narrowest_direction(spread)
 }
@@ -48,4 +47,13 @@ pub fn unwrapped_by_height(angles: [F64], heights: [F64]) -> List<F64> {
 // An angle that's half a turn from `near` ends up above it, however it was rounded.
 fn nearest_equivalent(angle: F64, near: F64) -> F64 {
   angle + tau * ((near - angle + pi * allowance) / tau).floor()
+}
+
+// Returns how far the steadiest direction swings from where it was in the first pose. That's zero
+// if the body only turns about one direction.
+pub fn tilt(poses: [Pose]) -> F64 {
+  steady = steadiest_direction(poses)
+  in_body = poses.map(pose => pose.turn.inverse().rotate(steady))
+  in_body.map(direction => space.angle_between(direction, in_body[0])).max()
+    else panic("there is a pose")
 }

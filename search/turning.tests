@@ -18,3 +18,9 @@ expect are_near(unwrapped_by_height([0.0, 6.0 - tau, 3.0], [0.0, 2.0, 1.0]), [0.
 test "half a turn counts as forward, however it's rounded" {
   expect are_near(unwrapped([0.0, each(pi, -pi) + each(-1e-12, 0.0, 1e-12)]), [0.0, pi])
 }
+
+test "only a turn about a second direction is a tilt" {
+  poses = [0.0, 1.0, 2.0, 3.0].map(angle => turned(origin, xyz(0.0, 0.0, 1.0), angle))
+  expect tilt(poses) < 1e-12
+  expect 0.2 < tilt(poses + [turned(origin, xyz(1.0, 0.0, 0.0), 0.3)]) <= 0.3
+}

@@ -1,0 +1,91 @@
+// The model for a ball joint. A sample's coordinates are a rotation vector that corrects its
+// measured rotation, since on a long arm, a small error in the angle is a large one in distance.
+import /motion/geometry { Pose, Rotation, Vector, unit_axes, vector }
+import /motion/input { Tolerance, allowance }
+import ./linear { LeastSquares, max_unknowns }
+import ./solver { Estimate, Model, Slopes }
+import ./turning { tilt }
+import ./twist { Sweep, Twist, difference }
+
+pub type Ball {
+  // The center in the base's frame, and the same point in the moving body's.
+  pub readonly center: Vector,
+  pivot: Vector,
+  // Whether the solver may move them, and how far one unit of its step does.
+  is_adjustable: Bool,
+  step_length: F64,
+}
+
+// Returns the ball that best explains the origins, if the measured rotations are taken as exact.
+pub fn guess_ball(poses: [Pose], tolerance: Tolerance) -> Estimate<Ball> {
+  // The unknowns are the center and then the pivot, and the pose should take one to the other.
+  var problem = LeastSquares(6)
+  for pose in poses {
+    for axis, unit in unit_axes {
+      var row = [0.0; max_unknowns]
+      row[axis] = 1.0
+      in_body = pose.turn.inverse().rotate(unit)
+      for part in 0..3 { row[3 + part] = -in_body.component(part) }
+      problem.add(row, pose.at.component(axis))
+    }
+  }
+
+  // Along a direction that the body never tilts, the pivot is left at zero and not to rounding.
+  for unknown in 3..6 {
+    problem.damp(unknown, 1e-12 * min(tolerance.angle, 1.0).powi(2))
+  }
+
+  solution = problem.solve()
+  model = Ball {
+    center: vector(solution[0], solution[1], solution[2]),
+    pivot: vector(solution[3], solution[4], solution[5]),
+    // Any motion in a plane is within tolerance of a ball that's far enough away. So unless the
+    // body tilts by more than two errors could explain, the center isn't allowed to wander off.
+    is_adjustable: tilt(poses) > 2.0 * tolerance.angle * allowance,
+    step_length: tolerance.distance,
+  }
+
+  Estimate { model, coordinates: poses.map(_ => Vector.zero()) }
+}
+
+// Returns the joint's pose for a measured pose and its correction.
+pub fn Ball.corrected(self, pose: Pose, correction: Vector) -> Pose {
+  turn = Rotation.from_rotation_vector(correction).times(pose.turn)
+  Pose { turn, at: @center - turn.rotate(@pivot) }
+}
+
+pub Ball is Model {
+  fn freedom_count(self) -> Int { 3 }
+
+  fn parameter_count(self) -> Int {
+    if @is_adjustable { 6 } else { 0 }
+  }
+
+  fn error(self, pose: Pose, coordinates: Vector) -> Twist {
+    difference(pose, @corrected(pose, coordinates))
+  }
+
+  fn coordinate_slopes(self, pose: Pose, coordinates: Vector, edit slopes: Slopes) {
+    arm = @corrected(pose, coordinates).turn.rotate(@pivot)
+    sweep = Sweep(coordinates)
+    for axis, unit in unit_axes {
+      slopes[axis] = Twist { turn: unit, shift: arm.cross(sweep.carry(unit)) }
+    }
+  }
+
+  fn parameter_slopes(self, pose: Pose, coordinates: Vector, edit slopes: Slopes) {
+    turn = @corrected(pose, coordinates).turn
+    for axis, unit in unit_axes {
+      slopes[3 + axis] = Twist { shift: unit * @step_length }
+      slopes[6 + axis] = Twist { shift: turn.rotate(unit) * -@step_length }
+    }
+  }
+
+  fn stepped(self, steps: [F64]) -> Ball {
+    Ball {
+      ..self,
+      center: @center + vector(steps[0], steps[1], steps[2]) * @step_length,
+      pivot: @pivot + vector(steps[3], steps[4], steps[5]) * @step_length,
+    }
+  }
+}
