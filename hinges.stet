@@ -5,6 +5,9 @@
 
 pub module
 
+import ./choice
+import ./joints/fit
+import ./joints/joint
 import ./motion/geometry
 import ./motion/input
 import ./motion/screw_form
@@ -18,6 +21,20 @@ pub type Tolerance = input.Tolerance
 pub type InputError = input.InputError
 pub type Screw = screw_form.Screw
 pub type ScrewForm = screw_form.ScrewForm
+pub type Kind = joint.Kind
+pub type Joint = joint.Joint
+pub type Geometry = joint.Geometry
+pub type Position = joint.Position
+pub type Residual = fit.Residual
+pub type Placement = fit.Placement
+pub type Fit = fit.Fit
+pub type Finding = choice.Finding
+
+// Finds the first joint that explains every sample within the tolerances, in the order fixed,
+// sliding, hinged, screw, ball. The first sample is at position zero.
+pub fn identify(samples: [Sample], tolerance: Tolerance) -> Finding fails InputError {
+  choice.choose(input.relative_poses(samples, tolerance), tolerance)
+}
 
 // Returns the screw form of one rigid motion. It fails as a single sample would.
 pub fn to_screw(motion: Pose, tolerance: Tolerance) -> ScrewForm fails InputError {

@@ -42,3 +42,23 @@ pub fn residual_between(a: Pose, b: Pose) -> Residual {
     angle: a.turn.times(b.turn.inverse()).to_rotation_vector().length(),
   }
 }
+
+// Returns the first fit whose worst residual is at most twice the best of them. A more elaborate
+// joint nearly always gains a little, which says nothing about how the bodies are attached.
+pub fn closest(fits: [Fit], tolerance: Tolerance) -> Fit {
+  require not fits.is_empty()
+
+  worst = fits.map(fit => fit.worst_in_tolerances(tolerance))
+  least = worst.min() else panic("there is a fit")
+  fits[worst.find_where(miss => miss <= 2.0 * allowance * least) else panic("a residual is NaN")]
+}
+
+fn Fit.worst_in_tolerances(self, tolerance: Tolerance) -> F64 {
+  var worst = 0.0
+  for placement in @placements {
+    Residual { distance, angle } = placement.residual
+    worst = max(worst, max(distance / tolerance.distance, angle / tolerance.angle))
+  }
+
+  worst
+}

@@ -1,0 +1,58 @@
+// Chooses among the kinds of joint, and says how far the choice can be trusted.
+import math { pi }
+import ./joints/fit { Fit, closest }
+import ./joints/joint { Kind }
+import ./motion/geometry { Pose }
+import ./motion/input { Tolerance }
+import ./motion/screw_form { fixes_axis }
+import ./search/search { best_fit }
+import ./search/turning { tilt }
+
+pub type Finding =
+  // The simplest joint that's within the tolerances for every sample.
+  | found(Fit)
+  // The same, but the motion was too slight to fix the joint's axis, or a ball's center. More
+  // motion may show that it's somewhere else, or that the joint is of another kind.
+  | too_slight(Fit)
+  // No joint is within the tolerances. This is the nearest miss, whose residuals show which
+  // samples are to blame.
+  | no_joint(Fit)
+
+// Takes at least one pose.
+pub fn choose(poses: [Pose], tolerance: Tolerance) -> Finding {
+  var misses = List<Fit>()
+  for kind in Kind.all {
+    fit = best_fit(kind, poses, tolerance)
+    if fit.is_within(tolerance) {
+      return if is_clear(fit, poses, tolerance) { :found(fit) } else { :too_slight(fit) }
+    }
+
+    misses.push(fit)
+  }
+
+  :no_joint(closest(misses, tolerance))
+}
+
+// Whether there was enough motion to fix the joint's geometry.
+fn is_clear(fit: Fit, poses: [Pose], tolerance: Tolerance) -> Bool {
+  match fit.joint.kind() {
+    :fixed => true
+    :sliding => fixes_axis(travel(fit), tolerance.distance)
+    // No two rotations are more than half a turn apart, so further turns add nothing.
+    :hinged | :screw => fixes_axis(min(travel(fit), pi), tolerance.angle)
+    // Turns about one axis would leave the center free to be anywhere along it.
+    :ball => fixes_axis(tilt(poses), tolerance.angle)
+  }
+}
+
+// Returns the range of the positions' distances or angles, which includes home.
+fn travel(fit: Fit) -> F64 {
+  var lowest = 0.0, highest = 0.0
+  for placement in fit.placements {
+    :distance(amount) | :angle(amount) = placement.position else continue
+    lowest = min(lowest, amount)
+    highest = max(highest, amount)
+  }
+
+  highest - lowest
+}

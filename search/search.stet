@@ -1,0 +1,37 @@
+// Searches for the joint of one kind that explains the poses.
+import /joints/fit { Fit, closest, measure }
+import /joints/joint { Kind }
+import /motion/geometry { Pose }
+import /motion/input { Tolerance }
+import ./ball { guess_ball }
+import ./describe { describe_ball, describe_track }
+import ./guesses { guesses }
+import ./solver { refine }
+import ./track { TrackKind }
+
+// Returns a joint of this kind that's within the tolerances if it finds one, and otherwise the
+// closest that it came. Takes at least one pose.
+pub fn best_fit(kind: Kind, poses: [Pose], tolerance: Tolerance) -> Fit {
+  match kind {
+    :fixed => best_track(:fixed, poses, tolerance)
+    :sliding => best_track(:sliding, poses, tolerance)
+    :hinged => best_track(:hinged, poses, tolerance)
+    :screw => best_track(:screw, poses, tolerance)
+    :ball => {
+      proposal = describe_ball(refine(guess_ball(poses, tolerance), poses, tolerance), poses)
+      measure(proposal.joint, proposal.positions, poses)
+    }
+  }
+}
+
+fn best_track(kind: TrackKind, poses: [Pose], tolerance: Tolerance) -> Fit {
+  var misses = List<Fit>()
+  for guess in guesses(kind, poses, tolerance) {
+    proposal = describe_track(refine(guess, poses, tolerance)) else continue
+    fit = measure(proposal.joint, proposal.positions, poses)
+    if fit.is_within(tolerance) { return fit }
+    misses.push(fit)
+  }
+
+  closest(misses, tolerance)
+}
