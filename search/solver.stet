@@ -3,7 +3,7 @@
 // The unknowns are the joint's parameters and each sample's coordinates within it. A step solves
 // for the parameters alone, and each sample then settles by itself, so its time is linear.
 import /motion/geometry { Pose, Vector, vector }
-import /motion/input { Tolerance }
+import /motion/input { Tolerance, allowance }
 import ./linear { LeastSquares, Row, max_unknowns }
 import ./twist { Twist }
 
@@ -11,6 +11,12 @@ import ./twist { Twist }
 const max_steps = 100
 const max_settling_steps = 12
 const max_halvings = 30
+
+// The last stage's threshold is nearer to the tolerance than the allowance for rounding is.
+const penalty_stages = 14
+
+// A lower bound is only as exact as the minimum that it came from, so it has to be well over 1.
+const hopeless_bound = 1.001
 
 // The derivatives of a sample's error, by its coordinates and then by the joint's parameters.
 pub type Slopes = [Twist; max_unknowns]
@@ -36,19 +42,67 @@ pub trait Model: Owned + Copy {
 // A joint, and each sample's coordinates within it.
 pub data Estimate<M: Model> { model: M, coordinates: List<Vector> }
 
-// What's being minimized.
-type Objective { tolerance: Tolerance }
+// What's being minimized. Each angle and distance costs its square, plus `penalty` times the square
+// of its excess over `threshold`.
+type Objective { tolerance: Tolerance, penalty: F64, threshold: F64 }
 
-// Returns the least-squares estimate that's downhill from `guess`.
-pub fn refine<M: Model>(guess: Estimate<M>, poses: [Pose], tolerance: Tolerance) -> Estimate<M> {
-  Objective { tolerance }.minimize(guess, poses)
+// A penalty starts far enough inside the tolerance that it adds 1 to the cost of an error that's on
+// it.
+fn Objective.new(tolerance: Tolerance, penalty: F64) -> Objective {
+  Objective {
+    tolerance,
+    penalty,
+    threshold: if penalty == 0.0 { F64.infinity() } else { 1.0 - 1.0 / penalty.sqrt() },
+  }
 }
 
-fn Objective.minimize<M: Model>(self, guess: Estimate<M>, poses: [Pose]) -> Estimate<M> {
+// Returns an estimate that's downhill from `guess` and has every error within its tolerance. If it
+// finds none, it returns the least-squares estimate.
+//
+// Least squares alone would miss joints that fit, since it lets one sample go out of tolerance to
+// suit many others. So if it leaves any out, they're pulled in by a penalty that keeps growing.
+pub fn refine<M: Model>(guess: Estimate<M>, poses: [Pose], tolerance: Tolerance) -> Estimate<M> {
+  var objective = Objective(tolerance, 0.0)
+  least_squares = objective.minimize(guess, poses)
+  var estimate = least_squares
+  for stage in 1..=penalty_stages {
+    Survey { worst, lower_bound } = objective.survey(estimate, poses)
+    if worst <= 1.0 { return estimate }
+    if lower_bound > hopeless_bound { return least_squares }
+    objective = Objective(tolerance, 10.0.powi(stage))
+    estimate = objective.minimize(estimate, poses)
+  }
+
+  if objective.survey(estimate, poses).worst <= allowance { estimate } else { least_squares }
+}
+
+// `worst` is the largest error. At an objective's minimum, no joint nearby has a largest error
+// under `lower_bound`, since the estimate also minimizes the weighted mean square that it's the
+// root of.
+data Survey { worst: F64, lower_bound: F64 }
+
+fn Objective.survey<M: Model>(self, estimate: Estimate<M>, poses: [Pose]) -> Survey {
+  var worst = 0.0, squares = 0.0, weights = 0.0
+  for index, coordinates in estimate.coordinates {
+    error = estimate.model.error(poses[index], coordinates).in_tolerances(@tolerance)
+    for size in [error.turn.length(), error.shift.length()] {
+      worst = max(worst, size)
+      squares += @weight(size) * size * size
+      weights += @weight(size)
+    }
+  }
+
+  Survey { worst, lower_bound: (squares / weights).sqrt() }
+}
+
+fn Objective.minimize<M: Model>(self, take guess: Estimate<M>, poses: [Pose]) -> Estimate<M> {
+  // Within the tolerances, each angle and each distance costs at most 2.
+  affordable = 4.0 * F64(poses.size)
   var (estimate, cost) = @settle_all(guess.model, guess.coordinates, poses)
   for _ in 0..max_steps {
     problem = @linearize(estimate, poses)
-    if is_negligible(problem.gain(), cost) { break }
+    is_hopeless = problem.gain() < 1e-4 * (cost - affordable)
+    if is_hopeless or is_negligible(problem.gain(), cost) { break }
     (better, lower_cost) = @descend(estimate, cost, problem.solve(), poses) else break
     estimate = better
     cost = lower_cost
@@ -143,7 +197,16 @@ fn Objective.settle<M: Model>(self, model: M, pose: Pose, start: Vector) -> (Vec
 
 fn Objective.cost(self, error: Twist) -> F64 {
   scaled = error.in_tolerances(@tolerance)
-  scaled.dot(scaled)
+  @part_cost(scaled.turn.length()) + @part_cost(scaled.shift.length())
+}
+
+fn Objective.part_cost(self, size: F64) -> F64 {
+  size * size + if size > @threshold { @penalty * (size - @threshold).powi(2) } else { 0.0 }
+}
+
+// Returns the weight at which a plain square has the same slope as the cost.
+fn Objective.weight(self, size: F64) -> F64 {
+  1.0 + if size > @threshold { @penalty * (size - @threshold) / size } else { 0.0 }
 }
 
 fn Objective.add_equations(self, edit problem: LeastSquares, error: Twist, slopes: [Twist]) {
@@ -166,5 +229,15 @@ fn Objective.add_part(
   }
 
   miss = part(error)
-  for axis in 0..3 { problem.add(rows[axis], -miss.component(axis)) }
+  size = miss.length()
+  for axis in 0..3 {
+    problem.add(rows[axis], -miss.component(axis), @weight(size))
+  }
+
+  // A penalty curves more steeply along the error than across it.
+  if size > @threshold {
+    var outward = [0.0; max_unknowns]
+    for unknown, slope in slopes { outward[unknown] = part(slope).dot(miss) / size }
+    problem.add(outward, 0.0, @penalty * @threshold / size)
+  }
 }

@@ -22,14 +22,14 @@ pub type Track {
 }
 
 const turns: List<Twist> = unit_axes.map(turn => Twist { turn })
-const shifts: List<Twist> = unit_axes.map(shift => Twist { shift })
+const all_ways: List<Twist> = turns + unit_axes.map(shift => Twist { shift })
 
 // Returns a track of this kind, with the nearest rate that the kind allows. Unless the kind is
 // fixed, that rate mustn't be zero.
 pub fn Track.new(kind: TrackKind, start: Pose, wanted_rate: Twist, tolerance: Tolerance) -> Track {
   rate = allowed_rate(kind, wanted_rate.in_tolerances(tolerance))
   forbidden: List<Twist> = match kind {
-    :fixed => turns + shifts
+    :fixed => all_ways
     :sliding => turns + [rate]
     :hinged => [rate, Twist { turn: rate.shift, shift: rate.turn }]
     :screw => [rate]
@@ -67,7 +67,7 @@ fn square_to(direction: Vector, whole: Vector) -> Vector {
 fn complement(twists: [Twist]) -> List<Twist> {
   var basis = twists.map(twist => twist / twist.length())
   for _ in twists.size..6 {
-    remainders = (turns + shifts).map(unit => remainder(unit, basis))
+    remainders = all_ways.map(unit => remainder(unit, basis))
     longest = remainders.max_by(twist => twist.length()) else panic("there are six remainders")
     basis.push(longest / longest.length())
   }

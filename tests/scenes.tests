@@ -1,0 +1,50 @@
+// Makes up the samples of a known joint, without calling any of the package's functions.
+import hinges { Kind, Pose, Rotation, Sample, Tolerance }
+import math { tau }
+import random
+import ./helpers { on_still_base, random_direction, random_pose, shifted, turned }
+
+// The motion that a joint is put through, and how well it's measured.
+pub data Scene { kind: Kind, samples: List<Sample>, tolerance: Tolerance }
+
+// Returns a number whose logarithm is evenly spread.
+fn between(edit rng: random.Rng, low: F64, high: F64) -> F64 { low * (high / low).pow(rng.float()) }
+
+// Sizes, tolerances and the amount of motion each range over several powers of ten. Every error is
+// at most `noise` tolerances, and in half of the scenes, exactly that.
+pub fn random_scene(kind: Kind, count: Int, noise: F64, edit rng: random.Rng) -> Scene {
+  tolerance = Tolerance {
+    distance: between(edit rng, 1e-5, 1e-2),
+    angle: between(edit rng, 1e-4, 0.1),
+  }
+
+  home = random_pose(edit rng)
+  point = home.at + random_direction(edit rng) * between(edit rng, 1e-3, 3.0)
+  direction = random_direction(edit rng)
+  range = between(edit rng, 0.005, 3.0)
+  pitch = between(edit rng, 1e-4, 1.0) * rng.normal().sign()
+  is_extreme = rng.chance(0.5)
+
+  var poses = List<Pose>(), amount = 0.0
+  for _ in 0..count {
+    // A screw wanders over many turns, and the others stay within a range.
+    amount = range * (rng.float() - 0.3) + if kind == :screw and range > 1.0 { amount } else { 0.0 }
+    motion = match kind {
+      :fixed => Pose.identity()
+      :sliding => shifted(direction * amount)
+      :hinged => turned(point, direction, 2.0 * amount)
+      :screw => shifted(direction * (pitch * amount)).times(turned(point, direction, amount))
+      :ball => turned(point, random_direction(edit rng), amount)
+    }
+
+    exact = motion.times(home)
+    turn_error = random_direction(edit rng) * (noise * if is_extreme { 1.0 } else { rng.float() })
+    shift_error = random_direction(edit rng) * (noise * if is_extreme { 1.0 } else { rng.float() })
+    poses.push(Pose {
+      turn: Rotation.from_rotation_vector(turn_error * tolerance.angle).times(exact.turn),
+      at: exact.at + shift_error * tolerance.distance,
+    })
+  }
+
+  Scene { kind, samples: on_still_base(poses), tolerance }
+}

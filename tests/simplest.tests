@@ -1,0 +1,56 @@
+// Checks that a joint which fits is never passed over, even if it only just fits.
+import hinges { Fit, Kind, Pose, Sample, identify }
+import random
+import ../search/turning { tilt }
+import ./helpers { on_still_base, origin, shifted, turned, usual, x_axis, y_axis, z_axis }
+import ./scenes { Scene, random_scene }
+
+fn kind_of(poses: [Pose]) -> Kind? {
+  :found(fit) | :too_slight(fit) = identify(on_still_base(poses), usual) else return none
+  fit.joint.kind()
+}
+
+// The mean is among the many, so it's almost two tolerances from the last.
+fn many_and_one(one: Pose) -> List<Pose> { List.filled(30, Pose.identity()) + [one] }
+
+test "one pose is fixed to many others up to exactly two tolerances away" {
+  expect kind_of(many_and_one(shifted(x_axis * each(0.0019, 0.002)))) == :fixed
+  expect kind_of(many_and_one(shifted(x_axis * 0.002001))) == :sliding
+  expect kind_of(many_and_one(turned(origin, z_axis, each(0.019, 0.02)))) == :fixed
+  expect kind_of(many_and_one(turned(origin, z_axis, 0.02001))) == :hinged
+}
+
+test "three poses are fixed just if the circle through them is small enough" {
+  corners = [0.0, 120.0, 240.0, 0.0, 0.0].map(
+    degrees => turned(origin, z_axis, degrees.to_radians()).turn.rotate(x_axis)
+  )
+  expect kind_of(corners.map(corner => shifted(corner * 0.000999))) == :fixed
+  expect kind_of(corners.map(corner => shifted(corner * 0.001001))) == :sliding
+}
+
+test "a drawer with one bump still slides" {
+  poses = List.filled_by(21, step => shifted(x_axis * (0.01 * F64(step))))
+  expect kind_of(poses + [shifted(x_axis * 0.1 + y_axis * 0.00199)]) == :sliding
+  expect kind_of(poses + [shifted(x_axis * 0.1 + y_axis * 0.00201)]) != :sliding
+}
+
+fn is_no_worse_than_truth(scene: Scene) -> Bool {
+  :found(fit) | :too_slight(fit) = identify(scene.samples, scene.tolerance) else {
+    // The samples of a ball that's never seen to tilt could be any motion in a plane (NOTES.md).
+    return scene.kind == :ball
+      and tilt(scene.samples.map(sample => sample.moving)) <= 2.0 * scene.tolerance.angle
+  }
+
+  Int(fit.joint.kind()) <= Int(scene.kind)
+}
+
+test "a joint whose errors are within the tolerances is found, or else a simpler one is" {
+  set_time_limit(120s)
+  kind = each(Kind.all)
+  noise = each(0.0, 0.5, 0.99)
+  for seed in 0..30 {
+    var rng = random.new(seed)
+    count = 2 + rng.below(12)
+    expect is_no_worse_than_truth(random_scene(kind, count, noise, edit rng))
+  }
+}
