@@ -5,8 +5,8 @@ import /motion/geometry { Pose }
 import /motion/input { Tolerance }
 import ./ball { guess_ball }
 import ./describe { describe_ball, describe_track }
-import ./guesses { guesses }
-import ./solver { refine }
+import ./guesses { blind_guesses, guesses }
+import ./solver { refine, refine_stiffly }
 import ./track { TrackKind }
 
 // Returns a joint of this kind that's within the tolerances if it finds one, and otherwise the
@@ -31,6 +31,13 @@ fn best_track(kind: TrackKind, poses: [Pose], tolerance: Tolerance) -> Fit {
     fit = measure(proposal.joint, proposal.positions, poses)
     if fit.is_within(tolerance) { return fit }
     misses.push(fit)
+  }
+
+  for guess in blind_guesses(kind, poses, tolerance) {
+    estimate = refine_stiffly(guess, poses, tolerance) else continue
+    proposal = describe_track(estimate) else continue
+    fit = measure(proposal.joint, proposal.positions, poses)
+    if fit.is_within(tolerance) { return fit }
   }
 
   closest(misses, tolerance)

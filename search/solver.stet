@@ -13,7 +13,7 @@ const max_settling_steps = 12
 const max_halvings = 30
 
 // The last stage's threshold is nearer to the tolerance than the allowance for rounding is.
-const penalty_stages = 14
+const last_stage = 14
 
 // A lower bound is only as exact as the minimum that it came from, so it has to be well over 1.
 const hopeless_bound = 1.001
@@ -62,18 +62,39 @@ fn Objective.new(tolerance: Tolerance, penalty: F64) -> Objective {
 // Least squares alone would miss joints that fit, since it lets one sample go out of tolerance to
 // suit many others. So if it leaves any out, they're pulled in by a penalty that keeps growing.
 pub fn refine<M: Model>(guess: Estimate<M>, poses: [Pose], tolerance: Tolerance) -> Estimate<M> {
-  var objective = Objective(tolerance, 0.0)
+  objective = Objective(tolerance, 0.0)
   least_squares = objective.minimize(guess, poses)
-  var estimate = least_squares
-  for stage in 1..=penalty_stages {
-    Survey { worst, lower_bound } = objective.survey(estimate, poses)
-    if worst <= 1.0 { return estimate }
-    if lower_bound > hopeless_bound { return least_squares }
+  Survey { worst, lower_bound } = objective.survey(least_squares, poses)
+  if worst <= 1.0 or lower_bound > hopeless_bound { return least_squares }
+  pull_in(least_squares, poses, tolerance, 1) else least_squares
+}
+
+// Like `refine`, but starts with a stiff penalty, and returns none if it finds nothing within the
+// tolerances. Least squares would draw different guesses to the same place, and this doesn't.
+pub fn refine_stiffly<M: Model>(
+  guess: Estimate<M>,
+  poses: [Pose],
+  tolerance: Tolerance,
+) -> Estimate<M>? {
+  pull_in(guess, poses, tolerance, 3)
+}
+
+fn pull_in<M: Model>(
+  guess: Estimate<M>,
+  poses: [Pose],
+  tolerance: Tolerance,
+  first_stage: Int,
+) -> Estimate<M>? {
+  var estimate = guess
+  for stage in first_stage..=last_stage {
     objective = Objective(tolerance, 10.0.powi(stage))
     estimate = objective.minimize(estimate, poses)
+    Survey { worst, lower_bound } = objective.survey(estimate, poses)
+    if worst <= if stage == last_stage { allowance } else { 1.0 } { return estimate }
+    if lower_bound > hopeless_bound { break }
   }
 
-  if objective.survey(estimate, poses).worst <= allowance { estimate } else { least_squares }
+  none
 }
 
 // `worst` is the largest error. At an objective's minimum, no joint nearby has a largest error

@@ -54,3 +54,17 @@ test "a joint whose errors are within the tolerances is found, or else a simpler
     expect is_no_worse_than_truth(random_scene(kind, count, noise, edit rng))
   }
 }
+
+// Least squares leads away from the joint in each of these, since the motion is mostly errors.
+test "a joint is found when its motion is hardly more than its errors" {
+  (kind, seed) = each(
+    (Kind.sliding, 280),
+    (Kind.sliding, 15_319),
+    (Kind.hinged, 2766),
+    (Kind.hinged, 14_528),
+    (Kind.screw, 12_830),
+  )
+  var rng = random.new(seed)
+  count = 2 + rng.below(6)
+  expect is_no_worse_than_truth(random_scene(kind, count, 0.99, edit rng))
+}
