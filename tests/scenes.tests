@@ -2,7 +2,9 @@
 import hinges { Kind, Pose, Rotation, Sample, Tolerance }
 import math { tau }
 import random
-import ./helpers { on_still_base, random_direction, random_pose, shifted, turned }
+import ./helpers {
+  on_still_base, origin, random_direction, random_pose, shifted, turned, x_axis, y_axis, z_axis,
+}
 
 // The motion that a joint is put through, and how well it's measured.
 pub data Scene { kind: Kind, samples: List<Sample>, tolerance: Tolerance }
@@ -47,4 +49,23 @@ pub fn random_scene(kind: Kind, count: Int, noise: F64, edit rng: random.Rng) ->
   }
 
   Scene { kind, samples: on_still_base(poses), tolerance }
+}
+
+// Returns a few poses made of round numbers, as in a drawing. They're full of the ties, half turns
+// and exact limits that rounding could tip either way. They needn't belong to any joint.
+pub fn round_samples(edit rng: random.Rng) -> List<Sample> {
+  step = [0.001, 0.002, 0.01, 1.0][rng.below(4)]
+  angle = [0.0, 0.01, 0.1, tau / 8.0, tau / 4.0, tau / 2.0][rng.below(6)]
+  shift_axes = rng.sample([x_axis, y_axis, z_axis], rng.below(4))
+  turn_axes = rng.sample([x_axis, y_axis, z_axis], 1 + rng.below(2))
+  home = shifted(x_axis * F64(rng.below(2)))
+  on_still_base(List.filled_by(2 + rng.below(4), _ => {
+    var pose = home
+    for axis in turn_axes {
+      pose = turned(origin, axis, angle * F64(rng.between(-1, 1))).times(pose)
+    }
+
+    for axis in shift_axes { pose.at += axis * (step * F64(rng.between(-1, 1))) }
+    pose
+  }))
 }

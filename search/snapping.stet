@@ -1,0 +1,34 @@
+// Keeps rounding from steering a search.
+//
+// When both bodies move together, their relative poses change in the last few bits. If several
+// joints are equally good, as they often are for symmetric samples, those bits would choose among
+// them. So a search sees the poses on a grid that's much coarser than rounding and much finer than
+// the tolerances. The grid is decimal, which puts round numbers in the middle of their cells.
+import arrays
+import /motion/geometry { Pose, Rotation, real_part, tie_breaker, vector_part }
+import /motion/input { Tolerance }
+
+pub fn snapped(poses: [Pose], tolerance: Tolerance) -> List<Pose> {
+  cells_per_length = power_of_ten_near(1e8 / tolerance.distance)
+  cells_per_part = power_of_ten_near(1e9 / min(tolerance.angle, 1.0))
+  poses.map(pose => {
+    // A quaternion and its negative are the same rotation.
+    lean = vector_part(pose.turn).dot(tie_breaker) + real_part(pose.turn)
+    sign = if lean < 0.0 { -1.0 } else { 1.0 }
+    turn = Rotation {
+      parts: arrays.map(pose.turn.parts, part => snap(sign * part, cells_per_part)),
+    }
+
+    Pose {
+      turn: turn.normalize() else panic("its length is nearly 1"),
+      at: pose.at.map(coordinate => snap(coordinate, cells_per_length)),
+    }
+  })
+}
+
+fn power_of_ten_near(value: F64) -> F64 { 10.0.pow(value.log10().round()) }
+
+// Adding zero turns -0 into 0.
+fn snap(value: F64, cells_per_unit: F64) -> F64 {
+  (value * cells_per_unit).round() / cells_per_unit + 0.0
+}
