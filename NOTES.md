@@ -1,7 +1,7 @@
 # Notes
 
 ## Open questions
-- **Is motion in a plane a ball joint?** Strictly, it's within any tolerances of a ball whose center is far enough away, so a table that slides two ways would be called one. We say that it isn't. Unless the body is seen to tilt by more than twice the angle tolerance, the only center that's tried is the one that the measured rotations give. The price is that a real ball whose tilt is lost in the errors may get no joint, where it would otherwise be flagged.
+- **Is motion in a plane a ball joint?** Strictly, it's within any tolerances of a ball whose center is far enough away, so a table that slides two ways would be called one. We say that it isn't. Unless the body is seen to tilt by more than three times the angle tolerance, a ball has to fit with the measured rotations taken as exact. The price is that a real ball whose tilt is lost in the errors may get no joint, where it would otherwise be flagged.
 - **How many whole turns may a screw make between samples?** If any number could, a fine enough thread would explain every mix of turning and sliding. So the search takes neighboring samples to be less than half a turn apart, either in the order given or in their order along the axis.
 - **What is the order of simplicity?** The spec asks for "a stated order". It's the order in which the spec lists the joints: fixed, sliding, hinged, screw, ball.
 - **Where is distance measured?** At the moving body's origin, since that's the point that a tracker reports.

@@ -7,12 +7,18 @@ import ./solver { Estimate, Model, Slopes }
 import ./turning { tilt }
 import ./twist { Sweep, Twist, difference }
 
+// How many tolerances of tilt the errors can fake: one for each of the two poses that are compared,
+// and one for the direction that they're compared along.
+const false_tilt = 3.0
+
 pub type Ball {
   // The center in the base's frame, and the same point in the moving body's.
   pub readonly center: Vector,
   pivot: Vector,
-  // Whether the solver may move them, and how far one unit of its step does.
-  is_adjustable: Bool,
+  // With corrections, any motion in a plane is within tolerance of a ball that's far enough away.
+  // So they're only allowed if the body is seen to tilt by more than errors could explain.
+  is_tilting: Bool,
+  // How far one unit of the solver's step moves the center or the pivot.
   step_length: F64,
 }
 
@@ -32,16 +38,14 @@ pub fn guess_ball(poses: [Pose], tolerance: Tolerance) -> Estimate<Ball> {
 
   // Along a direction that the body never tilts, the pivot is left at zero and not to rounding.
   for unknown in 3..6 {
-    problem.damp(unknown, 1e-12 * min(tolerance.angle, 1.0).powi(2))
+    problem.damp(unknown, 1e-6 * min(tolerance.angle, 1.0).powi(2))
   }
 
   solution = problem.solve()
   model = Ball {
     center: vector(solution[0], solution[1], solution[2]),
     pivot: vector(solution[3], solution[4], solution[5]),
-    // Any motion in a plane is within tolerance of a ball that's far enough away. So unless the
-    // body tilts by more than two errors could explain, the center isn't allowed to wander off.
-    is_adjustable: tilt(poses) > 2.0 * tolerance.angle * allowance,
+    is_tilting: tilt(poses) > false_tilt * tolerance.angle * allowance,
     step_length: tolerance.distance,
   }
 
@@ -55,17 +59,18 @@ pub fn Ball.corrected(self, pose: Pose, correction: Vector) -> Pose {
 }
 
 pub Ball is Model {
-  fn freedom_count(self) -> Int { 3 }
-
-  fn parameter_count(self) -> Int {
-    if @is_adjustable { 6 } else { 0 }
+  fn freedom_count(self) -> Int {
+    if @is_tilting { 3 } else { 0 }
   }
+
+  fn parameter_count(self) -> Int { 6 }
 
   fn error(self, pose: Pose, coordinates: Vector) -> Twist {
     difference(pose, @corrected(pose, coordinates))
   }
 
   fn coordinate_slopes(self, pose: Pose, coordinates: Vector, edit slopes: Slopes) {
+    if not @is_tilting { return }
     arm = @corrected(pose, coordinates).turn.rotate(@pivot)
     sweep = Sweep(coordinates)
     for axis, unit in unit_axes {
@@ -76,8 +81,8 @@ pub Ball is Model {
   fn parameter_slopes(self, pose: Pose, coordinates: Vector, edit slopes: Slopes) {
     turn = @corrected(pose, coordinates).turn
     for axis, unit in unit_axes {
-      slopes[3 + axis] = Twist { shift: unit * @step_length }
-      slopes[6 + axis] = Twist { shift: turn.rotate(unit) * -@step_length }
+      slopes[@freedom_count() + axis] = Twist { shift: unit * @step_length }
+      slopes[@freedom_count() + 3 + axis] = Twist { shift: turn.rotate(unit) * -@step_length }
     }
   }
 

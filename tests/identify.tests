@@ -1,7 +1,9 @@
 import hinges { Finding, Fit, Line, Pose, Rotation, identify }
 import math { pi, tau }
+import random
 import ./helpers {
-  is_near, is_same_pose, on_still_base, origin, shifted, turned, usual, x_axis, xyz, y_axis, z_axis,
+  is_near, is_same_pose, on_still_base, origin, random_direction, random_pose, shifted, turned,
+  usual, x_axis, xyz, y_axis, z_axis,
 }
 
 const home = Pose {
@@ -109,6 +111,33 @@ test "a ball that hardly tilts is flagged, however far it spins" {
 test "a table that slides two ways has no joint" {
   corners = [origin, x_axis, y_axis, x_axis + y_axis]
   expect after(corners.map(corner => shifted(corner * 0.1))) is :no_joint(_)
+}
+
+fn puck_on_table(seed: u32, error: F64, spin: F64) -> Finding {
+  var rng = random.new(seed)
+  tabletop = random_pose(edit rng)
+  poses = List.filled_by(12, _ => {
+    wobble = turned(origin, random_direction(edit rng), error)
+    place = shifted(xyz(rng.normal(), rng.normal(), 0.0))
+    tabletop.times(place).times(turned(origin, z_axis, spin * rng.normal())).times(wobble)
+  })
+
+  identify(on_still_base(poses), usual)
+}
+
+test "a puck on a table has no joint, whatever the errors in its angles" (seed: u32) {
+  expect puck_on_table(seed, each(0.0, 1e-7, 1e-4, 0.009), each(0.0, 1.0)) is :no_joint(_)
+}
+
+// These errors add up to more than two tolerances of tilt.
+expect puck_on_table(1029, 0.009, 1.0) is :no_joint(_)
+
+test "a long pendulum that swings less than the angle tolerance is a flagged ball" {
+  hook = z_axis * 20.0
+  motions = [x_axis, y_axis, -x_axis, -y_axis].map(direction => turned(hook, direction, 0.004))
+  expect after(motions) is :too_slight(fit)
+    and fit.joint.geometry is :ball(center)
+    and is_near(center, hook, 1e-4)
 }
 
 test "a bolt that turns and then slides has no joint" {

@@ -38,7 +38,7 @@ fn is_no_worse_than_truth(scene: Scene) -> Bool {
   :found(fit) | :too_slight(fit) = identify(scene.samples, scene.tolerance) else {
     // The samples of a ball that's never seen to tilt could be any motion in a plane (NOTES.md).
     return scene.kind == :ball
-      and tilt(scene.samples.map(sample => sample.moving)) <= 2.0 * scene.tolerance.angle
+      and tilt(scene.samples.map(sample => sample.moving)) <= 3.0 * scene.tolerance.angle
   }
 
   Int(fit.joint.kind()) <= Int(scene.kind)
