@@ -42,7 +42,9 @@ pub fn Track.new(kind: TrackKind, start: Pose, wanted_rate: Twist, tolerance: To
     rate: rate.from_tolerances(tolerance),
     tolerance,
     start_changes: complement(along).map(change => change.from_tolerances(tolerance)),
-    rate_changes: complement(forbidden).map(change => change.from_tolerances(tolerance)),
+    // These are in proportion to the rate, so that the coordinate's unit makes no difference.
+    rate_changes: complement(forbidden)
+      .map(change => change.from_tolerances(tolerance) * rate.length()),
   }
 }
 

@@ -38,7 +38,9 @@ test "the slopes match finite differences" (kind: TrackKind, seed: u32) {
   for parameter in 0..track.parameter_count() {
     steps =
       List.filled_by(track.parameter_count(), index => if index == parameter { 1e-6 } else { 0.0 })
-    slope = track.stepped(steps).error(pose, x_axis * at) / 1e-6
+    ahead = track.stepped(steps).error(pose, x_axis * at)
+    behind = track.stepped(steps.map(step => -step)).error(pose, x_axis * at)
+    slope = (ahead - behind) / 2e-6
     expect (slope - slopes[track.freedom_count() + parameter]).length() < 1e-7
   }
 }
@@ -49,7 +51,12 @@ test "the solver finds its way back from a rough guess" (kind: TrackKind, seed: 
   places = [-1.0, -0.4, 0.0, 0.3, 1.2]
   poses = places.map(place => track.pose_at(place))
   guess = Estimate {
-    model: track.stepped(List.filled_by(track.parameter_count(), _ => 5.0 * rng.normal())),
+    model: track.stepped(
+      List.filled_by(
+        track.parameter_count(),
+        index => rng.normal() * if index < track.start_changes.size { 5.0 } else { 0.005 },
+      )
+    ),
     coordinates: places.map(place => x_axis * (place + 0.05 * rng.normal())),
   }
 

@@ -1,0 +1,86 @@
+// Tries long recordings, and sizes at the ends of what's allowed.
+import hinges { Finding, Fit, Kind, Pose, Rotation, Sample, Tolerance, identify, to_screws }
+import random
+import ./helpers {
+  on_still_base, random_direction, random_pose, shifted, turned, usual, x_axis, z_axis,
+}
+import ./scenes { random_scene }
+
+fn fit_of(finding: Finding) -> Fit {
+  match finding {
+    :found(fit) | :too_slight(fit) | :no_joint(fit) => fit
+  }
+}
+
+test "a screw is followed through 300 turns" {
+  var rng = random.new(1)
+  poses = List.filled_by(4000, step => {
+    angle = 0.5 * F64(step)
+    shifted(z_axis * (0.0002 * angle) + random_direction(edit rng) * 0.0009)
+      .times(turned(x_axis, z_axis, angle))
+  })
+
+  :found(fit) = identify(on_still_base(poses), usual) else panic("there's no joint")
+  expect fit.joint.geometry is :screw(_, pitch) and pitch.is_near(0.0002, 1e-7)
+  expect fit.placements[3999].position is :angle(angle) and angle.is_near(1999.5, 0.01)
+}
+
+test "a long recording that jitters just beyond the tolerances has no joint" {
+  set_time_limit(120s)
+  var rng = random.new(1)
+  scene = random_scene(:fixed, 1000, 1.3, edit rng)
+  expect identify(scene.samples, scene.tolerance) is :no_joint(fit) and fit.placements.size == 1000
+}
+
+fn expect_same_in_other_unit(kind: Kind, seed: u32, scale: F64) {
+  var rng = random.new(seed)
+  scene = random_scene(kind, 6, 0.5, edit rng)
+  scaled = on_still_base(scene.samples.map(sample => Pose {
+    ..sample.moving,
+    at: sample.moving.at * scale,
+  }))
+
+  tolerance = Tolerance { ..scene.tolerance, distance: scene.tolerance.distance * scale }
+  expect fit_of(identify(scaled, tolerance)).joint.kind()
+    == fit_of(identify(scene.samples, scene.tolerance)).joint.kind()
+}
+
+test "the unit of length makes no difference" (kind: Kind, seed: u32) {
+  expect_same_in_other_unit(kind, seed, each(1e-50, 25.4, 1e50))
+}
+
+test "a slide's direction is refined even in a huge unit" {
+  expect_same_in_other_unit(:hinged, 1_488_005_587, 1e-50)
+}
+
+fn expect_finite_or_refused(samples: [Sample], tolerance: Tolerance) {
+  fit = fit_of(identify(samples, tolerance) catch _ { return })
+  expect fit.placements.size == samples.size and fit.joint.home.at.is_finite()
+  expect fit.placements.all(
+    placement => (placement.residual.distance + placement.residual.angle).is_finite()
+  )
+  expect to_screws(samples, tolerance).all(form => form.even_if_slight().motion().at.is_finite())
+}
+
+test "any numbers at all are answered or refused" (samples: List<Sample>, tolerance: Tolerance) {
+  expect_finite_or_refused(samples.first_items(6), tolerance)
+  expect_finite_or_refused(samples.first_items(6), usual)
+}
+
+test "valid input of any proportions is answered" (seed: u32) {
+  var rng = random.new(seed)
+  tolerance = Tolerance {
+    distance: 10.0.powi([-59, -9, 0, 45][rng.below(4)]),
+    angle: 10.0.powi([-13, -7, -2, 0, 1, 59][rng.below(6)]),
+  }
+
+  reach = tolerance.distance * [0.0, 1e-200, 1.0, 10.0, 1e6, 1e13][rng.below(6)]
+  swing = [0.0, 1e-200, 1e-12, 1e-6, 1.0][rng.below(5)]
+  samples = on_still_base(List.filled_by(1 + rng.below(6), _ => Pose {
+    turn: Rotation.from_rotation_vector(random_direction(edit rng) * swing),
+    at: random_pose(edit rng, reach).at,
+  }))
+
+  expect identify(samples, tolerance) succeeds
+  expect_finite_or_refused(samples, tolerance)
+}
