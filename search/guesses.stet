@@ -1,36 +1,11 @@
 // First guesses at a track, for the solver to improve. Each is exact if the poses are.
-import /motion/geometry { Pose, Vector, unit_axes, vector }
-import /motion/input { Tolerance, allowance }
+import /motion/geometry { Pose, Vector, vector }
+import /motion/input { Tolerance }
 import ./linear { LeastSquares, max_unknowns, mean, scatter, widest_direction }
 import ./solver { Estimate }
 import ./track { Track, TrackKind }
 import ./turning { angles_about, steadiest_direction, unwrapped, unwrapped_by_height }
 import ./twist { Sweep, Twist, difference }
-
-// Motion that stays within this many tolerances of the first pose may be mostly errors.
-const faint_motion = 5.0
-
-// The errors of a faint motion can point the other guesses the wrong way, so these try every way.
-// There are none for a larger motion.
-pub fn blind_guesses(
-  kind: TrackKind,
-  poses: [Pose],
-  tolerance: Tolerance,
-) -> List<Estimate<Track>> {
-  is_faint = poses.all(pose => {
-    offset = difference(poses[0], pose).in_tolerances(tolerance)
-    max(offset.turn.length(), offset.shift.length()) <= faint_motion * allowance
-  })
-
-  if kind == :fixed or not is_faint { return [] }
-  var rates = unit_axes.map(shift => Twist { shift })
-  if kind != :sliding { rates.append(unit_axes.map(turn => Twist { turn })) }
-  start = Pose { turn: poses[0].turn, at: mean(poses.map(pose => pose.at)) }
-  rates.map(rate => Estimate {
-    model: Track(kind, start, rate.from_tolerances(tolerance), tolerance),
-    coordinates: poses.map(_ => Vector.zero()),
-  })
-}
 
 // Returns at least one guess, with the likeliest first.
 pub fn guesses(kind: TrackKind, poses: [Pose], tolerance: Tolerance) -> List<Estimate<Track>> {

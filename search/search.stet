@@ -5,10 +5,13 @@ import /motion/geometry { Pose }
 import /motion/input { Tolerance }
 import ./ball { guess_ball }
 import ./describe { describe_ball, describe_track }
-import ./guesses { blind_guesses, guesses }
+import ./faint { blind_guesses, is_faint, outermost }
+import ./guesses { guesses }
 import ./snapping { snapped }
-import ./solver { refine, refine_stiffly }
-import ./track { TrackKind }
+import ./solver { Estimate, refine, refine_stiffly }
+import ./track { Track, TrackKind }
+
+const screening_count = 150
 
 // Returns a joint of this kind that's within the tolerances if it finds one, and otherwise the
 // closest that it came. Takes at least one pose.
@@ -24,22 +27,42 @@ pub fn best_fit(kind: Kind, poses: [Pose], tolerance: Tolerance) -> Fit {
 
 fn best_track(kind: TrackKind, poses: [Pose], tolerance: Tolerance) -> Fit {
   targets = snapped(poses, tolerance)
+
+  // The solver is slow to converge on errors. If the outermost poses don't fit, nor do all of
+  // them, and an unrefined guess is as good a miss as any.
+  if kind != :fixed and poses.size > 4 * screening_count and is_faint(targets, tolerance) {
+    outer = outermost(targets, screening_count)
+    if not search_tracks(kind, outer, outer, tolerance).is_within(tolerance) {
+      return measure_track(guesses(kind, targets, tolerance)[0], poses)
+        else panic("the first guess has an axis")
+    }
+  }
+
+  search_tracks(kind, targets, poses, tolerance)
+}
+
+// Aims at the targets, which are the snapped poses, and measures against the poses themselves.
+fn search_tracks(kind: TrackKind, targets: [Pose], poses: [Pose], tolerance: Tolerance) -> Fit {
   var misses = List<Fit>()
   for guess in guesses(kind, targets, tolerance) {
-    proposal = describe_track(refine(guess, targets, tolerance)) else continue
-    fit = measure(proposal.joint, proposal.positions, poses)
+    fit = measure_track(refine(guess, targets, tolerance), poses) else continue
     if fit.is_within(tolerance) { return fit }
     misses.push(fit)
   }
 
-  for guess in blind_guesses(kind, targets, tolerance) {
-    estimate = refine_stiffly(guess, targets, tolerance) else continue
-    proposal = describe_track(estimate) else continue
-    fit = measure(proposal.joint, proposal.positions, poses)
-    if fit.is_within(tolerance) { return fit }
+  if kind != :fixed and is_faint(targets, tolerance) {
+    for guess in blind_guesses(kind, targets, tolerance) {
+      estimate = refine_stiffly(guess, targets, tolerance) else continue
+      if measure_track(estimate, poses) is some(fit) and fit.is_within(tolerance) { return fit }
+    }
   }
 
   closest(misses, tolerance)
+}
+
+fn measure_track(estimate: Estimate<Track>, poses: [Pose]) -> Fit? {
+  proposal = try describe_track(estimate)
+  measure(proposal.joint, proposal.positions, poses)
 }
 
 fn best_ball(poses: [Pose], tolerance: Tolerance) -> Fit {

@@ -68,3 +68,8 @@ test "a joint is found when its motion is hardly more than its errors" {
   count = 2 + rng.below(6)
   expect is_no_worse_than_truth(random_scene(kind, count, 0.99, edit rng))
 }
+
+test "a faint motion is found in a long recording" {
+  poses = List.filled_by(1000, step => turned(origin, z_axis, 0.02 * F64(step).sin()))
+  expect kind_of(poses) == :hinged
+}
