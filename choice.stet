@@ -1,6 +1,6 @@
 // Chooses among the kinds of joint, and says how far the choice can be trusted.
 import math { pi }
-import ./joints/fit { Fit, closest }
+import ./joints/fit { Fit, closest, is_measured }
 import ./joints/joint { Kind }
 import ./motion/geometry { Pose }
 import ./motion/input { Tolerance }
@@ -18,8 +18,24 @@ pub type Finding =
   // samples are to blame.
   | no_joint(Fit)
 
+pub spec fn Finding.fit(self) -> Fit {
+  match self {
+    :found(fit) | :too_slight(fit) | :no_joint(fit) => fit
+  }
+}
+
 // Takes at least one pose.
 pub fn choose(poses: [Pose], tolerance: Tolerance) -> Finding {
+  claim is_measured(result.fit(), poses)
+  claim (result is :no_joint(_)) == not result.fit().is_within(tolerance)
+
+  // Every kind that was passed over had been searched for, and hadn't fit.
+  claim every kind: Kind {
+    if result is :no_joint(_) or Int(kind) < Int(result.fit().joint.kind()) {
+      not best_fit(kind, poses, tolerance).is_within(tolerance)
+    }
+  }
+
   var misses = List<Fit>()
   for kind in Kind.all {
     fit = best_fit(kind, poses, tolerance)

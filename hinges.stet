@@ -33,6 +33,19 @@ pub type Finding = choice.Finding
 // Finds the first joint that explains every sample within the tolerances, in the order fixed,
 // sliding, hinged, screw, ball. The first sample is at position zero.
 pub fn identify(samples: [Sample], tolerance: Tolerance) -> Finding fails InputError {
+  claim if succeeds { result.fit().placements.size == samples.size }
+  claim if succeeds {
+    fit.is_measured(result.fit(), input.relative_poses(samples, tolerance))
+  }
+
+  // No sample of a joint that's given is out of tolerance by more than a millionth.
+  claim if succeeds and result is not :no_joint(_) {
+    every placement in result.fit().placements {
+      placement.residual.distance <= tolerance.distance * 1.000001
+        and placement.residual.angle <= tolerance.angle * 1.000001
+    }
+  }
+
   choice.choose(input.relative_poses(samples, tolerance), tolerance)
 }
 
@@ -45,6 +58,8 @@ pub fn to_screw(motion: Pose, tolerance: Tolerance) -> ScrewForm fails InputErro
 // Returns a screw for each sample, which takes the moving body there from where it was in the
 // first sample. The first screw is therefore no motion at all.
 pub fn to_screws(samples: [Sample], tolerance: Tolerance) -> List<ScrewForm> fails InputError {
+  claim if succeeds { result.size == samples.size }
+
   poses = input.relative_poses(samples, tolerance)
   from_start = poses[0].inverse()
   poses.map(pose => screw_form.screw_form(pose.times(from_start), tolerance))

@@ -23,9 +23,20 @@ pub fn Fit.is_within(self, tolerance: Tolerance) -> Bool {
   @placements.all(placement => placement.residual.is_within(tolerance))
 }
 
+// Each pose has one placement, in order, whose residual is the gap between that pose and where the
+// joint puts the body at the placement's position.
+pub spec fn is_measured(fit: Fit, poses: [Pose]) -> Bool {
+  fit.placements.size == poses.size and every index, placement in fit.placements {
+    fit.joint.pose_at(placement.position) is some(expected)
+      and identical(placement.residual, residual_between(expected, poses[index]))
+  }
+}
+
 // Takes one position for each pose, of the sort that the joint has.
 pub fn measure(joint: Joint, positions: [Position], poses: [Pose]) -> Fit {
   require positions.size == poses.size
+
+  claim is_measured(result, poses) and identical(result.joint, joint)
 
   var placements = List<Placement>()
   for index, position in positions {
@@ -47,6 +58,8 @@ pub fn residual_between(a: Pose, b: Pose) -> Residual {
 // joint nearly always gains a little, which says nothing about how the bodies are attached.
 pub fn closest(fits: [Fit], tolerance: Tolerance) -> Fit {
   require not fits.is_empty()
+
+  claim any fit in fits { identical(result, fit) }
 
   worst = fits.map(fit => fit.worst_in_tolerances(tolerance))
   least = worst.min() else panic("there is a fit")

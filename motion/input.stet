@@ -41,6 +41,12 @@ InputError is Shown {
 // Checks the input, and returns the moving body's pose in the base's frame for each sample.
 // Nothing later sees the samples themselves, so nothing depends on what the bodies did together.
 pub fn relative_poses(samples: [Sample], tolerance: Tolerance) -> List<Pose> fails InputError {
+  claim if succeeds { result.size == samples.size and result.size > 0 }
+  claim if succeeds { tolerance.distance > 0.0 and tolerance.angle > 0.0 }
+  claim if succeeds {
+    every sample in samples { sample.base.at.is_finite() and sample.moving.at.is_finite() }
+  }
+
   if not tolerance.is_valid() { fail :bad_tolerance }
   if samples.is_empty() { fail :no_samples }
 

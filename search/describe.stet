@@ -14,6 +14,8 @@ pub data Proposal { joint: Joint, positions: List<Position> }
 
 // Returns none for a hinge or a screw that doesn't turn at all, as its axis is infinitely far off.
 pub fn describe_track(estimate: Estimate<Track>) -> Proposal? {
+  claim if result is some(proposal) { proposal.joint.kind() == estimate.model.kind.joint }
+
   track = estimate.model
   first = estimate.coordinates[0].x
   home = track.pose_at(first)

@@ -1,5 +1,5 @@
 // Searches for the joint of one kind that explains the poses.
-import /joints/fit { Fit, closest, measure }
+import /joints/fit { Fit, closest, is_measured, measure }
 import /joints/joint { Kind }
 import /motion/geometry { Pose }
 import /motion/input { Tolerance }
@@ -16,6 +16,8 @@ const screening_count = 150
 // Returns a joint of this kind that's within the tolerances if it finds one, and otherwise the
 // closest that it came. Takes at least one pose.
 pub fn best_fit(kind: Kind, poses: [Pose], tolerance: Tolerance) -> Fit {
+  claim is_measured(result, poses) and result.joint.kind() == kind
+
   match kind {
     :fixed => best_track(:fixed, poses, tolerance)
     :sliding => best_track(:sliding, poses, tolerance)
@@ -26,6 +28,8 @@ pub fn best_fit(kind: Kind, poses: [Pose], tolerance: Tolerance) -> Fit {
 }
 
 fn best_track(kind: TrackKind, poses: [Pose], tolerance: Tolerance) -> Fit {
+  claim is_measured(result, poses) and result.joint.kind() == kind.joint
+
   targets = snapped(poses, tolerance)
 
   // The solver is slow to converge on errors. If the outermost poses don't fit, nor do all of
@@ -33,7 +37,7 @@ fn best_track(kind: TrackKind, poses: [Pose], tolerance: Tolerance) -> Fit {
   if kind != :fixed and poses.size > 4 * screening_count and is_faint(targets, tolerance) {
     outer = outermost(targets, screening_count)
     if not search_tracks(kind, outer, outer, tolerance).is_within(tolerance) {
-      return measure_track(guesses(kind, targets, tolerance)[0], poses)
+      return measure_track(kind, guesses(kind, targets, tolerance)[0], poses)
         else panic("the first guess has an axis")
     }
   }
@@ -43,9 +47,11 @@ fn best_track(kind: TrackKind, poses: [Pose], tolerance: Tolerance) -> Fit {
 
 // Aims at the targets, which are the snapped poses, and measures against the poses themselves.
 fn search_tracks(kind: TrackKind, targets: [Pose], poses: [Pose], tolerance: Tolerance) -> Fit {
+  claim is_measured(result, poses) and result.joint.kind() == kind.joint
+
   var misses = List<Fit>()
   for guess in guesses(kind, targets, tolerance) {
-    fit = measure_track(refine(guess, targets, tolerance), poses) else continue
+    fit = measure_track(kind, refine(guess, targets, tolerance), poses) else continue
     if fit.is_within(tolerance) { return fit }
     misses.push(fit)
   }
@@ -53,14 +59,20 @@ fn search_tracks(kind: TrackKind, targets: [Pose], poses: [Pose], tolerance: Tol
   if kind != :fixed and is_faint(targets, tolerance) {
     for guess in blind_guesses(kind, targets, tolerance) {
       estimate = refine_stiffly(guess, targets, tolerance) else continue
-      if measure_track(estimate, poses) is some(fit) and fit.is_within(tolerance) { return fit }
+      if measure_track(kind, estimate, poses) is some(fit) and fit.is_within(tolerance) {
+        return fit
+      }
     }
   }
 
   closest(misses, tolerance)
 }
 
-fn measure_track(estimate: Estimate<Track>, poses: [Pose]) -> Fit? {
+fn measure_track(kind: TrackKind, estimate: Estimate<Track>, poses: [Pose]) -> Fit? {
+  require estimate.model.kind == kind
+
+  claim if result is some(fit) { is_measured(fit, poses) and fit.joint.kind() == kind.joint }
+
   proposal = try describe_track(estimate)
   measure(proposal.joint, proposal.positions, poses)
 }

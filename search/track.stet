@@ -2,12 +2,18 @@
 //
 // The body follows a steady twist from a starting pose. Unlike an axis and a point on it, a twist
 // stays well behaved as the axis moves far away, which is where slight motion tends to put it.
+import /joints/joint { Kind }
 import /motion/geometry { Pose, Rotation, Vector, unit_axes }
 import /motion/input { Tolerance }
 import ./solver { Model, Slopes }
 import ./twist { Sweep, Twist, difference, nudged }
 
-pub type TrackKind = fixed | sliding | hinged | screw
+pub table TrackKind | joint: Kind {
+  fixed             | :fixed
+  sliding           | :sliding
+  hinged            | :hinged
+  screw             | :screw
+}
 
 pub type Track {
   pub readonly kind: TrackKind,
