@@ -1,6 +1,5 @@
 // Builds poses for the tests and compares them, without calling any of the package's functions.
 import random
-import extra/space
 import ../motion/geometry { Pose, Rotation, Vector }
 import ../motion/input { Sample, Tolerance }
 

@@ -1,5 +1,5 @@
 // Makes up the samples of a known joint, without calling any of the package's functions.
-import hinges { Kind, Pose, Rotation, Sample, Tolerance }
+import hinges { Kind, Pose, Rotation, Sample, Tolerance, Vector }
 import math { tau }
 import random
 import ./helpers {
@@ -7,7 +7,7 @@ import ./helpers {
 }
 
 // The motion that a joint is put through, and how well it's measured.
-pub data Scene { kind: Kind, samples: List<Sample>, tolerance: Tolerance }
+pub data Scene { kind: Kind, direction: Vector, samples: List<Sample>, tolerance: Tolerance }
 
 // Returns a number whose logarithm is evenly spread.
 fn between(edit rng: random.Rng, low: F64, high: F64) -> F64 { low * (high / low).pow(rng.float()) }
@@ -48,7 +48,7 @@ pub fn random_scene(kind: Kind, count: Int, noise: F64, edit rng: random.Rng) ->
     })
   }
 
-  Scene { kind, samples: on_still_base(poses), tolerance }
+  Scene { kind, direction, samples: on_still_base(poses), tolerance }
 }
 
 // Returns a few poses made of round numbers, as in a drawing. They're full of the ties, half turns

@@ -1,0 +1,74 @@
+// Checks answers against the samples and the true joint, without the package's own geometry.
+import hinges { Joint, Kind, Pose, Position, identify }
+import random
+import ./helpers { carried_around, shifted, turned }
+import ./scenes { random_scene }
+
+fn plain_pose_at(joint: Joint, position: Position) -> Pose {
+  motion = match (joint.geometry, position) {
+    (:fixed, :still) => Pose.identity()
+    (:sliding(direction), :distance(distance)) => shifted(direction * distance)
+    (:hinged(axis), :angle(angle)) => turned(axis.point, axis.direction, angle)
+    (:screw(axis, pitch), :angle(angle)) =>
+      shifted(axis.direction * (pitch * angle)).times(turned(axis.point, axis.direction, angle))
+    (:ball(center), :rotation(turn)) => Pose { turn, at: center - turn.rotate(center) }
+    else => panic("the position is for another joint")
+  }
+
+  motion.times(joint.home)
+}
+
+// The chord between two unit quaternions is twice the sine of a quarter of the angle.
+fn plain_angle(a: Pose, b: Pose) -> F64 {
+  var apart = 0.0, opposite = 0.0
+  for index, part in a.turn.parts {
+    apart += (part - b.turn.parts[index]).powi(2)
+    opposite += (part + b.turn.parts[index]).powi(2)
+  }
+
+  4.0 * (min(apart, opposite).sqrt() / 2.0).asin()
+}
+
+test "a joint puts the body where each sample saw it, give or take its residual" (
+  kind: Kind,
+  seed: u32,
+) {
+  var rng = random.new(seed)
+  count = 1 + rng.below(12)
+  noise = [0.0, 0.9, 1.3][rng.below(3)]
+  scene = random_scene(kind, count, noise, edit rng)
+  samples = carried_around(scene.samples, edit rng)
+  finding = identify(samples, scene.tolerance)
+  :found(fit) | :too_slight(fit) | :no_joint(fit) = finding
+  expect fit.placements.size == count
+
+  var worst = 0.0
+  for index, sample in samples {
+    placement = fit.placements[index]
+    predicted = sample.base.times(plain_pose_at(fit.joint, placement.position))
+    distance = (predicted.at - sample.moving.at).length()
+    angle = plain_angle(predicted, sample.moving)
+    expect placement.residual.distance.is_near(distance, 1e-9)
+      and placement.residual.angle.is_near(angle, 1e-9)
+    worst = max(worst, max(distance / scene.tolerance.distance, angle / scene.tolerance.angle))
+  }
+
+  expect (worst > 1.000001) == (finding is :no_joint(_))
+}
+
+// Errors of a tolerance at each end of a motion of ten tip the samples by 12 degrees from the
+// truth, and the answer can be as far again from the samples.
+test "an axis that isn't flagged is never far from the true one" (seed: u32) {
+  var rng = random.new(seed)
+  kind = each(Kind.sliding, Kind.hinged, Kind.screw)
+  count = 2 + rng.below(8)
+  scene = random_scene(kind, count, 0.99, edit rng)
+  :found(fit) = identify(scene.samples, scene.tolerance) else return
+  direction = match fit.joint.geometry {
+    :sliding(along) if kind == :sliding => along
+    :hinged(axis) | :screw(axis, _) => axis.direction
+    else => return
+  }
+
+  expect direction.dot(scene.direction).abs() > 24.0.to_radians().cos()
+}
