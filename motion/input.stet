@@ -31,7 +31,7 @@ InputError is Shown {
       :no_samples => "there are no samples"
       :bad_tolerance => "tolerances must be from 1e-60 (1e-14 for the angle) to 1e60"
       :bad_position(index) => "sample {index} has a coordinate that isn't from -1e60 to 1e60"
-      :bad_rotation(index) => "sample {index} has a quaternion that's zero or isn't finite"
+      :bad_rotation(index) => "sample {index} has a quaternion that can't be normalized"
       :too_far_for_tolerance(index) =>
         "sample {index} is so far from the origin that rounding exceeds the distance tolerance"
     }
