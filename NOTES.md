@@ -15,3 +15,14 @@
 5. If the motion was too slight to fix an axis, I'm told so.
 6. A motion's screw form is that same motion.
 7. Input that makes no sense is refused, and never turned into an answer.
+
+## Other rules
+- A direction points the way of the body's first sizable movement, so a drawer that starts shut has positive positions.
+- An axis is given by its point that's nearest to the base's origin. A pure slide's screw has its axis through that origin.
+- A hinge's angle counts whole turns, by taking the shorter way from each sample to the next.
+- A screw form's turn is from 0 to pi, and is flagged if it's less than ten angle tolerances. With no turn at all, it's flagged if its slide is less than ten distance tolerances. So a slide that was measured with errors has a flagged screw form, since the errors decide its axis. `identify` is the call for that.
+- Turning counts as at most half a turn when it's compared with ten tolerances, so with an angle tolerance over 18 degrees, every hinge, screw and ball is flagged.
+- A joint is the least-squares one, with errors measured in tolerances, if that fits. Otherwise it's shifted until the stray samples fit too.
+- The nearest miss is the simplest joint whose worst residual is at most twice that of the best. It isn't a joint, so rule 4 isn't promised for it.
+- A quaternion may have either sign and needn't have a length of 1.
+- Input is refused where an F64 can't support an answer: a coordinate or a tolerance over 1e60, a distance tolerance under 1e-60 or under 1e-14 of a coordinate, or an angle tolerance under 1e-14.
