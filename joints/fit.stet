@@ -1,7 +1,7 @@
 // Measures how well a joint explains the poses. Every answer is judged here, whatever the search
 // that proposed it believed.
-import /motion/geometry { Pose }
-import /motion/input { Tolerance, allowance }
+import ../motion/geometry { Pose }
+import ../motion/input { Tolerance, allowance }
 import ./joint { Joint, Position }
 
 // How far a sample is from the joint's pose at that sample's position. `distance` is between the

@@ -1,5 +1,5 @@
-import /motion/geometry { Rotation }
-import /tests/helpers { origin, shifted, turned, usual, x_axis, xyz, z_axis }
+import ../motion/geometry { Rotation }
+import ../tests/helpers { origin, shifted, turned, usual, x_axis, xyz, z_axis }
 
 test "each pose is compared with the joint at its own position" {
   joint = Joint { home: Pose.identity(), geometry: :sliding(x_axis) }

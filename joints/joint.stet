@@ -1,6 +1,6 @@
 // The kinds of joint, and the poses that each allows.
-import /motion/geometry { Line, Pose, Rotation, Vector, rotation_about }
-import /motion/screw_form { Screw }
+import ../motion/geometry { Line, Pose, Rotation, Vector, rotation_about }
+import ../motion/screw_form { Screw }
 
 // The kinds of joint, from the simplest to the least simple.
 pub type Kind = fixed | sliding | hinged | screw | ball

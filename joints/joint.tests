@@ -1,5 +1,5 @@
 import math { pi }
-import /tests/helpers { is_same_pose, shifted, x_axis, xyz, z_axis }
+import ../tests/helpers { is_same_pose, shifted, x_axis, xyz, z_axis }
 
 const home = shifted(xyz(3.0, 0.0, 0.0))
 const post = Line { point: x_axis, direction: z_axis }

@@ -1,7 +1,7 @@
 // The model for a ball joint. A sample's coordinates are a rotation vector that corrects its
 // measured rotation, since on a long arm, a small error in the angle is a large one in distance.
-import /motion/geometry { Pose, Rotation, Vector, unit_axes, vector }
-import /motion/input { Tolerance, allowance }
+import ../motion/geometry { Pose, Rotation, Vector, unit_axes, vector }
+import ../motion/input { Tolerance, allowance }
 import ./linear { LeastSquares, max_unknowns }
 import ./solver { Estimate, Model, Slopes }
 import ./turning { tilt }

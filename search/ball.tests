@@ -1,5 +1,5 @@
 import random
-import /tests/helpers {
+import ../tests/helpers {
   is_near, is_same_pose, random_direction, random_pose, shifted, turned, usual, x_axis, xyz, y_axis,
 }
 import ./describe { describe_ball }

@@ -1,6 +1,6 @@
 // Restates a solved model as a joint and its samples' positions, with the first sample at home.
-import /joints/joint { Geometry, Joint, Position }
-import /motion/geometry { Line, Pose, Vector, preferred_sense }
+import ../joints/joint { Geometry, Joint, Position }
+import ../motion/geometry { Line, Pose, Vector, preferred_sense }
 import ./ball { Ball }
 import ./solver { Estimate }
 import ./track { Track }

@@ -1,5 +1,5 @@
 import random
-import /tests/helpers {
+import ../tests/helpers {
   is_same_pose, random_direction, random_pose, shifted, usual, x_axis, xyz, y_axis, z_axis,
 }
 import ./track { TrackKind }

@@ -1,6 +1,6 @@
 // Helps with motion that's so faint that it may be mostly errors.
-import /motion/geometry { Pose, Vector, unit_axes }
-import /motion/input { Tolerance, allowance }
+import ../motion/geometry { Pose, Vector, unit_axes }
+import ../motion/input { Tolerance, allowance }
 import ./linear { mean }
 import ./solver { Estimate }
 import ./track { Track, TrackKind }

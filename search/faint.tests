@@ -1,4 +1,4 @@
-import /tests/helpers { origin, shifted, turned, usual, x_axis, z_axis }
+import ../tests/helpers { origin, shifted, turned, usual, x_axis, z_axis }
 
 expect is_faint([Pose.identity(), shifted(x_axis * 0.005), turned(origin, z_axis, 0.05)], usual)
 expect not is_faint([Pose.identity(), shifted(x_axis * 0.006)], usual)

@@ -1,6 +1,6 @@
 // First guesses at a track, for the solver to improve. Each is exact if the poses are.
-import /motion/geometry { Pose, Vector, vector }
-import /motion/input { Tolerance }
+import ../motion/geometry { Pose, Vector, vector }
+import ../motion/input { Tolerance }
 import ./linear { LeastSquares, max_unknowns, mean, scatter, widest_direction }
 import ./solver { Estimate }
 import ./track { Track, TrackKind }

@@ -1,5 +1,5 @@
 import random
-import /tests/helpers { is_same_pose, random_direction, random_pose, usual }
+import ../tests/helpers { is_same_pose, random_direction, random_pose, usual }
 
 fn has_exact_guess(kind: TrackKind, places: [F64], seed: u32) -> Bool {
   var rng = random.new(seed)

@@ -1,6 +1,6 @@
 // The linear algebra that the searches need.
 import extra/space
-import /motion/geometry { Vector, tie_breaker }
+import ../motion/geometry { Vector, tie_breaker }
 
 pub type Matrix = space.Mat3<F64>
 

@@ -1,5 +1,5 @@
 import random
-import /tests/helpers { is_near, origin, x_axis, xyz, y_axis, z_axis }
+import ../tests/helpers { is_near, origin, x_axis, xyz, y_axis, z_axis }
 
 fn row_of(values: [F64]) -> Row {
   var row = [0.0; max_unknowns]

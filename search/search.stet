@@ -1,8 +1,8 @@
 // Searches for the joint of one kind that explains the poses.
-import /joints/fit { Fit, closest, is_measured, measure }
-import /joints/joint { Kind }
-import /motion/geometry { Pose }
-import /motion/input { Tolerance }
+import ../joints/fit { Fit, closest, is_measured, measure }
+import ../joints/joint { Kind }
+import ../motion/geometry { Pose }
+import ../motion/input { Tolerance }
 import ./ball { guess_ball }
 import ./describe { describe_ball, describe_track }
 import ./faint { blind_guesses, is_faint, outermost }

@@ -5,8 +5,8 @@
 // them. So a search sees the poses on a grid that's much coarser than rounding and much finer than
 // the tolerances. The grid is decimal, which puts round numbers in the middle of their cells.
 import arrays
-import /motion/geometry { Pose, Rotation, real_part, tie_breaker, vector_part }
-import /motion/input { Tolerance }
+import ../motion/geometry { Pose, Rotation, real_part, tie_breaker, vector_part }
+import ../motion/input { Tolerance }
 
 pub fn snapped(poses: [Pose], tolerance: Tolerance) -> List<Pose> {
   cells_per_length = power_of_ten_near(1e8 / tolerance.distance)

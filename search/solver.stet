@@ -2,8 +2,8 @@
 //
 // The unknowns are the joint's parameters and each sample's coordinates within it. A step solves
 // for the parameters alone, and each sample then settles by itself, so its time is linear.
-import /motion/geometry { Pose, Vector, vector }
-import /motion/input { Tolerance, allowance }
+import ../motion/geometry { Pose, Vector, vector }
+import ../motion/input { Tolerance, allowance }
 import ./linear { LeastSquares, Row, max_unknowns }
 import ./twist { Twist }
 

@@ -2,9 +2,9 @@
 //
 // The body follows a steady twist from a starting pose. Unlike an axis and a point on it, a twist
 // stays well behaved as the axis moves far away, which is where slight motion tends to put it.
-import /joints/joint { Kind }
-import /motion/geometry { Pose, Rotation, Vector, unit_axes }
-import /motion/input { Tolerance }
+import ../joints/joint { Kind }
+import ../motion/geometry { Pose, Rotation, Vector, unit_axes }
+import ../motion/input { Tolerance }
 import ./solver { Model, Slopes }
 import ./twist { Sweep, Twist, difference, nudged }
 

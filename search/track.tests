@@ -1,6 +1,6 @@
 import math { pi }
 import random
-import /tests/helpers {
+import ../tests/helpers {
   is_same_pose, random_direction, random_pose, shifted, turned, usual, x_axis, y_axis, z_axis,
 }
 import ./linear { max_unknowns }

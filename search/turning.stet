@@ -1,8 +1,8 @@
 // What the rotations say about an axis, before any distances are considered.
 import math { pi, tau }
 import extra/space
-import /motion/geometry { Pose, Vector, real_part, unit_axes, vector_part }
-import /motion/input { allowance }
+import ../motion/geometry { Pose, Vector, real_part, unit_axes, vector_part }
+import ../motion/input { allowance }
 import ./linear { Matrix, narrowest_direction, scatter }
 
 // Returns the direction in the base's frame that the body comes closest to turning about. The

@@ -1,4 +1,4 @@
-import /tests/helpers { is_near, origin, turned, xyz }
+import ../tests/helpers { is_near, origin, turned, xyz }
 
 fn are_near(a: [F64], b: [F64]) -> Bool {
   a.size == b.size

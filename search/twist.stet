@@ -1,6 +1,6 @@
 // Steady turning and sliding, and its derivatives.
-import /motion/geometry { Pose, Rotation, Vector }
-import /motion/input { Tolerance }
+import ../motion/geometry { Pose, Rotation, Vector }
+import ../motion/input { Tolerance }
 
 // A rotation vector and a shift of the moving body's origin, both in the base's frame. It serves as
 // a velocity, as a small change to a pose, and as the error between two poses.

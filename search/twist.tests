@@ -1,5 +1,5 @@
 import random
-import /tests/helpers { is_near, is_same_pose, random_direction, random_pose }
+import ../tests/helpers { is_near, is_same_pose, random_direction, random_pose }
 
 // These are on both sides of the angle at which the series takes over.
 const angles = [0.0, 1e-9, 0.05, 0.0999, 0.1001, 1.0, 20.0]
