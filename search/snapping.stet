@@ -4,8 +4,7 @@
 // joints are equally good, as they often are for symmetric samples, those bits would choose among
 // them. So a search sees the poses on a grid that's much coarser than rounding and much finer than
 // the tolerances. The grid is decimal, which puts round numbers in the middle of their cells.
-import arrays
-import ../motion/geometry { Pose, Rotation, real_part, tie_breaker, vector_part }
+import ../motion/geometry { Pose, real_part, tie_breaker, vector_part }
 import ../motion/input { Tolerance }
 
 pub fn snapped(poses: [Pose], tolerance: Tolerance) -> List<Pose> {
@@ -15,10 +14,8 @@ pub fn snapped(poses: [Pose], tolerance: Tolerance) -> List<Pose> {
     // A quaternion and its negative are the same rotation.
     lean = vector_part(pose.turn).dot(tie_breaker) + real_part(pose.turn)
     sign = if lean < 0.0 { -1.0 } else { 1.0 }
-    turn = Rotation {
-      parts: arrays.map(pose.turn.parts, part => snap(sign * part, cells_per_part)),
-    }
-
+    var turn = pose.turn
+    for edit part in turn.parts { part = snap(sign * part, cells_per_part) }
     Pose {
       turn: turn.normalize() else panic("its length is nearly 1"),
       at: pose.at.map(coordinate => snap(coordinate, cells_per_length)),
