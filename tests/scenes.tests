@@ -69,3 +69,18 @@ pub fn round_samples(edit rng: random.Rng) -> List<Sample> {
     pose
   }))
 }
+
+// A weight that hangs under the origin, and swings both ways about x and then about y. Its places
+// are exact, and each swing's rotation is off by `error` about the other axis.
+pub fn pendulum(arm: F64, swing: F64, error: F64) -> List<Pose> {
+  rest = shifted(z_axis * -arm)
+  var poses: List<Pose> = [rest]
+  for (axis, other) in [(x_axis, y_axis), (y_axis, x_axis)] {
+    for angle in [swing, -swing] {
+      exact = turned(origin, axis, angle).times(rest)
+      poses.push(Pose { ..exact, turn: turned(origin, other, error).turn.times(exact.turn) })
+    }
+  }
+
+  poses
+}

@@ -3,8 +3,8 @@ import hinges {
   Finding, Fit, Geometry, Kind, Line, Pose, Position, Sample, Tolerance, Vector, identify,
 }
 import random
-import ./helpers { carried_around, is_near, is_same_pose, origin, usual }
-import ./scenes { random_scene, round_samples }
+import ./helpers { carried_around, coarse, is_near, is_same_pose, on_still_base, origin, usual }
+import ./scenes { pendulum, random_scene, round_samples }
 
 const limit = 1e-7
 
@@ -74,6 +74,13 @@ test "a measured joint is the same wherever the pair is carried" (kind: Kind, se
   noise = [0.0, 0.5, 0.99, 1.5][rng.below(4)]
   scene = random_scene(kind, count, noise, edit rng)
   expect_unchanged_when_carried(scene.samples, scene.tolerance, edit rng)
+}
+
+test "a pendulum is the same flagged ball wherever the pair is carried" (seed: u32) {
+  var rng = random.new(seed)
+  samples = on_still_base(pendulum(1.0, 0.1, 0.02))
+  expect identify(samples, coarse) is :too_slight(_)
+  expect_unchanged_when_carried(samples, coarse, edit rng)
 }
 
 test "rounding doesn't break ties, or tip a value that's on a limit" {
