@@ -1,10 +1,12 @@
 // Checks that a ball is found however little it tilts, and that motion in a plane isn't taken for
 // one.
 import hinges { Pose, Tolerance, identify }
+import random
+import ./flatness { has_plane }
 import ./helpers {
   coarse, is_near, on_still_base, origin, shifted, turned, usual, x_axis, xyz, y_axis, z_axis,
 }
-import ./scenes { pendulum }
+import ./scenes { pendulum, random_puck }
 
 fn expect_flagged_ball(poses: [Pose], tolerance: Tolerance, off_center: F64) {
   finding = identify(on_still_base(poses), tolerance)
@@ -45,3 +47,13 @@ test "a table whose angles are coarse has no joint" {
 
   expect identify(on_still_base(poses), coarse) is :no_joint(_)
 }
+
+test "the slow search finds a puck's plane" (seed: u32) {
+  var rng = random.new(seed)
+  (samples, tolerance) = random_puck(3 + rng.below(12), 0.99, edit rng)
+  expect has_plane(samples.map(sample => sample.moving), tolerance)
+}
+
+// One pendulum rises too far for a plane, and the other tilts too far.
+expect not has_plane(pendulum(1.0, 0.1, 0.02), coarse)
+expect not has_plane(pendulum(2.0, 0.02, 0.004), usual)

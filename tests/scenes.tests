@@ -3,7 +3,8 @@ import hinges { Kind, Pose, Rotation, Sample, Tolerance, Vector }
 import math { tau }
 import random
 import ./helpers {
-  on_still_base, origin, random_direction, random_pose, shifted, turned, x_axis, y_axis, z_axis,
+  on_still_base, origin, random_direction, random_pose, shifted, turned, x_axis, xyz, y_axis,
+  z_axis,
 }
 
 // The motion that a joint is put through, and how well it's measured.
@@ -39,16 +40,80 @@ pub fn random_scene(kind: Kind, count: Int, noise: F64, edit rng: random.Rng) ->
       :ball => turned(point, random_direction(edit rng), amount)
     }
 
-    exact = motion.times(home)
-    turn_error = random_direction(edit rng) * (noise * if is_extreme { 1.0 } else { rng.float() })
-    shift_error = random_direction(edit rng) * (noise * if is_extreme { 1.0 } else { rng.float() })
-    poses.push(Pose {
-      turn: Rotation.from_rotation_vector(turn_error * tolerance.angle).times(exact.turn),
-      at: exact.at + shift_error * tolerance.distance,
-    })
+    poses.push(with_errors(motion.times(home), noise, is_extreme, tolerance, edit rng))
   }
 
   Scene { kind, direction, samples: on_still_base(poses), tolerance }
+}
+
+// Returns a ball whose arm swings by something like the angle tolerance, and may spin as well. The
+// arm is from a tenth of the distance tolerance to a million of them.
+pub fn gentle_ball(count: Int, noise: F64, edit rng: random.Rng) -> Scene {
+  tolerance = random_tolerance(edit rng)
+  arm = tolerance.distance * between(edit rng, 0.1, 1e6)
+  swing = tolerance.angle * between(edit rng, 0.1, 10.0)
+  narrowness = between(edit rng, 0.1, 1.0)
+  spin = random_spin(tolerance, edit rng)
+  poses = List.filled_by(count, _ => {
+    lean = xyz(rng.float() - 0.5, narrowness * (rng.float() - 0.5), 0.0) * (2.0 * swing)
+    Pose { turn: Rotation.from_rotation_vector(lean), at: origin }
+      .times(turned(origin, z_axis, spin * rng.normal()))
+      .times(shifted(z_axis * -arm))
+  })
+
+  Scene {
+    kind: :ball,
+    direction: z_axis,
+    samples: seen(poses, noise, tolerance, edit rng),
+    tolerance,
+  }
+}
+
+// Returns a body that slides on a plane, by a few tolerances or by many, and may spin as well.
+pub fn random_puck(count: Int, noise: F64, edit rng: random.Rng) -> (List<Sample>, Tolerance) {
+  tolerance = random_tolerance(edit rng)
+  reach = tolerance.distance * between(edit rng, 0.5, 1e4)
+  narrowness = between(edit rng, 0.01, 1.0)
+  spin = random_spin(tolerance, edit rng)
+  poses = List.filled_by(count, _ => {
+    place = xyz(rng.normal(), narrowness * rng.normal(), 0.0) * reach
+    shifted(place).times(turned(origin, z_axis, spin * rng.normal()))
+  })
+
+  (seen(poses, noise, tolerance, edit rng), tolerance)
+}
+
+fn random_tolerance(edit rng: random.Rng) -> Tolerance {
+  Tolerance { distance: between(edit rng, 1e-5, 1e-2), angle: between(edit rng, 1e-4, 0.3) }
+}
+
+fn random_spin(tolerance: Tolerance, edit rng: random.Rng) -> F64 {
+  [0.0, tolerance.angle * between(edit rng, 0.3, 10.0), 1.0][rng.below(3)]
+}
+
+// Gives the base and the body frames that are askew, and adds errors as `random_scene` does.
+fn seen(poses: [Pose], noise: F64, tolerance: Tolerance, edit rng: random.Rng) -> List<Sample> {
+  frame = random_pose(edit rng)
+  mounting = random_pose(edit rng, 0.0)
+  is_extreme = rng.chance(0.5)
+  on_still_base(poses.map(pose => {
+    with_errors(frame.times(pose).times(mounting), noise, is_extreme, tolerance, edit rng)
+  }))
+}
+
+fn with_errors(
+  exact: Pose,
+  noise: F64,
+  is_extreme: Bool,
+  tolerance: Tolerance,
+  edit rng: random.Rng,
+) -> Pose {
+  turn_error = random_direction(edit rng) * (noise * if is_extreme { 1.0 } else { rng.float() })
+  shift_error = random_direction(edit rng) * (noise * if is_extreme { 1.0 } else { rng.float() })
+  Pose {
+    turn: Rotation.from_rotation_vector(turn_error * tolerance.angle).times(exact.turn),
+    at: exact.at + shift_error * tolerance.distance,
+  }
 }
 
 // Returns a few poses made of round numbers, as in a drawing. They're full of the ties, half turns

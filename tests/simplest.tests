@@ -1,9 +1,9 @@
 // Checks that a joint which fits is never passed over, even if it only just fits.
 import hinges { Fit, Kind, Pose, Sample, identify }
 import random
-import ../search/turning { tilt }
+import ./flatness { has_plane }
 import ./helpers { on_still_base, origin, shifted, turned, usual, x_axis, y_axis, z_axis }
-import ./scenes { Scene, random_scene }
+import ./scenes { Scene, gentle_ball, random_scene }
 
 fn kind_of(poses: [Pose]) -> Kind? {
   :found(fit) | :too_slight(fit) = identify(on_still_base(poses), usual) else return none
@@ -36,9 +36,9 @@ test "a drawer with one bump still slides" {
 
 fn is_no_worse_than_truth(scene: Scene) -> Bool {
   :found(fit) | :too_slight(fit) = identify(scene.samples, scene.tolerance) else {
-    // The samples of a ball that's never seen to tilt could be any motion in a plane (NOTES.md).
+    // The one exception is a ball whose samples also fit a plane (README.md).
     return scene.kind == :ball
-      and tilt(scene.samples.map(sample => sample.moving)) <= 3.0 * scene.tolerance.angle
+      and has_plane(scene.samples.map(sample => sample.moving), scene.tolerance)
   }
 
   Int(fit.joint.kind()) <= Int(scene.kind)
@@ -52,6 +52,16 @@ test "a joint whose errors are within the tolerances is found, or else a simpler
     var rng = random.new(seed)
     count = 2 + rng.below(12)
     expect is_no_worse_than_truth(random_scene(kind, count, noise, edit rng))
+  }
+}
+
+test "a ball is found however little it tilts, unless its samples fit a plane" {
+  set_time_limit(120s)
+  noise = each(0.0, 0.5, 0.9, 0.99)
+  for seed in 0..300 {
+    var rng = random.new(seed)
+    count = 3 + rng.below(12)
+    expect is_no_worse_than_truth(gentle_ball(count, noise, edit rng))
   }
 }
 
