@@ -41,3 +41,23 @@ pub fn rotation_about(center: Vector, rotation: Rotation) -> Pose {
   across = vector_part(rotation).cross(center) * 2.0
   Pose { turn: rotation, at: -(across * real_part(rotation) + vector_part(rotation).cross(across)) }
 }
+
+// Returns two directions that are square to this one and to each other. All have a length of 1.
+pub fn square_directions(direction: Vector) -> [Vector; 2] {
+  across = direction.unit_perpendicular() else panic("the direction has a length of 1")
+  [across, direction.cross(across)]
+}
+
+// Leans a direction toward each of its square directions, by about these angles.
+pub fn tipped(direction: Vector, first: F64, second: F64) -> Vector {
+  toward = square_directions(direction)
+  leaning = direction + toward[0] * first + toward[1] * second
+  leaning / leaning.length()
+}
+
+// Returns the rotation vector of the least turn that takes one direction to another. Both have a
+// length of 1.
+pub fn turn_between(from: Vector, to: Vector) -> Vector {
+  axis = from.cross(to).normalize() else square_directions(from)[0]
+  axis * space.angle_between(from, to)
+}

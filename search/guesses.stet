@@ -1,5 +1,5 @@
 // First guesses at a track, for the solver to improve. Each is exact if the poses are.
-import ../motion/geometry { Pose, Vector, vector }
+import ../motion/geometry { Pose, Vector, square_directions, vector }
 import ../motion/input { Tolerance }
 import ./linear { LeastSquares, max_unknowns, mean, scatter, widest_direction }
 import ./solver { Estimate }
@@ -61,8 +61,7 @@ fn from_angles(
   poses: [Pose],
   tolerance: Tolerance,
 ) -> Estimate<Track> {
-  across = direction.unit_perpendicular() else panic("the direction has a length of 1")
-  var shifts: List<Vector> = [across, direction.cross(across)]
+  var shifts: List<Vector> = copy square_directions(direction)[..]
   if kind == :screw { shifts.push(direction) }
 
   // The unknowns are the start's three coordinates, and then how much there is of each shift.

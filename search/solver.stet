@@ -18,6 +18,9 @@ const last_stage = 14
 // A lower bound is only as exact as the minimum that it came from, so it has to be well over 1.
 const hopeless_bound = 1.001
 
+// How many poses `first_to_fit` takes on at a time.
+const batch_size = 16
+
 // The derivatives of a sample's error, by its coordinates and then by the joint's parameters.
 pub type Slopes = [Twist; max_unknowns]
 
@@ -77,6 +80,51 @@ pub fn refine_stiffly<M: Model>(
   tolerance: Tolerance,
 ) -> Estimate<M>? {
   pull_in(guess, poses, tolerance, 3)
+}
+
+// Returns an estimate that has every error within its tolerance, from the first guess that leads to
+// one. `place` returns coordinates at which a pose fits a model, if there are any.
+//
+// A few poses are enough to rule out most guesses. So this works on a few, and adds the worst of
+// the rest whenever those fit.
+pub fn first_to_fit<M: Model>(
+  guesses: [M],
+  poses: [Pose],
+  tolerance: Tolerance,
+  place: fn(M, Pose) -> Vector,
+) -> Estimate<M>? {
+  count = min(poses.size, batch_size)
+  var chosen = List.filled_by(count, rank => rank * poses.size / count)
+  for guess in guesses {
+    var model = guess
+    loop {
+      few = chosen.map(index => poses[index])
+      start = Estimate { model, coordinates: few.map(pose => place(model, pose)) }
+      partial = refine_stiffly(start, few, tolerance) else break
+      model = partial.model
+      var whole = Estimate { model, coordinates: poses.map(pose => place(model, pose)) }
+      for rank, index in chosen { whole.coordinates[index] = partial.coordinates[rank] }
+
+      // The chosen poses fit, so any strays are new.
+      strays = worst_strays(whole, poses, tolerance)
+      if strays.is_empty() { return whole }
+      chosen.append(strays)
+    }
+  }
+
+  none
+}
+
+// Returns the indexes of up to a batch of the poses that are furthest out of tolerance.
+fn worst_strays<M: Model>(estimate: Estimate<M>, poses: [Pose], tolerance: Tolerance) -> List<Int> {
+  var strays = List<(F64, Int)>()
+  for index, coordinates in estimate.coordinates {
+    error = estimate.model.error(poses[index], coordinates).in_tolerances(tolerance)
+    size = max(error.turn.length(), error.shift.length())
+    if size > allowance { strays.push((size, index)) }
+  }
+
+  strays.sorted_by(stray => stray.0).last_items(batch_size).map(stray => stray.1)
 }
 
 fn pull_in<M: Model>(

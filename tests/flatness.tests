@@ -4,7 +4,7 @@ import hinges { Pose, Tolerance, Vector }
 import ./helpers { x_axis, y_axis, z_axis }
 
 // A plane that's out by less than this fraction of the tolerances may count as fitting.
-const doubt = 1e-4
+const doubt = 1e-6
 
 // The normals that point through a square on a cube's face. The square reaches `across` and `up`
 // either way from its middle.
@@ -12,12 +12,11 @@ data Patch { middle: Vector, across: Vector, up: Vector }
 
 // If this is false, then no plane fits.
 pub fn has_plane(poses: [Pose], tolerance: Tolerance) -> Bool {
-  // The most that each error can change, in tolerances, for each radian that the normal moves.
-  var steepness = 0.0
+  // The most that each error can change for each radian that the normal moves.
+  var reach = 0.0, spin = 0.0
   for pose in poses {
-    turn = pose.turn.times(poses[0].turn.inverse()).to_rotation_vector().length()
-    distance = (pose.at - poses[0].at).length()
-    steepness = max(steepness, max(turn / tolerance.angle, distance / tolerance.distance))
+    reach = max(reach, (pose.at - poses[0].at).length())
+    spin = max(spin, pose.turn.times(poses[0].turn.inverse()).to_rotation_vector().length())
   }
 
   var patches: List<Patch> = [
@@ -27,9 +26,13 @@ pub fn has_plane(poses: [Pose], tolerance: Tolerance) -> Bool {
   ]
 
   while patches.pop() is some(patch) {
-    error = worst_error(patch.middle / patch.middle.length(), poses, tolerance)
-    if error <= 1.0 + doubt { return true }
-    if error - steepness * (patch.across + patch.up).length() > 1.0 { continue }
+    (distance, angle) = worst_errors(patch.middle / patch.middle.length(), poses)
+    if max(distance / tolerance.distance, angle / tolerance.angle) <= 1.0 + doubt { return true }
+
+    size = (patch.across + patch.up).length()
+    if distance - reach * size > tolerance.distance or angle - spin * size > tolerance.angle {
+      continue
+    }
 
     (across, up) = (patch.across / 2.0, patch.up / 2.0)
     for offset in [across + up, across - up, up - across, -across - up] {
@@ -40,8 +43,8 @@ pub fn has_plane(poses: [Pose], tolerance: Tolerance) -> Bool {
   false
 }
 
-// Returns the worst error, in tolerances, of the best plane that has this normal.
-fn worst_error(normal: Vector, poses: [Pose], tolerance: Tolerance) -> F64 {
+// Returns the worst distance and the worst angle of the best plane that has this normal.
+fn worst_errors(normal: Vector, poses: [Pose]) -> (F64, F64) {
   var height = 0.0, radius = 0.0
   in_body = poses.map(pose => pose.turn.inverse().rotate(normal))
   for i in 0..poses.size {
@@ -55,7 +58,7 @@ fn worst_error(normal: Vector, poses: [Pose], tolerance: Tolerance) -> F64 {
     }
   }
 
-  max(height / tolerance.distance, min(radius, 1.0).asin() / tolerance.angle)
+  (height, min(radius, 1.0).asin())
 }
 
 fn radius_around(a: Vector, b: Vector, c: Vector) -> F64 {
