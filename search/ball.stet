@@ -1,6 +1,6 @@
 // The model for a ball joint. A sample's coordinates are a rotation vector that corrects its
 // measured rotation, since on a long arm, a small error in the angle is a large one in distance.
-import ../motion/geometry { Pose, Rotation, Vector, unit_axes, vector }
+import ../motion/geometry { Pose, Rotation, Vector, turn_between, unit_axes, vector }
 import ../motion/input { Tolerance, allowance }
 import ./linear { LeastSquares, max_unknowns }
 import ./solver { Estimate, Model, Slopes }
@@ -14,15 +14,24 @@ const false_tilt = 3.0
 pub type Ball {
   // The center in the base's frame, and the same point in the moving body's.
   pub readonly center: Vector,
-  pivot: Vector,
-  // With corrections, any motion in a plane is within tolerance of a ball that's far enough away.
-  // So they're only allowed if the body is seen to tilt by more than errors could explain.
-  is_tilting: Bool,
+  pub readonly pivot: Vector,
+  // Without corrections, the measured rotations are taken as exact.
+  has_corrections: Bool,
   // How far one unit of the solver's step moves the center or the pivot.
   step_length: F64,
 }
 
+// Returns a ball with corrections. Its steps are long enough to show in the distances even if the
+// body tilts by no more than the angle tolerance.
+pub fn Ball.new(center: Vector, pivot: Vector, tolerance: Tolerance) -> Ball {
+  step_length = tolerance.distance / min(tolerance.angle, 1.0)
+  Ball { center, pivot, has_corrections: true, step_length }
+}
+
 // Returns the ball that best explains the origins, if the measured rotations are taken as exact.
+//
+// With corrections, any motion in a plane is within tolerance of a ball that's far enough away. So
+// this guess only has them if the body is seen to tilt by more than errors could explain.
 pub fn guess_ball(poses: [Pose], tolerance: Tolerance) -> Estimate<Ball> {
   // The unknowns are the center and then the pivot, and the pose should take one to the other.
   var problem = LeastSquares(6)
@@ -45,7 +54,7 @@ pub fn guess_ball(poses: [Pose], tolerance: Tolerance) -> Estimate<Ball> {
   model = Ball {
     center: vector(solution[0], solution[1], solution[2]),
     pivot: vector(solution[3], solution[4], solution[5]),
-    is_tilting: tilt(poses) > false_tilt * tolerance.angle * allowance,
+    has_corrections: tilt(poses) > false_tilt * tolerance.angle * allowance,
     step_length: tolerance.distance,
   }
 
@@ -58,9 +67,17 @@ pub fn Ball.corrected(self, pose: Pose, correction: Vector) -> Pose {
   Pose { turn, at: @center - turn.rotate(@pivot) }
 }
 
+// Returns the correction, of at most the angle tolerance, that brings a pose's origin nearest.
+pub fn Ball.nearest_correction(self, pose: Pose, tolerance: Tolerance) -> Vector {
+  along_arm = pose.turn.rotate(@pivot).normalize() else return Vector.zero()
+  to_center = (@center - pose.at).normalize() else return Vector.zero()
+  turn = turn_between(along_arm, to_center)
+  turn * (tolerance.angle / max(turn.length(), tolerance.angle))
+}
+
 pub Ball is Model {
   fn freedom_count(self) -> Int {
-    if @is_tilting { 3 } else { 0 }
+    if @has_corrections { 3 } else { 0 }
   }
 
   fn parameter_count(self) -> Int { 6 }
@@ -70,7 +87,7 @@ pub Ball is Model {
   }
 
   fn coordinate_slopes(self, pose: Pose, coordinates: Vector, edit slopes: Slopes) {
-    if not @is_tilting { return }
+    if not @has_corrections { return }
     arm = @corrected(pose, coordinates).turn.rotate(@pivot)
     sweep = Sweep(coordinates)
     for axis, unit in unit_axes {

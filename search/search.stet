@@ -3,10 +3,12 @@ import ../joints/fit { Fit, closest, is_measured, measure }
 import ../joints/joint { Kind }
 import ../motion/geometry { Pose }
 import ../motion/input { Tolerance }
-import ./ball { guess_ball }
+import ./ball { Ball, guess_ball }
 import ./describe { describe_ball, describe_track }
 import ./faint { blind_guesses, is_faint, outermost }
+import ./gentle { find_gentle_ball }
 import ./guesses { guesses }
+import ./plane { fits_plane }
 import ./snapping { snapped }
 import ./solver { Estimate, refine, refine_stiffly }
 import ./track { Track, TrackKind }
@@ -79,6 +81,16 @@ fn measure_track(kind: TrackKind, estimate: Estimate<Track>, poses: [Pose]) -> F
 
 fn best_ball(poses: [Pose], tolerance: Tolerance) -> Fit {
   targets = snapped(poses, tolerance)
-  proposal = describe_ball(refine(guess_ball(targets, tolerance), targets, tolerance), targets)
+  first = refine(guess_ball(targets, tolerance), targets, tolerance)
+  fit = measure_ball(first, targets, poses)
+
+  // The wider search would take a table for a distant ball.
+  if fit.is_within(tolerance) or fits_plane(targets, tolerance) { return fit }
+  gentle = find_gentle_ball(first.model, targets, tolerance) else return fit
+  measure_ball(gentle, targets, poses)
+}
+
+fn measure_ball(estimate: Estimate<Ball>, targets: [Pose], poses: [Pose]) -> Fit {
+  proposal = describe_ball(estimate, targets)
   measure(proposal.joint, proposal.positions, poses)
 }

@@ -96,13 +96,13 @@ pub fn first_to_fit<M: Model>(
   count = min(poses.size, batch_size)
   var chosen = List.filled_by(count, rank => rank * poses.size / count)
   for guess in guesses {
-    var model = guess
     loop {
       few = chosen.map(index => poses[index])
-      start = Estimate { model, coordinates: few.map(pose => place(model, pose)) }
-      partial = refine_stiffly(start, few, tolerance) else break
-      model = partial.model
-      var whole = Estimate { model, coordinates: poses.map(pose => place(model, pose)) }
+      start = Estimate { model: guess, coordinates: few.map(pose => place(guess, pose)) }
+
+      // A softer penalty would draw different guesses to the same miss.
+      partial = pull_in(start, few, tolerance, 5) else break
+      var whole = Estimate { ..partial, coordinates: poses.map(pose => place(partial.model, pose)) }
       for rank, index in chosen { whole.coordinates[index] = partial.coordinates[rank] }
 
       // The chosen poses fit, so any strays are new.
@@ -113,6 +113,13 @@ pub fn first_to_fit<M: Model>(
   }
 
   none
+}
+
+// Refines an estimate that fits, which may only have been made to suit a few of the poses. Returns
+// it as it was if the refined one doesn't fit.
+pub fn improve<M: Model>(fitting: Estimate<M>, poses: [Pose], tolerance: Tolerance) -> Estimate<M> {
+  refined = refine(fitting, poses, tolerance)
+  if worst_strays(refined, poses, tolerance).is_empty() { refined } else { fitting }
 }
 
 // Returns the indexes of up to a batch of the poses that are furthest out of tolerance.

@@ -1,12 +1,13 @@
 // Checks that a ball is found however little it tilts, and that motion in a plane isn't taken for
 // one.
 import hinges { Pose, Tolerance, identify }
+import math { tau }
 import random
 import ./flatness { has_plane }
 import ./helpers {
   coarse, is_near, on_still_base, origin, shifted, turned, usual, x_axis, xyz, y_axis, z_axis,
 }
-import ./scenes { pendulum, random_puck }
+import ./scenes { pendulum, random_puck, seen }
 
 fn expect_flagged_ball(poses: [Pose], tolerance: Tolerance, off_center: F64) {
   finding = identify(on_still_base(poses), tolerance)
@@ -46,6 +47,42 @@ test "a table whose angles are coarse has no joint" {
   ]
 
   expect identify(on_still_base(poses), coarse) is :no_joint(_)
+}
+
+test "a weight that swings up to 7 degrees is a flagged ball, in a short recording or a long one" {
+  set_time_limit(120s)
+  (count, recordings) = each((30, 40), (2000, 1))
+  var rng = random.new(1)
+  for _ in 0..recordings {
+    poses = List.filled_by(count, _ => {
+      axis = turned(origin, z_axis, tau * rng.float()).turn.rotate(x_axis)
+      turned(origin, axis, 7.0.to_radians() * rng.float()).times(shifted(-z_axis))
+    })
+
+    expect identify(seen(poses, 0.5, coarse, edit rng), coarse) is :too_slight(fit)
+      and fit.joint.kind() == :ball
+  }
+}
+
+test "a puck has no joint, even if its errors are nearly the tolerances" {
+  set_time_limit(120s)
+  spin = each(0.0, 1.0)
+  var rng = random.new(1)
+  for _ in 0..50 {
+    poses = List.filled_by(20, _ => {
+      place = xyz(rng.normal(), rng.normal(), 0.0) * 0.1
+      shifted(place).times(turned(origin, z_axis, spin * rng.normal()))
+    })
+
+    expect identify(seen(poses, 0.99, coarse, edit rng), coarse) is :no_joint(_)
+  }
+}
+
+test "a table with one bump is a ball just if the bump is too high for a plane" {
+  corners = [x_axis, y_axis, -x_axis, -y_axis].map(corner => shifted(corner * 0.1))
+  expect identify(on_still_base(corners + [shifted(z_axis * 0.002)]), coarse) is :no_joint(_)
+  expect identify(on_still_base(corners + [shifted(z_axis * 0.00201)]), coarse) is :too_slight(fit)
+    and fit.joint.kind() == :ball
 }
 
 test "the slow search finds a puck's plane" (seed: u32) {

@@ -47,26 +47,30 @@ pub fn random_scene(kind: Kind, count: Int, noise: F64, edit rng: random.Rng) ->
 }
 
 // Returns a ball whose arm swings by something like the angle tolerance, and may spin as well. The
-// arm is from a tenth of the distance tolerance to a million of them.
+// arm is from a tenth of the distance tolerance to a million of them, and in some scenes sticks out
+// from the axis of the spin.
 pub fn gentle_ball(count: Int, noise: F64, edit rng: random.Rng) -> Scene {
   tolerance = random_tolerance(edit rng)
   arm = tolerance.distance * between(edit rng, 0.1, 1e6)
   swing = tolerance.angle * between(edit rng, 0.1, 10.0)
   narrowness = between(edit rng, 0.1, 1.0)
   spin = random_spin(tolerance, edit rng)
+  hang = if rng.chance(0.3) { random_direction(edit rng) } else { -z_axis }
+
+  // In some scenes, the errors in the angles aren't random, and all go against the swing.
+  bias = if rng.chance(0.3) { noise * tolerance.angle } else { 0.0 }
   poses = List.filled_by(count, _ => {
     lean = xyz(rng.float() - 0.5, narrowness * (rng.float() - 0.5), 0.0) * (2.0 * swing)
-    Pose { turn: Rotation.from_rotation_vector(lean), at: origin }
+    axis = lean / lean.length()
+    exact = turned(origin, axis, lean.length())
       .times(turned(origin, z_axis, spin * rng.normal()))
-      .times(shifted(z_axis * -arm))
+      .times(shifted(hang * arm))
+    Pose { ..exact, turn: turned(origin, axis, -bias).turn.times(exact.turn) }
   })
 
-  Scene {
-    kind: :ball,
-    direction: z_axis,
-    samples: seen(poses, noise, tolerance, edit rng),
-    tolerance,
-  }
+  random_errors = if bias > 0.0 { Tolerance { ..tolerance, angle: 0.0 } } else { tolerance }
+  samples = seen(poses, noise, random_errors, edit rng)
+  Scene { kind: :ball, direction: z_axis, samples, tolerance }
 }
 
 // Returns a body that slides on a plane, by a few tolerances or by many, and may spin as well.
@@ -92,7 +96,7 @@ fn random_spin(tolerance: Tolerance, edit rng: random.Rng) -> F64 {
 }
 
 // Gives the base and the body frames that are askew, and adds errors as `random_scene` does.
-fn seen(poses: [Pose], noise: F64, tolerance: Tolerance, edit rng: random.Rng) -> List<Sample> {
+pub fn seen(poses: [Pose], noise: F64, tolerance: Tolerance, edit rng: random.Rng) -> List<Sample> {
   frame = random_pose(edit rng)
   mounting = random_pose(edit rng, 0.0)
   is_extreme = rng.chance(0.5)

@@ -65,6 +65,13 @@ test "a ball is found however little it tilts, unless its samples fit a plane" {
   }
 }
 
+// No bowl leads to these balls. Each needs a different one of the wider search's other starts.
+test "a gentle ball is found by moving its center and its pivot" {
+  var rng = random.new(each(28_531, 99_215, 174_438))
+  count = 3 + rng.below(12)
+  expect is_no_worse_than_truth(gentle_ball(count, 0.99, edit rng))
+}
+
 // Least squares leads away from the joint in each of these, since the motion is mostly errors.
 test "a joint is found when its motion is hardly more than its errors" {
   (kind, seed) = each(

@@ -4,7 +4,7 @@ import hinges {
 }
 import random
 import ./helpers { carried_around, coarse, is_near, is_same_pose, on_still_base, origin, usual }
-import ./scenes { pendulum, random_scene, round_samples }
+import ./scenes { gentle_ball, pendulum, random_scene, round_samples }
 
 const limit = 1e-7
 
@@ -81,6 +81,16 @@ test "a pendulum is the same flagged ball wherever the pair is carried" (seed: u
   samples = on_still_base(pendulum(1.0, 0.1, 0.02))
   expect identify(samples, coarse) is :too_slight(_)
   expect_unchanged_when_carried(samples, coarse, edit rng)
+}
+
+test "a gentle ball is the same wherever the pair is carried" {
+  set_time_limit(120s)
+  var rng = random.new(1)
+  for _ in 0..300 {
+    count = 3 + rng.below(12)
+    scene = gentle_ball(count, [0.5, 0.99][rng.below(2)], edit rng)
+    expect_unchanged_when_carried(scene.samples, scene.tolerance, edit rng)
+  }
 }
 
 test "rounding doesn't break ties, or tip a value that's on a limit" {

@@ -1,0 +1,33 @@
+import random
+import ../tests/helpers { coarse, is_near, origin, random_direction, z_axis }
+import ../tests/scenes { pendulum }
+import ./bowl { guess_bowls }
+import ./linear { max_unknowns }
+
+const poses = pendulum(2.0, 0.1, 0.0)
+
+fn hanging() -> Swing {
+  swing_in(guess_bowls(:curved, poses, coarse)[0], poses, coarse) else panic("it has an arm")
+}
+
+fn step_of(parameter: Int, size: F64) -> List<F64> {
+  List.filled_by(6, index => if index == parameter { size } else { 0.0 })
+}
+
+test "the slopes match finite differences" (seed: u32) {
+  var rng = random.new(seed), slopes = [Twist {}; max_unknowns]
+  swing = hanging().stepped(List.filled_by(6, _ => 0.1 * rng.normal()))
+  correction = random_direction(edit rng) * 0.05
+  swing.parameter_slopes(poses[1], correction, edit slopes)
+  for parameter in 0..6 {
+    ahead = swing.stepped(step_of(parameter, 1e-6)).error(poses[1], correction)
+    behind = swing.stepped(step_of(parameter, -1e-6)).error(poses[1], correction)
+    expect ((ahead - behind) / 2e-6 - slopes[3 + parameter]).length() < 1e-7
+  }
+}
+
+test "a bowl bends through flat to the other side, and never stops exactly there" {
+  expect is_near(hanging().ball().center, origin, 1e-4)
+  expect is_near(hanging().stepped(step_of(5, 2.0)).ball().center, z_axis * -4.0, 1e-4)
+  expect hanging().stepped(step_of(5, 1.0)).ball().center.is_finite()
+}
