@@ -6,6 +6,10 @@ import ./bowl { guess_bowls }
 import ./solver { Model, Slopes, first_to_fit }
 import ./twist { Twist }
 
+// Rounded measurements put many of a table's errors exactly on a tolerance, and the solver can then
+// stall a few millionths short. Without this much room, that table would be taken for a ball.
+const leeway = 1.00001
+
 // The nearest pose in a plane is known outright, so the samples need no coordinates.
 type Plane {
   point: Vector,
@@ -25,7 +29,8 @@ pub fn fits_plane(poses: [Pose], tolerance: Tolerance) -> Bool {
     step_length: tolerance.distance,
   })
 
-  first_to_fit(planes, poses, tolerance, (_, _) => Vector.zero()) is not none
+  limits = Tolerance { distance: tolerance.distance * leeway, angle: tolerance.angle * leeway }
+  first_to_fit(planes, poses, limits, (_, _) => Vector.zero()) is not none
 }
 
 Plane is Model {

@@ -1,6 +1,8 @@
 import random
 import ../tests/flatness { has_plane }
-import ../tests/helpers { origin, shifted, turned, usual, x_axis, xyz, y_axis, z_axis }
+import ../tests/helpers {
+  origin, random_direction, shifted, turned, usual, x_axis, xyz, y_axis, z_axis,
+}
 import ../tests/scenes { random_puck }
 
 fn agrees_with_slow_search(seed: Int, noise: F64) -> Bool {
@@ -36,6 +38,22 @@ test "one pose may tilt up to exactly two tolerances from the others" {
   corners = [x_axis, y_axis, -x_axis, -y_axis].map(shifted)
   expect fits_plane(corners + [turned(origin, x_axis, each(0.019, 0.02))], usual)
   expect not fits_plane(corners + [turned(origin, x_axis, 0.02001)], usual)
+}
+
+test "a table fits when its heights are rounded to the tolerance" {
+  set_time_limit(120s)
+  var rng = random.new(1)
+  for _ in 0..600 {
+    spin = F64(rng.below(2))
+    poses = List.filled_by(4 + rng.below(12), _ => {
+      place = xyz(F64(rng.between(-3, 3)), F64(rng.between(-3, 3)), 0.001 * F64(rng.between(-1, 1)))
+      shifted(place)
+        .times(turned(origin, random_direction(edit rng), 0.005))
+        .times(turned(origin, z_axis, spin * rng.normal()))
+    })
+
+    expect fits_plane(poses, usual)
+  }
 }
 
 expect not fits_plane(table_with(turned(origin, x_axis, 180.0.to_radians())), usual)
