@@ -33,6 +33,12 @@ test "a pendulum with no errors has its exact center" {
   expect_flagged_ball(pendulum(1.0, 0.1, 0.0), coarse, 1e-6)
 }
 
+test "a pendulum of any size has a joint, unless it fits a plane" {
+  error = each(0.1, 0.5, 0.99, -0.99) * coarse.angle
+  poses = pendulum(each(0.001, 0.05, 1.0, 30.0, 1000.0), each(0.003, 0.02, 0.06, 0.1, 0.3), error)
+  expect identify(on_still_base(poses), coarse) is not :no_joint(_) or has_plane(poses, coarse)
+}
+
 test "a pendulum whose arm stretches has no joint" {
   poses = pendulum(1.0, 0.1, 0.02) + [shifted(z_axis * -1.01)]
   expect identify(on_still_base(poses), coarse) is :no_joint(_)
