@@ -22,5 +22,5 @@ None.
 - Turning counts as at most half a turn when it's compared with ten tolerances, so with an angle tolerance over 18 degrees, every hinge, screw and ball is flagged.
 - A joint is the least-squares one, with errors measured in tolerances, if that fits. Otherwise it's shifted until the stray samples fit too.
 - The nearest miss is the simplest joint whose worst residual is at most twice that of the best. It isn't a joint, so rule 4 isn't promised for it.
-- A quaternion may have either sign and needn't have a length of 1.
+- A quaternion may have either sign and any length, as long as its parts are finite and not all zero.
 - Input is refused where an F64 can't support an answer: a coordinate or a tolerance over 1e60, a distance tolerance under 1e-60 or under 1e-14 of a coordinate, or an angle tolerance under 1e-14.

@@ -1,7 +1,8 @@
 // What callers pass in, and the checks that it goes through.
 import ./geometry { Pose, Rotation }
 
-// Lengths are squared and divided by one another, which stays within an F64's range up to here.
+// Lengths are squared and divided by one another, which stays within an F64's range between these.
+const smallest_length = 1e-60
 const largest_length = 1e60
 
 // An F64 can't be trusted with less than this fraction of a value, after a few operations on it.
@@ -31,7 +32,7 @@ InputError is Shown {
       :no_samples => "there are no samples"
       :bad_tolerance => "tolerances must be from 1e-60 (1e-14 for the angle) to 1e60"
       :bad_position(index) => "sample {index} has a coordinate that isn't from -1e60 to 1e60"
-      :bad_rotation(index) => "sample {index} has a quaternion that can't be normalized"
+      :bad_rotation(index) => "sample {index} has a quaternion that's zero or isn't finite"
       :too_far_for_tolerance(index) =>
         "sample {index} is so far from the origin that rounding exceeds the distance tolerance"
     }
@@ -65,16 +66,24 @@ pub fn relative_poses(samples: [Sample], tolerance: Tolerance) -> List<Pose> fai
 }
 
 fn Tolerance.is_valid(self) -> Bool {
-  1.0 / largest_length <= @distance <= largest_length and rounding <= @angle <= largest_length
+  smallest_length <= @distance <= largest_length and rounding <= @angle <= largest_length
 }
 
-// A quaternion means the same rotation at any length, so it's normalized and not refused.
 fn checked_pose(pose: Pose, index: Int, tolerance: Tolerance) -> Pose fails InputError {
   size = pose.at.max_abs_component()
   if not pose.at.is_finite() or size > largest_length { fail :bad_position(index) }
-  turn = pose.turn.normalize() else fail :bad_rotation(index)
+  turn = normalized(pose.turn) else fail :bad_rotation(index)
 
   // Rounding would decide which joints fit.
   if size * rounding > tolerance.distance { fail :too_far_for_tolerance(index) }
   Pose { turn, at: pose.at }
+}
+
+// A quaternion means the same rotation at any length, so it's normalized and not refused. It's
+// scaled first, since the squares of its parts could overflow, or be too small to keep their
+// digits.
+fn normalized(turn: Rotation) -> Rotation? {
+  [x, y, z, w] = turn.parts
+  largest = max(max(x.abs(), y.abs()), max(z.abs(), w.abs()))
+  Rotation { parts: [x / largest, y / largest, z / largest, w / largest] }.normalize()
 }

@@ -21,7 +21,8 @@ test "a relative pose doesn't depend on where the pair is" (seed: u32) {
 }
 
 test "a quaternion may have any length and either sign" {
-  pose = Pose { turn: Rotation { parts: [0.0, 0.0, each(-3.0, 0.2), 0.0] }, at: xyz(1.0, 0.0, 0.0) }
+  length = each(-3.0, 0.2, 1e-160, -3e-162, 5e-324, 1e200, F64.max_value())
+  pose = Pose { turn: Rotation { parts: [0.0, 0.0, length, 0.0] }, at: xyz(1.0, 0.0, 0.0) }
   half_turn = Pose { ..pose, turn: Rotation { parts: [0.0, 0.0, 1.0, 0.0] } }
   expect is_same_pose(relative_poses(ending_with(pose, each(true, false)), usual)[1], half_turn)
 }
@@ -32,6 +33,20 @@ test "a tolerance has to be a positive number" {
   bad = each(0.0, -1.0, 1e-70, 1e70, F64.nan(), F64.infinity())
   expect relative_poses([at_rest], Tolerance { ..usual, distance: bad }) fails :bad_tolerance
   expect relative_poses([at_rest], Tolerance { ..usual, angle: bad }) fails :bad_tolerance
+}
+
+test "a tolerance is accepted up to its limits, and no further" {
+  tolerance = Tolerance { distance: each(1e-60, 1e60), angle: each(1e-14, 1e60) }
+  expect relative_poses([at_rest], tolerance) succeeds
+  expect relative_poses([at_rest], Tolerance {
+    ..tolerance,
+    distance: each(0.99e-60, 1.01e60),
+  }) fails :bad_tolerance
+
+  expect relative_poses([at_rest], Tolerance {
+    ..tolerance,
+    angle: each(0.99e-14, 1.01e60),
+  }) fails :bad_tolerance
 }
 
 test "a bad position is refused, with its sample's index" {
