@@ -11,6 +11,7 @@ import ./joints/joint
 import ./motion/geometry
 import ./motion/input
 import ./motion/screw_form
+import ./motion/valid { has_fault, is_valid_input, is_valid_pose, is_valid_tolerance }
 
 pub type Vector = geometry.Vector
 pub type Rotation = geometry.Rotation
@@ -33,6 +34,8 @@ pub type Finding = choice.Finding
 // Finds the first joint that explains every sample within the tolerances, in the order fixed,
 // sliding, hinged, screw, ball. The first sample is at position zero.
 pub fn identify(samples: [Sample], tolerance: Tolerance) -> Finding fails InputError {
+  claim succeeds == is_valid_input(samples, tolerance)
+  claim if fails error { has_fault(samples, tolerance, error) }
   claim if succeeds { result.fit().placements.size == samples.size }
   claim if succeeds {
     fit.is_measured(result.fit(), input.relative_poses(samples, tolerance))
@@ -51,6 +54,8 @@ pub fn identify(samples: [Sample], tolerance: Tolerance) -> Finding fails InputE
 
 // Returns the screw form of one rigid motion. It fails as a single sample would.
 pub fn to_screw(motion: Pose, tolerance: Tolerance) -> ScrewForm fails InputError {
+  claim succeeds == (is_valid_tolerance(tolerance) and is_valid_pose(motion, tolerance))
+
   checked = input.relative_poses([Sample { base: Pose.identity(), moving: motion }], tolerance)
   screw_form.screw_form(checked[0], tolerance)
 }
@@ -58,6 +63,8 @@ pub fn to_screw(motion: Pose, tolerance: Tolerance) -> ScrewForm fails InputErro
 // Returns a screw for each sample, which takes the moving body there from where it was in the
 // first sample. The first screw is therefore no motion at all.
 pub fn to_screws(samples: [Sample], tolerance: Tolerance) -> List<ScrewForm> fails InputError {
+  claim succeeds == is_valid_input(samples, tolerance)
+  claim if fails error { has_fault(samples, tolerance, error) }
   claim if succeeds { result.size == samples.size }
 
   poses = input.relative_poses(samples, tolerance)

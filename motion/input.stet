@@ -1,5 +1,6 @@
 // What callers pass in, and the checks that it goes through.
 import ./geometry { Pose, Rotation }
+import ./valid { has_fault, is_rotation, is_valid_input, is_valid_pose, is_valid_tolerance }
 
 // Lengths are squared and divided by one another, which stays within an F64's range between these.
 const smallest_length = 1e-60
@@ -48,6 +49,9 @@ pub fn relative_poses(samples: [Sample], tolerance: Tolerance) -> List<Pose> fai
     every sample in samples { sample.base.at.is_finite() and sample.moving.at.is_finite() }
   }
 
+  claim succeeds == is_valid_input(samples, tolerance)
+  claim if fails error { has_fault(samples, tolerance, error) }
+
   if not tolerance.is_valid() { fail :bad_tolerance }
   if samples.is_empty() { fail :no_samples }
 
@@ -70,6 +74,8 @@ fn Tolerance.is_valid(self) -> Bool {
 }
 
 fn checked_pose(pose: Pose, index: Int, tolerance: Tolerance) -> Pose fails InputError {
+  claim if is_valid_tolerance(tolerance) { succeeds == is_valid_pose(pose, tolerance) }
+
   size = pose.at.max_abs_component()
   if not pose.at.is_finite() or size > largest_length { fail :bad_position(index) }
   turn = normalized(pose.turn) else fail :bad_rotation(index)
@@ -83,7 +89,15 @@ fn checked_pose(pose: Pose, index: Int, tolerance: Tolerance) -> Pose fails Inpu
 // scaled first, since the squares of its parts could overflow, or be too small to keep their
 // digits.
 fn normalized(turn: Rotation) -> Rotation? {
+  claim (result is not none) == is_rotation(turn)
+  tested claim if result is some(unit) {
+    [x, y, z, w] = unit.parts
+    (x * x + y * y + z * z + w * w - 1.0).abs() <= 1e-15
+  }
+
   [x, y, z, w] = turn.parts
   largest = max(max(x.abs(), y.abs()), max(z.abs(), w.abs()))
-  Rotation { parts: [x / largest, y / largest, z / largest, w / largest] }.normalize()
+  if largest == 0.0 or not largest.is_finite() { return none }
+  scaled = Rotation { parts: [x / largest, y / largest, z / largest, w / largest] }
+  scaled.normalize() else panic("its largest part is 1 or -1")
 }
