@@ -1,7 +1,7 @@
 # Notes
 
 ## Open questions
-None.
+- How much counts as rounding in rule 4, far from the origin? At 5 million units, an F64 moves a place by a millionth of a 0.001 tolerance. If several joints are equally good, or one fits exactly on a tolerance, that can decide which is given. Round numbers are protected, and other places aren't (README.md has the counts). Such input is answered for now, and not refused.
 
 ## Rules that must always hold
 1. A joint that I'm given explains every one of my samples, within both of my tolerances.

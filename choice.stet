@@ -24,21 +24,21 @@ pub spec fn Finding.fit(self) -> Fit {
   }
 }
 
-// Takes at least one pose.
-pub fn choose(poses: [Pose], tolerance: Tolerance) -> Finding {
+// Takes at least one pose. The targets are the same poses, snapped for the searches to aim at.
+pub fn choose(targets: [Pose], poses: [Pose], tolerance: Tolerance) -> Finding {
   claim is_measured(result.fit(), poses)
   claim (result is :no_joint(_)) == not result.fit().is_within(tolerance)
 
   // Every kind that was passed over had been searched for, and hadn't fit.
   claim every kind: Kind {
     if result is :no_joint(_) or Int(kind) < Int(result.fit().joint.kind()) {
-      not best_fit(kind, poses, tolerance).is_within(tolerance)
+      not best_fit(kind, targets, poses, tolerance).is_within(tolerance)
     }
   }
 
   var misses = List<Fit>()
   for kind in Kind.all {
-    fit = best_fit(kind, poses, tolerance)
+    fit = best_fit(kind, targets, poses, tolerance)
     if fit.is_within(tolerance) {
       return if is_clear(fit, poses, tolerance) { :found(fit) } else { :too_slight(fit) }
     }

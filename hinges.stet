@@ -12,6 +12,7 @@ import ./motion/geometry
 import ./motion/input
 import ./motion/screw_form
 import ./motion/valid { has_fault, is_valid_input, is_valid_pose, is_valid_tolerance }
+import ./search/snapping { snapped }
 
 pub type Vector = geometry.Vector
 pub type Rotation = geometry.Rotation
@@ -49,7 +50,8 @@ pub fn identify(samples: [Sample], tolerance: Tolerance) -> Finding fails InputE
     }
   }
 
-  choice.choose(input.relative_poses(samples, tolerance), tolerance)
+  poses = input.relative_poses(samples, tolerance)
+  choice.choose(snapped(poses, input.blur(samples), tolerance), poses, tolerance)
 }
 
 // Returns the screw form of one rigid motion. It fails as a single sample would.

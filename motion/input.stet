@@ -41,7 +41,7 @@ InputError is Shown {
 }
 
 // Checks the input, and returns the moving body's pose in the base's frame for each sample.
-// Nothing later sees the samples themselves, so nothing depends on what the bodies did together.
+// Later steps see only these and `blur`, so they don't depend on what the bodies did together.
 pub fn relative_poses(samples: [Sample], tolerance: Tolerance) -> List<Pose> fails InputError {
   claim if succeeds { result.size == samples.size and result.size > 0 }
   claim if succeeds { tolerance.distance > 0.0 and tolerance.angle > 0.0 }
@@ -67,6 +67,17 @@ pub fn relative_poses(samples: [Sample], tolerance: Tolerance) -> List<Pose> fai
   }
 
   poses
+}
+
+// Returns how far the rounding of the samples' places may have moved a relative pose's coordinate.
+// That's a unit in the last place along each axis, and the base's rotation can add those together.
+pub fn blur(samples: [Sample]) -> F64 {
+  var size = 0.0
+  for sample in samples {
+    size = max(size, max(sample.base.at.max_abs_component(), sample.moving.at.max_abs_component()))
+  }
+
+  2.0 * F64.epsilon() * size
 }
 
 fn Tolerance.is_valid(self) -> Bool {

@@ -9,7 +9,6 @@ import ./faint { blind_guesses, is_faint, outermost }
 import ./gentle { find_gentle_ball }
 import ./guesses { guesses }
 import ./plane { fits_plane }
-import ./snapping { snapped }
 import ./solver { Estimate, refine, refine_stiffly }
 import ./track { Track, TrackKind }
 
@@ -17,22 +16,22 @@ const screening_count = 150
 
 // Returns a joint of this kind that's within the tolerances if it finds one, and otherwise the
 // closest that it came. Takes at least one pose.
-pub fn best_fit(kind: Kind, poses: [Pose], tolerance: Tolerance) -> Fit {
+//
+// It aims at the targets, which are the snapped poses, and measures against the poses themselves.
+pub fn best_fit(kind: Kind, targets: [Pose], poses: [Pose], tolerance: Tolerance) -> Fit {
   claim is_measured(result, poses) and result.joint.kind() == kind
 
   match kind {
-    :fixed => best_track(:fixed, poses, tolerance)
-    :sliding => best_track(:sliding, poses, tolerance)
-    :hinged => best_track(:hinged, poses, tolerance)
-    :screw => best_track(:screw, poses, tolerance)
-    :ball => best_ball(poses, tolerance)
+    :fixed => best_track(:fixed, targets, poses, tolerance)
+    :sliding => best_track(:sliding, targets, poses, tolerance)
+    :hinged => best_track(:hinged, targets, poses, tolerance)
+    :screw => best_track(:screw, targets, poses, tolerance)
+    :ball => best_ball(targets, poses, tolerance)
   }
 }
 
-fn best_track(kind: TrackKind, poses: [Pose], tolerance: Tolerance) -> Fit {
+fn best_track(kind: TrackKind, targets: [Pose], poses: [Pose], tolerance: Tolerance) -> Fit {
   claim is_measured(result, poses) and result.joint.kind() == kind.joint
-
-  targets = snapped(poses, tolerance)
 
   // The solver is slow to converge on errors. If the outermost poses don't fit, nor do all of
   // them, and an unrefined guess is as good a miss as any.
@@ -47,7 +46,6 @@ fn best_track(kind: TrackKind, poses: [Pose], tolerance: Tolerance) -> Fit {
   search_tracks(kind, targets, poses, tolerance)
 }
 
-// Aims at the targets, which are the snapped poses, and measures against the poses themselves.
 fn search_tracks(kind: TrackKind, targets: [Pose], poses: [Pose], tolerance: Tolerance) -> Fit {
   claim is_measured(result, poses) and result.joint.kind() == kind.joint
 
@@ -79,8 +77,7 @@ fn measure_track(kind: TrackKind, estimate: Estimate<Track>, poses: [Pose]) -> F
   measure(proposal.joint, proposal.positions, poses)
 }
 
-fn best_ball(poses: [Pose], tolerance: Tolerance) -> Fit {
-  targets = snapped(poses, tolerance)
+fn best_ball(targets: [Pose], poses: [Pose], tolerance: Tolerance) -> Fit {
   first = refine(guess_ball(targets, tolerance), targets, tolerance)
   fit = measure_ball(first, targets, poses)
 

@@ -4,10 +4,20 @@
 // joints are equally good, as they often are for symmetric samples, those bits would choose among
 // them. So a search sees the poses on a grid that's much coarser than rounding and much finer than
 // the tolerances. The grid is decimal, which puts round numbers in the middle of their cells.
+//
+// Far from the origin, as in map coordinates, rounding is coarser than that grid. So a coordinate
+// that only rounding could have moved off a round number is first put back on it.
 import ../motion/geometry { Pose, real_part, tie_breaker, vector_part }
 import ../motion/input { Tolerance }
 
-pub fn snapped(poses: [Pose], tolerance: Tolerance) -> List<Pose> {
+// The furthest that a coordinate is put back, in tolerances. A search that aimed further from the
+// poses could miss a joint that fits them.
+const longest_reach = 1e-5
+
+// `blur` is how far rounding may have moved the poses' coordinates.
+pub fn snapped(poses: [Pose], blur: F64, tolerance: Tolerance) -> List<Pose> {
+  reach = min(blur, longest_reach * tolerance.distance)
+  round_numbers_per_length = power_of_ten_near(100.0 / tolerance.distance)
   cells_per_length = power_of_ten_near(1e8 / tolerance.distance)
   cells_per_part = power_of_ten_near(1e9 / min(tolerance.angle, 1.0))
   poses.map(pose => {
@@ -18,7 +28,10 @@ pub fn snapped(poses: [Pose], tolerance: Tolerance) -> List<Pose> {
     for edit part in turn.parts { part = snap(sign * part, cells_per_part) }
     Pose {
       turn: turn.normalize() else panic("its length is nearly 1"),
-      at: pose.at.map(coordinate => snap(coordinate, cells_per_length)),
+      at: pose.at.map(coordinate => {
+        round = snap(coordinate, round_numbers_per_length)
+        snap(if round.is_near(coordinate, reach) { round } else { coordinate }, cells_per_length)
+      }),
     }
   })
 }

@@ -46,6 +46,15 @@ pub fn carried_around(samples: [Sample], edit rng: random.Rng) -> List<Sample> {
   })
 }
 
+// Like `carried_around`, but to places that are 5 million units away, as map coordinates are. An
+// F64 holds those to about 1e-9.
+pub fn carried_far(samples: [Sample], edit rng: random.Rng) -> List<Sample> {
+  samples.map(sample => {
+    motion = Pose { turn: random_pose(edit rng).turn, at: random_direction(edit rng) * 5e6 }
+    Sample { base: motion.times(sample.base), moving: motion.times(sample.moving) }
+  })
+}
+
 pub fn is_near(a: Vector, b: Vector, limit: F64 = 1e-9) -> Bool { (a - b).length() <= limit }
 
 pub fn is_same_pose(a: Pose, b: Pose, limit: F64 = 1e-9) -> Bool {

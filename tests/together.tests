@@ -1,32 +1,42 @@
 // Checks that moving both bodies together changes nothing.
 import hinges {
   Finding, Fit, Geometry, Kind, Line, Pose, Position, Sample, Tolerance, Vector, identify,
+  to_screws,
 }
 import random
-import ./helpers { carried_around, coarse, is_near, is_same_pose, on_still_base, origin, usual }
-import ./scenes { gentle_ball, pendulum, random_scene, round_samples }
+import ./helpers {
+  carried_around, carried_far, coarse, is_near, is_same_pose, on_still_base, origin, usual,
+}
+import ./scenes { Scene, gentle_ball, pendulum, random_scene, round_samples }
 
-const limit = 1e-7
+// How much two answers may differ by rounding.
+const near_limit = 1e-7
+
+// Map coordinates are rounded a million times as coarsely, and slight motion magnifies that.
+const far_limit = 1e-4
 
 // Rounding is relative, and the axis of a slight turn can be far away.
-fn is_same_point(a: Vector, b: Vector) -> Bool { is_near(a, b, limit * (1.0 + a.length())) }
-
-fn is_same_line(a: Line, b: Line) -> Bool {
-  is_same_point(a.point, b.point) and is_near(a.direction, b.direction, limit)
+fn is_same_point(a: Vector, b: Vector, limit: F64) -> Bool {
+  is_near(a, b, limit * (1.0 + a.length()))
 }
 
-fn is_same_geometry(a: Geometry, b: Geometry) -> Bool {
+fn is_same_line(a: Line, b: Line, limit: F64) -> Bool {
+  is_same_point(a.point, b.point, limit) and is_near(a.direction, b.direction, limit)
+}
+
+fn is_same_geometry(a: Geometry, b: Geometry, limit: F64) -> Bool {
   match (a, b) {
     (:fixed, :fixed) => true
-    (:sliding(one), :sliding(other)) | (:ball(one), :ball(other)) => is_same_point(one, other)
-    (:hinged(one), :hinged(other)) => is_same_line(one, other)
+    (:sliding(one), :sliding(other)) | (:ball(one), :ball(other)) =>
+      is_same_point(one, other, limit)
+    (:hinged(one), :hinged(other)) => is_same_line(one, other, limit)
     (:screw(one, pitch), :screw(other, other_pitch)) =>
-      is_same_line(one, other) and pitch.is_near(other_pitch, limit * (1.0 + pitch.abs()))
+      is_same_line(one, other, limit) and pitch.is_near(other_pitch, limit * (1.0 + pitch.abs()))
     else => false
   }
 }
 
-fn is_same_position(a: Position, b: Position) -> Bool {
+fn is_same_position(a: Position, b: Position, limit: F64) -> Bool {
   match (a, b) {
     (:still, :still) => true
     (:distance(one), :distance(other)) | (:angle(one), :angle(other)) => one.is_near(other, limit)
@@ -36,22 +46,22 @@ fn is_same_position(a: Position, b: Position) -> Bool {
   }
 }
 
-fn expect_same_fit(a: Fit, b: Fit) {
-  expect is_same_geometry(a.joint.geometry, b.joint.geometry)
+fn expect_same_fit(a: Fit, b: Fit, limit: F64) {
+  expect is_same_geometry(a.joint.geometry, b.joint.geometry, limit)
   expect is_same_pose(a.joint.home, b.joint.home, limit)
   expect a.placements.size == b.placements.size
   for index, placement in a.placements {
     other = b.placements[index]
-    expect is_same_position(placement.position, other.position)
+    expect is_same_position(placement.position, other.position, limit)
     expect placement.residual.distance.is_near(other.residual.distance, limit)
     expect placement.residual.angle.is_near(other.residual.angle, limit)
   }
 }
 
-fn expect_same_finding(a: Finding, b: Finding) {
+fn expect_same_finding(a: Finding, b: Finding, limit: F64) {
   match (a, b) {
     (:found(one), :found(other)) | (:too_slight(one), :too_slight(other)) =>
-      expect_same_fit(one, other)
+      expect_same_fit(one, other, limit)
     else => expect a is :no_joint(_) and b is :no_joint(_)
   }
 }
@@ -65,7 +75,7 @@ fn expect_unchanged_when_carried(samples: [Sample], tolerance: Tolerance, edit r
     }
   }
 
-  expect_same_finding(identify(samples, tolerance), identify(carried, tolerance))
+  expect_same_finding(identify(samples, tolerance), identify(carried, tolerance), near_limit)
 }
 
 test "a measured joint is the same wherever the pair is carried" (kind: Kind, seed: u32) {
@@ -98,5 +108,52 @@ test "rounding doesn't break ties, or tip a value that's on a limit" {
   var rng = random.new(1)
   for _ in 0..1000 {
     expect_unchanged_when_carried(round_samples(edit rng), usual, edit rng)
+  }
+}
+
+test "a measured joint is the same in map coordinates" {
+  set_time_limit(120s)
+  kind = each(Kind.all)
+  noise = each(0.0, 0.5, 0.99)
+  var rng = random.new(1)
+  for _ in 0..30 {
+    Scene { samples, tolerance, .. } = random_scene(kind, 2 + rng.below(12), noise, edit rng)
+    far = carried_far(samples, edit rng)
+    expect_same_finding(identify(samples, tolerance), identify(far, tolerance), far_limit)
+  }
+}
+
+fn verdict(finding: Finding) -> (Kind, Bool)? {
+  :found(fit) | :too_slight(fit) = finding else return none
+  (fit.joint.kind(), finding is :too_slight(_))
+}
+
+fn is_in_whole_millimeters(place: Vector) -> Bool {
+  is_near(place, place.map(coordinate => coordinate.round_to(3)), 1e-15)
+}
+
+// Ties among other places can still tip the geometry this far out (NOTES.md).
+test "map coordinates don't change a drawing's kind or flag, or break ties among round places" {
+  set_time_limit(120s)
+  var rng = random.new(1)
+  for _ in 0..1000 {
+    samples = round_samples(edit rng)
+    (near, far) = (identify(samples, usual), identify(carried_far(samples, edit rng), usual))
+    expect verdict(near) == verdict(far)
+    if samples.all(sample => is_in_whole_millimeters(sample.moving.at)) {
+      expect_same_finding(near, far, near_limit)
+    }
+  }
+}
+
+test "a drawing's screws are the same in map coordinates" (seed: u32) {
+  var rng = random.new(seed)
+  samples = round_samples(edit rng)
+  far = to_screws(carried_far(samples, edit rng), usual)
+  for index, form in to_screws(samples, usual) {
+    (one, other) = (form.even_if_slight(), far[index].even_if_slight())
+    expect is_same_pose(one.motion(), other.motion(), near_limit)
+    expect (form is :clear(_)) == (far[index] is :clear(_))
+    if form is :clear(_) { expect is_same_line(one.axis, other.axis, far_limit) }
   }
 }
