@@ -51,6 +51,9 @@ pub fn relative_poses(samples: [Sample], tolerance: Tolerance) -> List<Pose> fai
 
   claim succeeds == is_valid_input(samples, tolerance)
   claim if fails error { has_fault(samples, tolerance, error) }
+  claim if succeeds {
+    every index, sample in samples { is_relative(result[index], sample) }
+  }
 
   if not tolerance.is_valid() { fail :bad_tolerance }
   if samples.is_empty() { fail :no_samples }
@@ -59,14 +62,42 @@ pub fn relative_poses(samples: [Sample], tolerance: Tolerance) -> List<Pose> fai
   for index, sample in samples {
     base = checked_pose(sample.base, index, tolerance)
     moving = checked_pose(sample.moving, index, tolerance)
-    into_base = base.turn.inverse()
-    poses.push(Pose {
-      turn: into_base.times(moving.turn),
-      at: into_base.rotate(moving.at - base.at),
-    })
+    poses.push(relative_pose(base, moving))
   }
 
   poses
+}
+
+// The places are subtracted before they're rotated. That loses nothing when the bodies are near
+// each other, however far they are from the origin.
+fn relative_pose(base: Pose, moving: Pose) -> Pose {
+  into_base = base.turn.inverse()
+  Pose { turn: into_base.times(moving.turn), at: into_base.rotate(moving.at - base.at) }
+}
+
+pub spec fn is_relative(pose: Pose, sample: Sample) -> Bool {
+  normalized(sample.base.turn) is some(base)
+    and normalized(sample.moving.turn) is some(moving)
+    and identical(
+      pose,
+      relative_pose(Pose { ..sample.base, turn: base }, Pose { ..sample.moving, turn: moving }),
+    )
+}
+
+// Shifting both bodies changes no relative pose by a single bit, if the gap between them is kept.
+pub proof fn only_the_gap_counts(here: [Sample], there: [Sample], tolerance: Tolerance) {
+  require here.size == there.size
+  require every index, sample in here {
+    other = there[index]
+    identical(sample.base.turn, other.base.turn)
+      and identical(sample.moving.turn, other.moving.turn)
+      and identical(sample.moving.at - sample.base.at, other.moving.at - other.base.at)
+  }
+
+  claim if relative_poses(here, tolerance) returns a
+      and relative_poses(there, tolerance) returns b {
+    every index, pose in a { identical(pose, b[index]) }
+  }
 }
 
 // Returns how far the rounding of the samples' places may have moved a relative pose's coordinate.

@@ -1,6 +1,6 @@
 import random
 import ../tests/helpers {
-  carried_around, is_same_pose, on_still_base, random_pose, shifted, usual, xyz,
+  carried_around, is_near, is_same_pose, on_still_base, random_pose, shifted, usual, xyz,
 }
 
 const at_rest = Sample { base: Pose.identity(), moving: Pose.identity() }
@@ -18,6 +18,14 @@ test "a relative pose doesn't depend on where the pair is" (seed: u32) {
   pose = random_pose(edit rng)
   samples = carried_around(on_still_base([pose]), edit rng)
   expect is_same_pose(relative_poses(samples, usual)[0], pose, 1e-13)
+}
+
+test "map coordinates lose none of a relative pose's digits" (seed: u32) {
+  var rng = random.new(seed)
+  base = Pose { turn: random_pose(edit rng).turn, at: xyz(500_000.0, 5_400_000.0, 300.0) }
+  moving = Pose { turn: random_pose(edit rng).turn, at: base.at + xyz(0.5, -0.25, 1.0) }
+  pose = relative_poses([Sample { base, moving }], usual)[0]
+  expect is_near(base.turn.rotate(pose.at), xyz(0.5, -0.25, 1.0), 1e-14)
 }
 
 test "a quaternion may have any length and either sign" {
