@@ -19,6 +19,7 @@
 - An axis is given by its point that's nearest to the base's origin. A pure slide's screw has its axis through that origin.
 - A hinge's angle counts whole turns, by taking the shorter way from each sample to the next.
 - A screw form's turn is from 0 to pi, and is flagged if it's less than ten angle tolerances. With no turn at all, it's flagged if its slide is less than ten distance tolerances. So a slide that was measured with errors has a flagged screw form, since the errors decide its axis. `identify` is the call for that.
+- A ball's tilt is measured from the first sample. Its main axis is either the one that the samples turn about on average, or that of the largest turn, whichever gives less tilt.
 - Turning counts as at most half a turn when it's compared with ten tolerances, so with an angle tolerance over 18 degrees, every hinge, screw and ball is flagged.
 - A joint is the least-squares one, with errors measured in tolerances, if that fits. Otherwise it's shifted until the stray samples fit too.
 - The nearest miss is the simplest joint whose worst residual is at most twice that of the best. It isn't a joint, so rule 4 isn't promised for it.

@@ -6,7 +6,7 @@ import ./motion/geometry { Pose }
 import ./motion/input { Tolerance }
 import ./motion/screw_form { fixes_axis }
 import ./search/search { best_fit }
-import ./search/turning { tilt }
+import ./search/turning { least_tilt }
 
 pub type Finding =
   // The simplest joint that's within the tolerances for every sample.
@@ -57,7 +57,7 @@ fn is_clear(fit: Fit, poses: [Pose], tolerance: Tolerance) -> Bool {
     // No two rotations are more than half a turn apart, so further turns add nothing.
     :hinged | :screw => fixes_axis(min(travel(fit), pi), tolerance.angle)
     // Turns about one axis would leave the center free to be anywhere along it.
-    :ball => fixes_axis(tilt(poses), tolerance.angle)
+    :ball => fixes_axis(least_tilt(poses), tolerance.angle)
   }
 }
 

@@ -51,9 +51,22 @@ fn nearest_equivalent(angle: F64, near: F64) -> F64 {
 
 // Returns how far the steadiest direction swings from where it was in the first pose. That's zero
 // if the body only turns about one direction.
-pub fn tilt(poses: [Pose]) -> F64 {
-  steady = steadiest_direction(poses)
-  in_body = poses.map(pose => pose.turn.inverse().rotate(steady))
-  in_body.map(direction => space.angle_between(direction, in_body[0])).max()
-    else panic("there is a pose")
+pub fn tilt(poses: [Pose]) -> F64 { swing_of(steadiest_direction(poses), poses) }
+
+// Like `tilt`, but tries the axis of the largest turn too, since many small wobbles outweigh a few
+// large turns in the steadiest direction. No direction at all swings by much under half of this.
+pub fn least_tilt(poses: [Pose]) -> F64 {
+  from_start = poses[0].turn.inverse()
+  turns = poses.map(pose => vector_part(pose.turn.times(from_start)))
+  largest = turns.map(turn => turn.length()).max() else panic("there is a pose")
+
+  // Among turns that tie, the order chooses and rounding doesn't.
+  turn = turns.first_where(turn => turn.length() * allowance >= largest) else panic("a turn is NaN")
+  axis = turn.normalize() else return 0.0
+  min(tilt(poses), swing_of(axis, poses))
+}
+
+fn swing_of(direction: Vector, poses: [Pose]) -> F64 {
+  in_body = poses.map(pose => pose.turn.inverse().rotate(direction))
+  in_body.map(seen => space.angle_between(seen, in_body[0])).max() else panic("there is a pose")
 }

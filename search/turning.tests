@@ -24,3 +24,11 @@ test "only a turn about a second direction is a tilt" {
   expect tilt(poses) < 1e-12
   expect 0.2 < tilt(poses + [turned(origin, xyz(1.0, 0.0, 0.0), 0.3)]) <= 0.3
 }
+
+test "the least tilt is off the largest turn's axis, if wobbles outweigh that turn" {
+  wobbles = List.filled_by(1000, step => turned(origin, xyz(1.0, 0.0, 0.0), 0.02 * F64(step % 2)))
+  poses = wobbles + [turned(origin, xyz(0.0, 0.0, 1.0), 0.2)]
+  expect tilt(poses).is_near(0.2, 1e-3) and least_tilt(poses).is_near(0.02, 1e-12)
+}
+
+expect least_tilt([Pose.identity()]) == 0.0

@@ -55,3 +55,28 @@ test "a ball is flagged just if it tilts less than ten tolerances" (seed: u32) {
   expect is_flagged(:ball, leaning(turn, [0.0999]), usual, seed)
   expect not is_flagged(:ball, leaning(turn, [0.1]), usual, seed)
 }
+
+// Most of these samples only wobble, so on average the body turns about the wobble's axis.
+test "a ball that hardly tilts is flagged, however long it wobbles before it turns" {
+  poses = leaning(0.15, List.filled(each(1, 100, 1000), each(0.005, 0.04)))
+  expect is_flagged(:ball, poses, usual, 1)
+}
+
+test "a ball that stays within five tolerances of turning about one axis is flagged" {
+  set_time_limit(120s)
+  var rng = random.new(1)
+  for _ in 0..100 {
+    turn = 0.1 + 3.0 * rng.float().powi(3)
+    var poses = List.filled_by(3 + rng.below(200), _ => {
+      spin = if rng.chance(0.03) { turn * rng.normal() } else { 0.0 }
+      lean = xyz(rng.float() - 0.5, 0.2 * (rng.float() - 0.5), 0.0) * 0.048
+      turned(origin, z_axis, spin)
+        .times(turned(origin, lean / lean.length(), lean.length()))
+        .times(shifted(xyz(0.3, 1.0, -1.0)))
+    })
+
+    finding = identify(seen(poses, 0.0, usual, edit rng), usual)
+    expect finding is not :no_joint(_)
+    expect not (finding is :found(fit) and fit.joint.kind() == :ball)
+  }
+}
