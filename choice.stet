@@ -1,10 +1,10 @@
 // Chooses among the kinds of joint, and says how far the choice can be trusted.
 import math { pi }
 import ./joints/fit { Fit, closest, is_measured }
-import ./joints/joint { Kind }
+import ./joints/joint { Kind, Position }
 import ./motion/geometry { Pose }
 import ./motion/input { Tolerance }
-import ./motion/screw_form { fixes_axis }
+import ./motion/screw_form { fixes_axis, is_ten_tolerances }
 import ./search/search { best_fit }
 import ./search/turning { least_tilt }
 
@@ -24,6 +24,43 @@ pub spec fn Finding.fit(self) -> Fit {
   }
 }
 
+// README.md's table of flags. The numbers are written out, and aren't shared with the code.
+pub spec fn has_moved_enough(fit: Fit, poses: [Pose], tolerance: Tolerance) -> Bool {
+  match fit.joint.geometry {
+    :fixed => true
+    :sliding(_) => is_ten_tolerances(range_of(fit), tolerance.distance)
+    :hinged(_) | :screw(_, _) =>
+      is_ten_tolerances(min(range_of(fit), 3.141592653589793), tolerance.angle)
+    :ball(_) => is_ten_tolerances(least_tilt(poses), tolerance.angle)
+  }
+}
+
+// The highest of the positions' distances or angles, less the lowest.
+pub spec fn range_of(fit: Fit) -> F64 {
+  amounts = fit.placements.map(placement => amount_of(placement.position))
+  (amounts.max() else 0.0) - (amounts.min() else 0.0)
+}
+
+pub spec fn amount_of(position: Position) -> F64 {
+  if position is :distance(amount) | :angle(amount) { amount } else { 0.0 }
+}
+
+// An axis is never trusted unless two of the samples are ten tolerances apart along the joint.
+pub proof fn two_samples_fix_the_axis(fit: Fit, poses: [Pose], tolerance: Tolerance) {
+  require fit.joint.kind() is :sliding | :hinged | :screw
+  require fit.placements.size > 0 and has_moved_enough(fit, poses, tolerance)
+
+  spec limit = if fit.joint.kind() == :sliding { tolerance.distance } else { tolerance.angle }
+  claim any a in fit.placements, b in fit.placements {
+    is_ten_tolerances(amount_of(a.position) - amount_of(b.position), limit)
+  }
+
+  prove is_ten_tolerances(range_of(fit), limit)
+  prove any a in fit.placements, b in fit.placements {
+    identical(range_of(fit), amount_of(a.position) - amount_of(b.position))
+  }
+}
+
 // Takes at least one pose. The targets are the same poses, snapped for the searches to aim at.
 pub fn choose(targets: [Pose], poses: [Pose], tolerance: Tolerance) -> Finding {
   claim is_measured(result.fit(), poses)
@@ -35,6 +72,9 @@ pub fn choose(targets: [Pose], poses: [Pose], tolerance: Tolerance) -> Finding {
       not best_fit(kind, targets, poses, tolerance).is_within(tolerance)
     }
   }
+
+  claim if result is :found(fit) { has_moved_enough(fit, poses, tolerance) }
+  claim if result is :too_slight(fit) { not has_moved_enough(fit, poses, tolerance) }
 
   var misses = List<Fit>()
   for kind in Kind.all {
@@ -51,6 +91,8 @@ pub fn choose(targets: [Pose], poses: [Pose], tolerance: Tolerance) -> Finding {
 
 // Whether there was enough motion to fix the joint's geometry.
 fn is_clear(fit: Fit, poses: [Pose], tolerance: Tolerance) -> Bool {
+  claim result == has_moved_enough(fit, poses, tolerance)
+
   match fit.joint.kind() {
     :fixed => true
     :sliding => fixes_axis(travel(fit), tolerance.distance)
@@ -61,14 +103,14 @@ fn is_clear(fit: Fit, poses: [Pose], tolerance: Tolerance) -> Bool {
   }
 }
 
-// Returns the range of the positions' distances or angles, which includes home.
+// Returns the range of the positions' distances or angles.
 fn travel(fit: Fit) -> F64 {
-  var lowest = 0.0, highest = 0.0
-  for placement in fit.placements {
-    :distance(amount) | :angle(amount) = placement.position else continue
-    lowest = min(lowest, amount)
-    highest = max(highest, amount)
-  }
+  claim identical(result, range_of(fit))
 
-  highest - lowest
+  amounts = fit.placements.map(placement => {
+    :distance(amount) | :angle(amount) = placement.position else return 0.0
+    amount
+  })
+
+  (amounts.max() else panic("there is a sample")) - (amounts.min() else panic("there is a sample"))
 }

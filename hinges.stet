@@ -50,6 +50,12 @@ pub fn identify(samples: [Sample], tolerance: Tolerance) -> Finding fails InputE
     }
   }
 
+  // A joint is flagged just if its motion was too slight.
+  claim if succeeds and result is not :no_joint(_) {
+    (result is :found(_))
+      == choice.has_moved_enough(result.fit(), input.relative_poses(samples, tolerance), tolerance)
+  }
+
   poses = input.relative_poses(samples, tolerance)
   choice.choose(snapped(poses, input.blur(samples), tolerance), poses, tolerance)
 }
@@ -57,6 +63,7 @@ pub fn identify(samples: [Sample], tolerance: Tolerance) -> Finding fails InputE
 // Returns the screw form of one rigid motion. It fails as a single sample would.
 pub fn to_screw(motion: Pose, tolerance: Tolerance) -> ScrewForm fails InputError {
   claim succeeds == (is_valid_tolerance(tolerance) and is_valid_pose(motion, tolerance))
+  claim if succeeds { screw_form.is_rightly_flagged(result, tolerance) }
 
   checked = input.relative_poses([Sample { base: Pose.identity(), moving: motion }], tolerance)
   screw_form.screw_form(checked[0], tolerance)
@@ -68,6 +75,9 @@ pub fn to_screws(samples: [Sample], tolerance: Tolerance) -> List<ScrewForm> fai
   claim succeeds == is_valid_input(samples, tolerance)
   claim if fails error { has_fault(samples, tolerance, error) }
   claim if succeeds { result.size == samples.size }
+  claim if succeeds {
+    every form in result { screw_form.is_rightly_flagged(form, tolerance) }
+  }
 
   poses = input.relative_poses(samples, tolerance)
   from_start = poses[0].inverse()

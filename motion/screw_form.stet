@@ -32,7 +32,22 @@ pub fn fixes_axis(motion: F64, tolerance: F64) -> Bool {
   motion * allowance >= clear_motion * tolerance
 }
 
+// For the claims. A millionth short counts as rounding.
+pub spec fn is_ten_tolerances(motion: F64, tolerance: F64) -> Bool {
+  motion * 1.000001 >= 10.0 * tolerance
+}
+
+// Whether a screw has the flag that NOTES.md gives it.
+pub spec fn is_rightly_flagged(form: ScrewForm, tolerance: Tolerance) -> Bool {
+  :clear(screw) | :too_slight(screw) = form
+  (form is :clear(_))
+    == (is_ten_tolerances(screw.turn, tolerance.angle)
+      or (screw.turn == 0.0 and is_ten_tolerances(screw.slide, tolerance.distance)))
+}
+
 pub fn screw_form(motion: Pose, tolerance: Tolerance) -> ScrewForm {
+  claim if tolerance.angle >= 1e-14 { is_rightly_flagged(result, tolerance) }
+
   screw = screw_of(motion)
 
   // Once there's any turn at all, it decides where the axis lies, however long the slide is.
