@@ -61,14 +61,15 @@ pub fn closest(fits: [Fit], tolerance: Tolerance) -> Fit {
 
   claim any fit in fits { identical(result, fit) }
 
-  worst = fits.map(fit => fit.worst_in_tolerances(tolerance))
+  worst = fits.map(fit => worst_residual(fit, tolerance))
   least = worst.min() else panic("there is a fit")
   fits[worst.find_where(miss => miss <= 2.0 * allowance * least) else panic("a residual is NaN")]
 }
 
-fn Fit.worst_in_tolerances(self, tolerance: Tolerance) -> F64 {
+// Returns the largest residual, in tolerances.
+pub fn worst_residual(fit: Fit, tolerance: Tolerance) -> F64 {
   var worst = 0.0
-  for placement in @placements {
+  for placement in fit.placements {
     Residual { distance, angle } = placement.residual
     worst = max(worst, max(distance / tolerance.distance, angle / tolerance.angle))
   }

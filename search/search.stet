@@ -1,5 +1,5 @@
 // Searches for the joint of one kind that explains the poses.
-import ../joints/fit { Fit, closest, is_measured, measure }
+import ../joints/fit { Fit, is_measured, measure, worst_residual }
 import ../joints/joint { Kind }
 import ../motion/geometry { Pose }
 import ../motion/input { Tolerance }
@@ -65,7 +65,7 @@ fn search_tracks(kind: TrackKind, targets: [Pose], poses: [Pose], tolerance: Tol
     }
   }
 
-  closest(misses, tolerance)
+  misses.min_by(miss => worst_residual(miss, tolerance)) else panic("the first guess has an axis")
 }
 
 fn measure_track(kind: TrackKind, estimate: Estimate<Track>, poses: [Pose]) -> Fit? {
