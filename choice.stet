@@ -1,6 +1,6 @@
 // Chooses among the kinds of joint, and says how far the choice can be trusted.
 import math { pi }
-import ./joints/fit { Fit, closest, is_measured }
+import ./joints/fit { Fit, closest, is_measured, is_nearest_miss }
 import ./joints/joint { Kind, Position }
 import ./motion/geometry { Pose }
 import ./motion/input { Tolerance }
@@ -71,6 +71,14 @@ pub fn choose(targets: [Pose], poses: [Pose], tolerance: Tolerance) -> Finding {
     if result is :no_joint(_) or Int(kind) < Int(result.fit().joint.kind()) {
       not best_fit(kind, targets, poses, tolerance).is_within(tolerance)
     }
+  }
+
+  claim if result is :no_joint(miss) {
+    is_nearest_miss(
+      miss,
+      Kind.all.map(kind => best_fit(kind, targets, poses, tolerance)),
+      tolerance,
+    )
   }
 
   claim if result is :found(fit) { has_moved_enough(fit, poses, tolerance) }

@@ -54,12 +54,24 @@ pub fn residual_between(a: Pose, b: Pose) -> Residual {
   }
 }
 
+// Whether `miss` is the first of the fits whose worst residual is at most twice the best of them,
+// give or take a millionth.
+pub spec fn is_nearest_miss(miss: Fit, fits: [Fit], tolerance: Tolerance) -> Bool {
+  worst = fits.map(fit => worst_residual(fit, tolerance))
+  worst.min() is some(best) and any index in 0..fits.size {
+    identical(miss, fits[index])
+      and worst[index] <= 2.000002 * best
+      and every earlier in 0..index { worst[earlier] > 2.000002 * best }
+  }
+}
+
 // Returns the first fit whose worst residual is at most twice the best of them. A more elaborate
 // joint nearly always gains a little, which says nothing about how the bodies are attached.
 pub fn closest(fits: [Fit], tolerance: Tolerance) -> Fit {
   require not fits.is_empty()
 
   claim any fit in fits { identical(result, fit) }
+  claim is_nearest_miss(result, fits, tolerance)
 
   worst = fits.map(fit => worst_residual(fit, tolerance))
   least = worst.min() else panic("there is a fit")
@@ -68,6 +80,16 @@ pub fn closest(fits: [Fit], tolerance: Tolerance) -> Fit {
 
 // Returns the largest residual, in tolerances.
 pub fn worst_residual(fit: Fit, tolerance: Tolerance) -> F64 {
+  claim every placement in fit.placements {
+    not (placement.residual.distance / tolerance.distance > result)
+      and not (placement.residual.angle / tolerance.angle > result)
+  }
+
+  claim result.is_nan() or result == 0.0 or any placement in fit.placements {
+    result == placement.residual.distance / tolerance.distance
+      or result == placement.residual.angle / tolerance.angle
+  }
+
   var worst = 0.0
   for placement in fit.placements {
     Residual { distance, angle } = placement.residual
