@@ -65,6 +65,13 @@ pub fn to_screw(motion: Pose, tolerance: Tolerance) -> ScrewForm fails InputErro
   claim succeeds == (is_valid_tolerance(tolerance) and is_valid_pose(motion, tolerance))
   claim if succeeds { screw_form.is_rightly_flagged(result, tolerance) }
 
+  // The prover can't follow the sines and arctangents that lie between a motion and its screw.
+  tested claim if succeeds {
+    screw = result.even_if_slight()
+    checked = input.relative_poses([Sample { base: Pose.identity(), moving: motion }], tolerance)
+    screw_form.is_standard(screw) and screw_form.takes(screw, Pose.identity(), checked[0])
+  }
+
   checked = input.relative_poses([Sample { base: Pose.identity(), moving: motion }], tolerance)
   screw_form.screw_form(checked[0], tolerance)
 }
@@ -77,6 +84,14 @@ pub fn to_screws(samples: [Sample], tolerance: Tolerance) -> List<ScrewForm> fai
   claim if succeeds { result.size == samples.size }
   claim if succeeds {
     every form in result { screw_form.is_rightly_flagged(form, tolerance) }
+  }
+
+  tested claim if succeeds {
+    poses = input.relative_poses(samples, tolerance)
+    every index, form in result {
+      screw = form.even_if_slight()
+      screw_form.is_standard(screw) and screw_form.takes(screw, poses[0], poses[index])
+    }
   }
 
   poses = input.relative_poses(samples, tolerance)

@@ -1,4 +1,5 @@
 // Expresses a rigid motion as a turn about a line and a slide along it.
+import math { pi }
 import ./geometry {
   Line, Pose, Rotation, Vector, preferred_sense, real_part, rotation_about, vector, vector_part,
 }
@@ -18,6 +19,15 @@ pub type ScrewForm = clear(Screw) | too_slight(Screw)
 pub fn Screw.motion(self) -> Pose {
   turned = rotation_about(@axis.point, Rotation.from_rotation_vector(@axis.direction * @turn))
   Pose { turn: turned.turn, at: turned.at + @axis.direction * @slide }
+}
+
+// Whether the turn is from 0 to pi, and the axis has a unit direction and its point nearest to the
+// origin.
+pub spec fn is_standard(screw: Screw) -> Bool {
+  Line { point, direction } = screw.axis
+  0.0 <= screw.turn <= pi
+    and direction.length().is_near(1.0, 1e-14)
+    and point.dot(direction).abs() <= 1e-14 * (point.length() + screw.slide.abs()) + 1e-150
 }
 
 // Returns the screw whether or not its axis can be trusted.
@@ -43,6 +53,14 @@ pub spec fn is_rightly_flagged(form: ScrewForm, tolerance: Tolerance) -> Bool {
   (form is :clear(_))
     == (is_ten_tolerances(screw.turn, tolerance.angle)
       or (screw.turn == 0.0 and is_ten_tolerances(screw.slide, tolerance.distance)))
+}
+
+// Whether a screw takes one pose to another, to within rounding. Lengths under 1e-150 are too small
+// to square, and far under any tolerance.
+pub spec fn takes(screw: Screw, from: Pose, to: Pose) -> Bool {
+  reached = screw.motion().times(from)
+  (reached.at - to.at).length() <= 1e-13 * (from.at.length() + to.at.length()) + 1e-150
+    and vector_part(reached.turn.times(to.turn.inverse())).length() <= 1e-13
 }
 
 pub fn screw_form(motion: Pose, tolerance: Tolerance) -> ScrewForm {
@@ -83,7 +101,8 @@ fn screw_of(motion: Pose) -> Screw {
 }
 
 fn pure_slide(shift: Vector) -> Screw {
-  // With no motion at all, one direction is as good as another.
-  direction = shift.normalize() else vector(0.0, 0.0, 1.0)
+  // Scaling keeps a tiny shift's square from losing its digits. With no motion at all, one
+  // direction is as good as another.
+  direction = (shift / shift.max_abs_component()).normalize() else vector(0.0, 0.0, 1.0)
   Screw { axis: Line { point: Vector.zero(), direction }, turn: 0.0, slide: shift.length() }
 }

@@ -1,4 +1,4 @@
-import hinges { Pose, Screw, to_screw, to_screws }
+import hinges { Pose, Screw, Tolerance, to_screw, to_screws }
 import math { pi }
 import random
 import ./helpers {
@@ -40,6 +40,28 @@ test "a screw is the motion that it came from, however slight the turn" (seed: u
     expect is_same_pose(screw.motion(), motion, 1e-13)
     expect 0.0 <= screw.turn <= pi and screw.axis.direction.length().is_near(1.0, 1e-15)
   }
+}
+
+// The claims on the two calls check these screws' motions.
+test "a motion of any size has a screw" (seed: u32) {
+  var rng = random.new(seed)
+  size = [0.0, 3e-162, 1e-160, 1e-60, 1.0, 5e6, 1e59][rng.below(7)]
+  angle = [0.0, 1e-200, 1.9e-14, 2.1e-14, 1e-7, 1.0, pi - 1e-14, pi - 1e-13, pi][rng.below(9)]
+  tolerance = Tolerance { ..usual, distance: max(size, 1.0) }
+  turn = turned(origin, random_direction(edit rng), angle).turn
+  motion = Pose { turn, at: random_direction(edit rng) * size }
+  home = random_pose(edit rng, size)
+  for form in [
+    to_screw(motion, tolerance),
+    to_screws(on_still_base([home, motion.times(home)]), tolerance)[1],
+  ] {
+    expect form.even_if_slight().turn.is_near(angle, 1e-13)
+  }
+}
+
+test "a slide that's too short to square still has a unit direction" {
+  expect to_screw(shifted(y_axis * each(3e-162, 1e-160)), usual).even_if_slight().axis.direction
+    == y_axis
 }
 
 test "motion of less than ten tolerances is flagged" {
