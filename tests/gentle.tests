@@ -70,6 +70,21 @@ test "a weight that swings up to 7 degrees is a flagged ball, in a short recordi
   }
 }
 
+// The wider search starts on a few of the samples, and their order decides which.
+test "a gentle ball's center is fitted to all of its samples" {
+  var rng = random.new(1)
+  poses = List.filled_by(60, _ => {
+    axis = turned(origin, z_axis, tau * rng.float()).turn.rotate(x_axis)
+    turned(origin, axis, 5.0.to_radians() * rng.float()).times(shifted(-z_axis))
+  })
+
+  samples = seen(poses, 0.3, coarse, edit rng)
+  expect identify(samples, coarse) is :too_slight(forward)
+    and identify(samples.reversed(), coarse) is :too_slight(backward)
+    and (forward.joint.geometry, backward.joint.geometry) is (:ball(one), :ball(other))
+    and is_near(one, other, 1e-5)
+}
+
 test "a puck has no joint, even if its errors are nearly the tolerances" {
   set_time_limit(120s)
   spin = each(0.0, 1.0)

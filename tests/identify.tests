@@ -53,6 +53,20 @@ test "a drawer slides" {
   expect has_positions(fit, distances) and is_same_pose(fit.joint.home, home)
 }
 
+test "a direction follows the first sizable movement, and not a twitch or the largest" {
+  distances = [0.0, -0.02, 0.2, -0.4]
+  sense = each(1.0, -1.0)
+  expect has_positions(
+    found_after(distances.map(distance => shifted(y_axis * (sense * distance)))),
+    distances,
+  )
+}
+
+test "a joint is the least-squares one, even if that only just fits" {
+  fit = found_after(List.filled(3, Pose.identity()) + [shifted(x_axis * 0.00132)])
+  expect is_near(fit.joint.home.at, home.at + x_axis * 0.00033)
+}
+
 test "a lid is hinged" {
   angles = [0.0, 0.4, 1.9, 1.0, -0.2]
   fit = found_after(swung(angles))

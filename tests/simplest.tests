@@ -90,3 +90,9 @@ test "a faint motion is found in a long recording" {
   poses = List.filled_by(1000, step => turned(origin, z_axis, 0.02 * F64(step).sin()))
   expect kind_of(poses) == :hinged
 }
+
+// The line through the mean misses the bump, so the first guess doesn't fit.
+test "a faint slide with one bump is found in a long recording" {
+  poses = List.filled_by(1000, step => shifted(x_axis * (0.002 * F64(step).sin())))
+  expect kind_of(poses + [shifted(y_axis * 0.0018)]) == :sliding
+}
