@@ -1,7 +1,7 @@
 # Notes
 
 ## Open questions
-- How much counts as rounding in rule 4, far from the origin? At 5 million units, an F64 moves a place by a millionth of a 0.001 tolerance. If several joints are equally good, or one fits exactly on a tolerance, that can decide which is given. Round numbers are protected, and other places aren't (README.md has the counts). Such input is answered for now, and not refused.
+- How much counts as rounding in rule 4, far from the origin? At 5 million units, an F64 moves a place by a millionth of a 0.001 tolerance. If several joints are equally good, or one fits exactly on a tolerance, that can decide which is given. Places that are round numbers are put back where they were, and others can't be (README.md has the counts). Such input is answered for now, and not refused.
 
 ## Rules that must always hold
 1. A joint that I'm given explains every one of my samples, within both of my tolerances.
@@ -22,6 +22,6 @@
 - A ball's tilt is measured from the first sample. Its main axis is either the one that the samples turn about on average, or that of the largest turn, whichever gives less tilt.
 - Turning counts as at most half a turn when it's compared with ten tolerances, so with an angle tolerance over 18 degrees, every hinge, screw and ball is flagged.
 - A joint is the least-squares one, with errors measured in tolerances, if that fits. Otherwise it's shifted until the stray samples fit too.
-- The nearest miss is the simplest joint whose worst residual is at most twice that of the best. It isn't a joint, so rule 4 isn't promised for it.
+- The nearest miss is the simplest joint whose worst residual is at most twice that of the best that was found. It isn't a joint, so rule 4 isn't promised for it.
 - A quaternion may have either sign and any length, as long as its parts are finite and not all zero.
 - Input is refused where an F64 can't support an answer: a coordinate or a tolerance over 1e60, a distance tolerance under 1e-60 or under 1e-14 of a coordinate, or an angle tolerance under 1e-14.
