@@ -96,3 +96,13 @@ test "a faint slide with one bump is found in a long recording" {
   poses = List.filled_by(1000, step => shifted(x_axis * (0.002 * F64(step).sin())))
   expect kind_of(poses + [shifted(y_axis * 0.0018)]) == :sliding
 }
+
+test "a drawer that rattles for a long time before it's pulled still slides" {
+  rattle = List.filled_by(1000, step => shifted(y_axis * [0.0009, -0.0009][step % 2]))
+  expect kind_of(rattle + [shifted(x_axis * 0.01), shifted(x_axis * 0.02)]) == :sliding
+}
+
+test "a knob that wobbles for a long time before it's turned is still hinged" {
+  wobble = List.filled_by(2000, step => turned(origin, x_axis, [0.009, -0.009][step % 2]))
+  expect kind_of(wobble + [turned(origin, z_axis, 0.06), turned(origin, z_axis, 0.12)]) == :hinged
+}
