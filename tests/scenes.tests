@@ -153,3 +153,27 @@ pub fn pendulum(arm: F64, swing: F64, error: F64) -> List<Pose> {
 
   poses
 }
+
+// Stretches one of the poses into a rest of `count` samples, during which the errors go back and
+// forth along one line, as a rattle's do. They're `noise` tolerances in size.
+pub fn with_rest(
+  poses: [Pose],
+  count: Int,
+  noise: F64,
+  tolerance: Tolerance,
+  edit rng: random.Rng,
+) -> List<Pose> {
+  lines = [origin, x_axis, y_axis, z_axis, random_direction(edit rng)]
+  wobble = lines[rng.below(5)] * tolerance.angle
+  shake = lines[rng.below(5)] * tolerance.distance
+  at = rng.below(poses.size)
+  rest = List.filled_by(count, step => {
+    size = [noise, -noise][step % 2]
+    Pose {
+      turn: Rotation.from_rotation_vector(wobble * size).times(poses[at].turn),
+      at: poses[at].at + shake * size,
+    }
+  })
+
+  poses[..at] + rest + poses[at + 1..]
+}

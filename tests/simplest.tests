@@ -3,7 +3,7 @@ import hinges { Fit, Kind, Pose, Sample, identify }
 import random
 import ./flatness { has_plane }
 import ./helpers { on_still_base, origin, shifted, turned, usual, x_axis, y_axis, z_axis }
-import ./scenes { Scene, gentle_ball, random_scene }
+import ./scenes { Scene, gentle_ball, random_scene, seen, with_rest }
 
 fn kind_of(poses: [Pose]) -> Kind? {
   :found(fit) | :too_slight(fit) = identify(on_still_base(poses), usual) else return none
@@ -105,4 +105,33 @@ test "a drawer that rattles for a long time before it's pulled still slides" {
 test "a knob that wobbles for a long time before it's turned is still hinged" {
   wobble = List.filled_by(2000, step => turned(origin, x_axis, [0.009, -0.009][step % 2]))
   expect kind_of(wobble + [turned(origin, z_axis, 0.06), turned(origin, z_axis, 0.12)]) == :hinged
+}
+
+// A few exact poses of a joint, which moves by `range` tolerances.
+fn brief_motion(kind: Kind, range: F64, arm: F64) -> List<Pose> {
+  [(0.0, z_axis), (0.4, z_axis), (0.7, x_axis), (1.0, y_axis)].map(((fraction, tilt_axis)) => {
+    slide = shifted(z_axis * (fraction * range * usual.distance))
+    angle = fraction * range * usual.angle
+    motion = match kind {
+      :fixed => Pose.identity()
+      :sliding => slide
+      :hinged => turned(origin, z_axis, angle)
+      :screw => slide.times(turned(origin, z_axis, angle))
+      :ball => turned(origin, tilt_axis, angle)
+    }
+
+    motion.times(shifted(x_axis * arm))
+  })
+}
+
+test "a joint is found however long the body rests, and however it rattles meanwhile" {
+  set_time_limit(120s)
+  kind = each(Kind.all)
+  var rng = random.new(2)
+  for _ in 0..10 {
+    exact = brief_motion(kind, 6.0 + 4.0 * rng.float(), [0.0, 0.0, 0.03, 1.0][rng.below(4)])
+    samples = seen(with_rest(exact, 800, 0.9, usual, edit rng), 0.0, usual, edit rng)
+    expect identify(samples, usual) is :found(fit) | :too_slight(fit)
+      and Int(fit.joint.kind()) <= Int(kind)
+  }
 }
