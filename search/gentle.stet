@@ -12,8 +12,8 @@ import ./swing { swing_in }
 pub fn find_gentle_ball(miss: Ball, poses: [Pose], tolerance: Tolerance) -> Estimate<Ball>? {
   swings =
     guess_bowls(:curved, poses, tolerance).filter_map(bowl => swing_in(bowl, poses, tolerance))
-  swinging = first_to_fit(swings, poses, tolerance, (swing, pose) => {
-    swing.ball().nearest_correction(pose, tolerance)
+  swinging = first_to_fit(swings, poses, tolerance, (swing, index) => {
+    swing.ball().nearest_correction(poses[index], tolerance)
   })
 
   if swinging is some(found) {
@@ -26,8 +26,8 @@ pub fn find_gentle_ball(miss: Ball, poses: [Pose], tolerance: Tolerance) -> Esti
   var balls = swings.first_items(1).map(swing => swing.ball())
   balls.push(Ball(miss.center, miss.pivot, tolerance))
   balls.push(Ball(mean(poses.map(pose => pose.at)), Vector.zero(), tolerance))
-  found = try first_to_fit(balls, poses, tolerance, (ball, pose) => {
-    ball.nearest_correction(pose, tolerance)
+  found = try first_to_fit(balls, poses, tolerance, (ball, index) => {
+    ball.nearest_correction(poses[index], tolerance)
   })
 
   improve(found, poses, tolerance)

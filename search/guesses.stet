@@ -1,20 +1,26 @@
 // First guesses at a track, for the solver to improve. Each is exact if the poses are.
 import ../motion/geometry { Pose, Vector, square_directions, vector }
 import ../motion/input { Tolerance }
-import ./linear { LeastSquares, max_unknowns, mean, scatter, widest_direction }
+import ./linear { LeastSquares, longest, max_unknowns, mean, scatter, widest_direction }
 import ./solver { Estimate }
 import ./track { Track, TrackKind }
-import ./turning { angles_about, steadiest_direction, unwrapped, unwrapped_by_height }
+import ./turning {
+  angles_about, largest_turn_axis, steadiest_direction, unwrapped, unwrapped_by_height,
+}
 import ./twist { Sweep, Twist, difference }
 
 // Returns at least one guess, with the likeliest first.
 pub fn guesses(kind: TrackKind, poses: [Pose], tolerance: Tolerance) -> List<Estimate<Track>> {
+  line = widest_direction(scatter(poses.map(pose => pose.at)))
   match kind {
-    :fixed | :sliding => [from_travel(kind, poses, tolerance)]
+    :fixed | :sliding => [from_travel(kind, line, poses, tolerance)]
     :hinged => {
       direction = steadiest_direction(poses)
       angles = angles_about(direction, poses)
-      [from_angles(kind, direction, angles, poses, tolerance), from_travel(kind, poses, tolerance)]
+      [
+        from_angles(kind, direction, angles, poses, tolerance),
+        from_travel(kind, line, poses, tolerance),
+      ]
     }
     :screw => {
       // A pose doesn't show how many whole turns led to it, so the samples' order has to. If
@@ -25,18 +31,52 @@ pub fn guesses(kind: TrackKind, poses: [Pose], tolerance: Tolerance) -> List<Est
       [
         from_angles(kind, direction, unwrapped(angles), poses, tolerance),
         from_angles(kind, direction, unwrapped_by_height(angles, heights), poses, tolerance),
-        from_travel(kind, poses, tolerance),
+        from_travel(kind, line, poses, tolerance),
       ]
     }
   }
 }
 
-// Follows the straight line through the body's origins. That suits a hinge or a screw too, when
+// The first guesses take their directions from all of the poses, so the errors of a long rest can
+// outweigh a brief movement. These take them from the largest turn and the longest shift alone.
+pub fn second_guesses(
+  kind: TrackKind,
+  poses: [Pose],
+  tolerance: Tolerance,
+) -> List<Estimate<Track>> {
+  var found = List<Estimate<Track>>()
+  if kind is :hinged | :screw and largest_turn_axis(poses) is some(direction) {
+    angles = angles_about(direction, poses)
+    heights = poses.map(pose => pose.at.dot(direction))
+    ways: List<List<F64>> = if kind == :screw {
+      [unwrapped(angles), unwrapped_by_height(angles, heights)]
+    } else {
+      [angles]
+    }
+
+    for way in ways {
+      found.push(from_angles(kind, direction, way, poses, tolerance))
+    }
+  }
+
+  shifts = poses.map(pose => pose.at - poses[0].at)
+  if kind != :fixed and longest(shifts).normalize() is some(line) {
+    found.push(from_travel(kind, line, poses, tolerance))
+  }
+
+  found
+}
+
+// Follows a straight line through the body's origins. That suits a hinge or a screw too, when
 // its turn is so slight that it's lost in the errors of the angles.
-fn from_travel(kind: TrackKind, poses: [Pose], tolerance: Tolerance) -> Estimate<Track> {
+fn from_travel(
+  kind: TrackKind,
+  direction: Vector,
+  poses: [Pose],
+  tolerance: Tolerance,
+) -> Estimate<Track> {
   places = poses.map(pose => pose.at)
   center = mean(places)
-  direction = widest_direction(scatter(places))
   distances = places.map(place => (place - center).dot(direction))
 
   var moment = Vector.zero(), inertia = tolerance.distance * tolerance.distance

@@ -1,6 +1,7 @@
 // The linear algebra that the searches need.
 import extra/space
 import ../motion/geometry { Vector, tie_breaker }
+import ../motion/input { allowance }
 
 pub type Matrix = space.Mat3<F64>
 
@@ -95,6 +96,12 @@ pub fn mean(vectors: [Vector]) -> Vector {
   sum / F64(vectors.size)
 }
 
+// Takes at least one vector. Among those that tie, the order chooses and rounding doesn't.
+pub fn longest(vectors: [Vector]) -> Vector {
+  most = vectors.map(one => one.length()).max() else panic("there is a vector")
+  vectors.first_where(one => one.length() * allowance >= most) else panic("a vector is NaN")
+}
+
 // Returns the sum of the outer products of the points' offsets from their mean.
 pub fn scatter(points: [Vector]) -> Matrix {
   center = mean(points)
@@ -119,10 +126,9 @@ pub fn widest_direction(spread: Matrix) -> Vector {
   }
 
   // The longest column lies in the widest direction too, should the tie breaker be square to that.
-  columns = [power.x, power.y, power.z]
-  longest = columns.max_by(column => column.length()) else panic("there are three columns")
+  column = longest([power.x, power.y, power.z])
   along = power.apply(tie_breaker)
-  if along.length() > 1e-6 { along / along.length() } else { longest / longest.length() }
+  if along.length() > 1e-6 { along / along.length() } else { column / column.length() }
 }
 
 pub fn narrowest_direction(spread: Matrix) -> Vector {

@@ -7,9 +7,9 @@ import ./ball { Ball, guess_ball }
 import ./describe { describe_ball, describe_track }
 import ./faint { blind_guesses, is_faint, outermost }
 import ./gentle { find_gentle_ball }
-import ./guesses { guesses }
+import ./guesses { guesses, second_guesses }
 import ./plane { fits_plane }
-import ./solver { Estimate, refine, refine_stiffly }
+import ./solver { Estimate, fit_near, improve, refine, refine_stiffly }
 import ./track { Track, TrackKind }
 
 const screening_count = 150
@@ -63,6 +63,13 @@ fn search_tracks(kind: TrackKind, targets: [Pose], poses: [Pose], tolerance: Tol
         return fit
       }
     }
+  }
+
+  // Least squares would lead these back to the errors of a long rest, so they start stiffly.
+  for guess in second_guesses(kind, targets, tolerance) {
+    estimate = fit_near(guess, targets, tolerance) else continue
+    fit = measure_track(kind, improve(estimate, targets, tolerance), poses) else continue
+    if fit.is_within(tolerance) { return fit }
   }
 
   misses.min_by(miss => worst_residual(miss, tolerance)) else panic("the first guess has an axis")

@@ -21,6 +21,10 @@ const hopeless_bound = 1.001
 // How many poses `first_to_fit` takes on at a time.
 const batch_size = 16
 
+// The stage at which `first_to_fit` starts. A softer one would draw different guesses to the same
+// miss.
+const stiff_stage = 5
+
 // The derivatives of a sample's error, by its coordinates and then by the joint's parameters.
 pub type Slopes = [Twist; max_unknowns]
 
@@ -83,7 +87,7 @@ pub fn refine_stiffly<M: Model>(
 }
 
 // Returns an estimate that has every error within its tolerance, from the first guess that leads to
-// one. `place` returns coordinates at which a pose fits a model, if there are any.
+// one. `place` takes a pose's index, and returns coordinates at which it fits, if there are any.
 //
 // A few poses are enough to rule out most guesses. So this works on a few, and adds the worst of
 // the rest whenever those fit.
@@ -91,18 +95,17 @@ pub fn first_to_fit<M: Model>(
   guesses: [M],
   poses: [Pose],
   tolerance: Tolerance,
-  place: fn(M, Pose) -> Vector,
+  place: fn(M, Int) -> Vector,
 ) -> Estimate<M>? {
   count = min(poses.size, batch_size)
   var chosen = List.filled_by(count, rank => rank * poses.size / count)
   for guess in guesses {
     loop {
       few = chosen.map(index => poses[index])
-      start = Estimate { model: guess, coordinates: few.map(pose => place(guess, pose)) }
-
-      // A softer penalty would draw different guesses to the same miss.
-      partial = pull_in(start, few, tolerance, 5) else break
-      var whole = Estimate { ..partial, coordinates: poses.map(pose => place(partial.model, pose)) }
+      start = Estimate { model: guess, coordinates: chosen.map(index => place(guess, index)) }
+      partial = pull_in(start, few, tolerance, stiff_stage) else break
+      coordinates = List.filled_by(poses.size, index => place(partial.model, index))
+      var whole = Estimate { ..partial, coordinates }
       for rank, index in chosen { whole.coordinates[index] = partial.coordinates[rank] }
 
       // The chosen poses fit, so any strays are new.
@@ -113,6 +116,14 @@ pub fn first_to_fit<M: Model>(
   }
 
   none
+}
+
+// Like `refine_stiffly`, but rules out a bad guess quickly, however many poses there are.
+pub fn fit_near<M: Model>(guess: Estimate<M>, poses: [Pose], tolerance: Tolerance) -> Estimate<M>? {
+  objective = Objective(tolerance, 10.0.powi(stiff_stage))
+  first_to_fit([guess.model], poses, tolerance, (model, index) => {
+    objective.settle(model, poses[index], guess.coordinates[index]).0
+  })
 }
 
 // Refines an estimate that fits, which may only have been made to suit a few of the poses. Returns

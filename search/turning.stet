@@ -3,7 +3,7 @@ import math { pi, tau }
 import extra/space
 import ../motion/geometry { Pose, Vector, real_part, unit_axes, vector_part }
 import ../motion/input { allowance }
-import ./linear { Matrix, narrowest_direction, scatter }
+import ./linear { Matrix, longest, narrowest_direction, scatter }
 
 // Returns the direction in the base's frame that the body comes closest to turning about. The
 // tips of the body's own three axes move least in that direction.
@@ -56,14 +56,14 @@ pub fn tilt(poses: [Pose]) -> F64 { swing_of(steadiest_direction(poses), poses) 
 // Like `tilt`, but tries the axis of the largest turn too, since many small wobbles outweigh a few
 // large turns in the steadiest direction. No direction at all swings by much under half of this.
 pub fn least_tilt(poses: [Pose]) -> F64 {
-  from_start = poses[0].turn.inverse()
-  turns = poses.map(pose => vector_part(pose.turn.times(from_start)))
-  largest = turns.map(turn => turn.length()).max() else panic("there is a pose")
-
-  // Among turns that tie, the order chooses and rounding doesn't.
-  turn = turns.first_where(turn => turn.length() * allowance >= largest) else panic("a turn is NaN")
-  axis = turn.normalize() else return 0.0
+  axis = largest_turn_axis(poses) else return 0.0
   min(tilt(poses), swing_of(axis, poses))
+}
+
+// Returns the axis of the largest turn from the first pose, or none if the body never turns.
+pub fn largest_turn_axis(poses: [Pose]) -> Vector? {
+  from_start = poses[0].turn.inverse()
+  longest(poses.map(pose => vector_part(pose.turn.times(from_start)))).normalize()
 }
 
 fn swing_of(direction: Vector, poses: [Pose]) -> F64 {
