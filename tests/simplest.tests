@@ -1,5 +1,6 @@
 // Checks that a joint which fits is never passed over, even if it only just fits.
 import hinges { Fit, Kind, Pose, Sample, identify }
+import math { pi }
 import random
 import ./flatness { has_plane }
 import ./helpers { on_still_base, origin, shifted, turned, usual, x_axis, y_axis, z_axis }
@@ -134,4 +135,12 @@ test "a joint is found however long the body rests, and however it rattles meanw
     expect identify(samples, usual) is :found(fit) | :too_slight(fit)
       and Int(fit.joint.kind()) <= Int(kind)
   }
+}
+
+test "a cap that's measured at every half turn is a screw, although an angle is a little off" {
+  poses = [0.0, pi + 0.001, 2.0 * pi, 3.0 * pi].map(angle => {
+    shifted(z_axis * (0.002 * angle)).times(turned(x_axis * 0.03, z_axis, angle))
+  })
+
+  expect kind_of(poses) == :screw
 }
