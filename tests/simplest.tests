@@ -144,3 +144,40 @@ test "a cap that's measured at every half turn is a screw, although an angle is 
 
   expect kind_of(poses) == :screw
 }
+
+// Half of the steps are half a turn, or so nearly that the errors can make them seem more.
+fn long_steps(pitch: F64, reversals: F64, edit rng: random.Rng) -> List<Pose> {
+  arm = [0.0, 0.1, 1.0][rng.below(3)]
+  var angle = 0.0
+  List.filled_by(3 + rng.below(10), _ => {
+    step = pi - [0.0, usual.angle, 3.0, 3.0][rng.below(4)] * rng.float()
+    angle += if rng.chance(reversals) { -step } else { step }
+    shifted(z_axis * (pitch * angle)).times(turned(x_axis * arm, z_axis, angle))
+  })
+}
+
+test "a screw is found if no step is over half a turn, whatever the errors make of the steps" {
+  set_time_limit(120s)
+
+  // Errors can hide which way a fine thread moved, so it has to keep on one way (NOTES.md).
+  (pitch, reversals) = each((0.0003, 0.0), (0.003, 0.0), (0.01, 0.5), (0.3, 0.5))
+  hand = each(1.0, -1.0)
+  var rng = random.new(1)
+  for _ in 0..40 {
+    poses = long_steps(hand * pitch, reversals, edit rng)
+    expect identify(seen(poses, 0.99, usual, edit rng), usual) is :found(fit) | :too_slight(fit)
+      and fit.joint.kind() != :ball
+  }
+}
+
+test "a screw is found if its samples are shuffled, and up to half a turn apart along its axis" {
+  set_time_limit(120s)
+  pitch = each(0.1, -0.1)
+  var rng = random.new(1)
+  for _ in 0..40 {
+    var poses = long_steps(pitch, 0.0, edit rng)
+    rng.shuffle(edit poses)
+    expect identify(seen(poses, 0.99, usual, edit rng), usual) is :found(fit)
+      and fit.joint.kind() == :screw
+  }
+}
