@@ -5,7 +5,7 @@ import ./linear { LeastSquares, longest, max_unknowns, mean, scatter, widest_dir
 import ./solver { Estimate }
 import ./track { Track, TrackKind }
 import ./turning {
-  angles_about, largest_turn_axis, steadiest_direction, unwrapped, unwrapped_by_height,
+  angles_about, largest_turn_axis, steadiest_direction, unwrapped, unwrapped_by_height, windings,
 }
 import ./twist { Sweep, Twist, difference }
 
@@ -39,6 +39,7 @@ pub fn guesses(kind: TrackKind, poses: [Pose], tolerance: Tolerance) -> List<Est
 
 // The first guesses take their directions from all of the poses, so the errors of a long rest can
 // outweigh a brief movement. These take them from the largest turn and the longest shift alone.
+// They also allow for errors in a screw's steps.
 pub fn second_guesses(
   kind: TrackKind,
   poses: [Pose],
@@ -49,7 +50,7 @@ pub fn second_guesses(
     angles = angles_about(direction, poses)
     heights = poses.map(pose => pose.at.dot(direction))
     ways: List<List<F64>> = if kind == :screw {
-      [unwrapped(angles), unwrapped_by_height(angles, heights)]
+      windings(angles, heights, tolerance.angle)
     } else {
       [angles]
     }

@@ -24,24 +24,49 @@ pub fn angles_about(direction: Vector, poses: [Pose]) -> List<F64> {
 }
 
 // Adds whole turns to the angles, so that each is within half a turn of the one before it.
-pub fn unwrapped(angles: [F64]) -> List<F64> {
+pub fn unwrapped(angles: [F64]) -> List<F64> { unwrapped_leaning(angles, _ => 0.0) }
+
+// Like `unwrapped`, but the step to each index is kept within half a turn of its lean, and not of
+// zero.
+fn unwrapped_leaning(angles: [F64], lean: fn(Int) -> F64) -> List<F64> {
   var continuous = List<F64>()
-  for angle in angles {
-    continuous.push(nearest_equivalent(angle, continuous.last() else angle))
+  for index, angle in angles {
+    near = if continuous.last() is some(last) { last + lean(index) } else { angle }
+    continuous.push(nearest_equivalent(angle, near))
   }
 
   continuous
 }
 
 // Like `unwrapped`, but goes through the angles in order of their heights.
-pub fn unwrapped_by_height(angles: [F64], heights: [F64]) -> List<F64> {
+pub fn unwrapped_by_height(angles: [F64], heights: [F64], lean: F64 = 0.0) -> List<F64> {
   order = List.filled_by(angles.size, index => index).sorted_by(index => heights[index])
   var continuous = copy angles
-  for rank, angle in unwrapped(order.map(index => angles[index])) {
+  for rank, angle in unwrapped_leaning(order.map(index => angles[index]), _ => lean) {
     continuous[order[rank]] = angle
   }
 
   continuous
+}
+
+// Returns the different ways to count a screw's whole turns, if each angle may be off by `error`.
+// A step of about half a turn may then have gone either way.
+pub fn windings(angles: [F64], heights: [F64], error: F64) -> List<List<F64>> {
+  // Any more than a quarter turn would reverse too many of the steps that were plain to see.
+  doubt = min(2.0 * error, pi / 2.0)
+  var found = List<List<F64>>()
+  for lean in [doubt, -doubt] {
+    // A thread of either hand turns one way as it rises, and the other way as it falls.
+    found.push_unique(
+      unwrapped_leaning(angles, index => lean * (heights[index] - heights[index - 1]).sign())
+    )
+    found.push_unique(unwrapped_by_height(angles, heights, lean))
+
+    // A fine thread's rise can be lost in the errors, so this takes it to have kept on one way.
+    found.push_unique(unwrapped_leaning(angles, _ => lean))
+  }
+
+  found
 }
 
 // An angle that's half a turn from `near` ends up above it, however it was rounded.

@@ -15,6 +15,11 @@ test "the axis and the angles of turns about one direction" {
 expect are_near(unwrapped([0.0, 3.0, 6.0 - tau, 8.0 - tau, 5.5 - tau]), [0.0, 3.0, 6.0, 8.0, 5.5])
 expect are_near(unwrapped_by_height([0.0, 6.0 - tau, 3.0], [0.0, 2.0, 1.0]), [0.0, 6.0, 3.0])
 
+test "only a step that's within the errors of half a turn is counted both ways" {
+  expect windings([0.0, 3.1], [0.0, 1.0], 0.01) == [[0.0, 3.1]]
+  expect windings([0.0, 3.13], [0.0, 1.0], 0.01) == [[0.0, 3.13], [0.0, 3.13 - tau]]
+}
+
 test "half a turn counts as forward, however it's rounded" {
   expect are_near(unwrapped([0.0, each(pi, -pi) + each(-1e-12, 0.0, 1e-12)]), [0.0, pi])
 }
