@@ -115,3 +115,12 @@ test "the slow search finds a puck's plane" (seed: u32) {
 // One pendulum rises too far for a plane, and the other tilts too far.
 expect not has_plane(pendulum(1.0, 0.1, 0.02), coarse)
 expect not has_plane(pendulum(2.0, 0.02, 0.004), usual)
+
+test "a puck that wobbles for a long time before it moves has no joint" {
+  wobble = List.filled_by(1000, step => turned(origin, x_axis, [0.005, -0.005][step % 2]))
+  moves = [(x_axis, 0.05), (y_axis, -0.05), (-x_axis, 0.0), (x_axis + y_axis, 0.03)].map(
+    ((place, angle)) => shifted(place * 0.1).times(turned(origin, z_axis, angle))
+  )
+
+  expect identify(on_still_base(wobble + moves), usual) is :no_joint(_)
+}
