@@ -7,7 +7,7 @@ import ./flatness { has_plane }
 import ./helpers {
   coarse, is_near, on_still_base, origin, shifted, turned, usual, x_axis, xyz, y_axis, z_axis,
 }
-import ./scenes { pendulum, random_puck, seen }
+import ./scenes { pendulum, random_puck, seen, with_rest }
 
 fn expect_flagged_ball(poses: [Pose], tolerance: Tolerance, off_center: F64) {
   finding = identify(on_still_base(poses), tolerance)
@@ -123,4 +123,20 @@ test "a puck that wobbles for a long time before it moves has no joint" {
   )
 
   expect identify(on_still_base(wobble + moves), usual) is :no_joint(_)
+}
+
+// These errors can't add up to the three tolerances of tilt at which NOTES.md allows a ball.
+test "a puck has no joint however long it rests, and however little it spins" {
+  set_time_limit(120s)
+  spin = each(0.04, 0.1, 1.0)
+  var rng = random.new(1)
+  for _ in 0..10 {
+    exact = List.filled_by(8, _ => {
+      place = xyz(rng.normal(), rng.normal(), 0.0) * 0.1
+      shifted(place).times(turned(origin, z_axis, spin * rng.normal()))
+    })
+
+    samples = seen(with_rest(exact, 400, 0.7, usual, edit rng), 0.0, usual, edit rng)
+    expect identify(samples, usual) is :no_joint(_)
+  }
 }
