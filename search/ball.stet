@@ -4,7 +4,7 @@ import ../motion/geometry { Pose, Rotation, Vector, turn_between, unit_axes, vec
 import ../motion/input { Tolerance, allowance }
 import ./linear { LeastSquares, max_unknowns }
 import ./solver { Estimate, Model, Slopes }
-import ./turning { tilt }
+import ./turning { least_tilt }
 import ./twist { Sweep, Twist, difference }
 
 // How many tolerances of tilt the errors can fake: one for each of the two poses that are compared,
@@ -54,7 +54,7 @@ pub fn guess_ball(poses: [Pose], tolerance: Tolerance) -> Estimate<Ball> {
   model = Ball {
     center: vector(solution[0], solution[1], solution[2]),
     pivot: vector(solution[3], solution[4], solution[5]),
-    has_corrections: tilt(poses) > false_tilt * tolerance.angle * allowance,
+    has_corrections: least_tilt(poses) > false_tilt * tolerance.angle * allowance,
     step_length: tolerance.distance,
   }
 

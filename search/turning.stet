@@ -76,7 +76,7 @@ fn nearest_equivalent(angle: F64, near: F64) -> F64 {
 
 // Returns how far the steadiest direction swings from where it was in the first pose. That's zero
 // if the body only turns about one direction.
-pub fn tilt(poses: [Pose]) -> F64 { swing_of(steadiest_direction(poses), poses) }
+fn tilt(poses: [Pose]) -> F64 { swing_of(steadiest_direction(poses), poses) }
 
 // Like `tilt`, but tries the axis of the largest turn too, since many small wobbles outweigh a few
 // large turns in the steadiest direction. No direction at all swings by much under half of this.
