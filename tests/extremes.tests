@@ -2,7 +2,8 @@
 import hinges { Finding, Fit, Kind, Pose, Rotation, Sample, Tolerance, identify, to_screws }
 import random
 import ./helpers {
-  on_still_base, random_direction, random_pose, shifted, turned, usual, x_axis, z_axis,
+  on_still_base, origin, random_direction, random_pose, shifted, turned, usual, x_axis, y_axis,
+  z_axis,
 }
 import ./scenes { random_scene }
 
@@ -83,4 +84,12 @@ test "valid input of any proportions is answered" (seed: u32) {
 
   expect identify(samples, tolerance) succeeds
   expect_finite_or_refused(samples, tolerance)
+}
+
+test "a long rail with a trace of a twist is answered" {
+  poses = [0.0, 5e-5, -5e-5].map(twist => {
+    shifted(y_axis * if twist == 0.0 { 0.0 } else { 1e4 }).times(turned(origin, y_axis, twist))
+  })
+
+  expect identify(on_still_base(poses), Tolerance { distance: 1e-6, angle: 1e-6 }) succeeds
 }
