@@ -93,3 +93,23 @@ test "a long rail with a trace of a twist is answered" {
 
   expect identify(on_still_base(poses), Tolerance { distance: 1e-6, angle: 1e-6 }) succeeds
 }
+
+// Exact symmetry can cancel a search's turn or its slide altogether, which random poses never do.
+test "a symmetric drawing of any proportions is answered" {
+  set_time_limit(120s)
+  tolerance = Tolerance { distance: 1e-6, angle: each(1e-14, 1e-12, 1e-10, 1e-8, 1e-4, 1.0) }
+  slide = tolerance.distance * each(10.0, 1e10, 1e12, 1e13)
+  var rng = random.new(1)
+  for _ in 0..20 {
+    turn_axis = if rng.chance(0.8) { y_axis } else { z_axis }
+    var poses: List<Pose> = [Pose.identity()]
+    for _ in 0..1 + rng.below(2) {
+      place = shifted(y_axis * (slide * F64(rng.between(-1, 1))))
+      turn = tolerance.angle * F64(rng.between(0, 50))
+      for angle in [turn, -turn] { poses.push(place.times(turned(origin, turn_axis, angle))) }
+    }
+
+    expect identify(on_still_base(poses), tolerance) succeeds
+    expect_finite_or_refused(on_still_base(poses), tolerance)
+  }
+}
