@@ -38,8 +38,7 @@ fn best_track(kind: TrackKind, targets: [Pose], poses: [Pose], tolerance: Tolera
   if kind != :fixed and poses.size > 4 * screening_count and is_faint(targets, tolerance) {
     outer = outermost(targets, screening_count)
     if not search_tracks(kind, outer, outer, tolerance).is_within(tolerance) {
-      return measure_track(kind, guesses(kind, targets, tolerance)[0], poses)
-        else panic("the first guess has an axis")
+      return unrefined(kind, targets, poses, tolerance)
     }
   }
 
@@ -72,7 +71,14 @@ fn search_tracks(kind: TrackKind, targets: [Pose], poses: [Pose], tolerance: Tol
     if fit.is_within(tolerance) { return fit }
   }
 
-  misses.min_by(miss => worst_residual(miss, tolerance)) else panic("the first guess has an axis")
+  // There's no miss if the solver straightened every guess into a slide, which has no axis.
+  misses.min_by(miss => worst_residual(miss, tolerance))
+    else unrefined(kind, targets, poses, tolerance)
+}
+
+fn unrefined(kind: TrackKind, targets: [Pose], poses: [Pose], tolerance: Tolerance) -> Fit {
+  measure_track(kind, guesses(kind, targets, tolerance)[0], poses)
+    else panic("the first guess has an axis")
 }
 
 fn measure_track(kind: TrackKind, estimate: Estimate<Track>, poses: [Pose]) -> Fit? {
