@@ -170,3 +170,11 @@ test "the nearest miss points to the one bad sample" {
 }
 
 expect identify([], usual) fails :no_samples
+
+test "a shaft that turns and slides freely isn't a screw with whole turns between its samples" {
+  poses = [(0.0, 0.0), (1.2, 0.02), (-1.8, 0.003)].map(
+    ((angle, height)) => shifted(z_axis * height).times(turned(origin, z_axis, angle))
+  )
+
+  expect identify(on_still_base(poses), usual) is :no_joint(_)
+}
