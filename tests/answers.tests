@@ -1,7 +1,10 @@
 // Checks answers against the samples and the true joint, without the package's own geometry.
 import hinges { Joint, Kind, Pose, Position, identify }
+import math { pi, tau }
 import random
-import ./helpers { carried_around, shifted, turned }
+import ./helpers {
+  carried_around, coarse, on_still_base, origin, shifted, turned, usual, x_axis, z_axis,
+}
 import ./scenes { random_scene }
 
 fn plain_pose_at(joint: Joint, position: Position) -> Pose {
@@ -71,4 +74,32 @@ test "an axis that isn't flagged is never far from the true one" (seed: u32) {
   }
 
   expect direction.dot(scene.direction).abs() > 24.0.to_radians().cos()
+}
+
+// Each position may be a tolerance from its sample, and each sample a tolerance from the truth.
+test "a screw that's given never has much over half a turn between neighbors along its axis" {
+  set_time_limit(120s)
+  tolerance = each(usual, coarse)
+  var rng = random.new(1)
+  for _ in 0..300 {
+    arm = shifted(x_axis * [0.0, 0.1][rng.below(2)])
+    poses = List.filled_by(3 + rng.below(2), _ => {
+      shifted(z_axis * (0.03 * rng.float()))
+        .times(turned(origin, z_axis, tau * rng.float()))
+        .times(arm)
+    })
+
+    :found(fit) | :too_slight(fit) = identify(on_still_base(poses), tolerance) else continue
+    if fit.joint.kind() != :screw { continue }
+    angles = fit.placements
+      .map(placement => {
+        :angle(angle) = placement.position else panic("it's another joint's position")
+        angle
+      })
+      .sorted()
+
+    for index in 1..angles.size {
+      expect angles[index] - angles[index - 1] <= pi + 4.001 * tolerance.angle
+    }
+  }
 }
