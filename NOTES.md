@@ -14,7 +14,7 @@
 
 ## Other rules
 - Samples that fit a plane get a ball only if one fits with the measured rotations taken as exact, or the body is seen to tilt by more than three angle tolerances. A plane that's out by a hundred-thousandth of the tolerances still fits.
-- A screw's neighboring samples are taken to be at most half a turn apart, give or take two angle tolerances, either in the order given or in their measured order along the axis. Otherwise a fine enough thread would explain every mix of turning and sliding.
+- A screw's neighboring samples are taken to be at most half a turn apart, either in the order given or in their measured order along the axis. Otherwise a fine enough thread would explain every mix of turning and sliding. To allow for errors, their positions may be further apart by four angle tolerances, or a quarter turn if that's less.
 - A screw's step of about half a turn is taken to go the way that the body's slide shows. If that slide is lost in the errors, all such steps have to go the same way.
 - A direction points the way of the body's first sizable movement, so a drawer that starts shut has positive positions.
 - An axis is given by its point that's nearest to the base's origin. A pure slide's screw has its axis through that origin.

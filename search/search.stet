@@ -1,8 +1,9 @@
 // Searches for the joint of one kind that explains the poses.
+import math { pi }
 import ../joints/fit { Fit, is_measured, measure, worst_residual }
 import ../joints/joint { Kind }
 import ../motion/geometry { Pose }
-import ../motion/input { Tolerance }
+import ../motion/input { Tolerance, allowance }
 import ./ball { Ball, guess_ball }
 import ./describe { describe_ball, describe_track }
 import ./faint { blind_guesses, is_faint, outermost }
@@ -50,7 +51,7 @@ fn search_tracks(kind: TrackKind, targets: [Pose], poses: [Pose], tolerance: Tol
 
   var misses = List<Fit>()
   for guess in guesses(kind, targets, tolerance) {
-    fit = measure_track(kind, refine(guess, targets, tolerance), poses) else continue
+    fit = measure_solved(kind, refine(guess, targets, tolerance), poses, tolerance) else continue
     if fit.is_within(tolerance) { return fit }
     misses.push(fit)
   }
@@ -58,20 +59,21 @@ fn search_tracks(kind: TrackKind, targets: [Pose], poses: [Pose], tolerance: Tol
   if kind != :fixed and is_faint(targets, tolerance) {
     for guess in blind_guesses(kind, targets, tolerance) {
       estimate = refine_stiffly(guess, targets, tolerance) else continue
-      if measure_track(kind, estimate, poses) is some(fit) and fit.is_within(tolerance) {
-        return fit
-      }
+      fit = measure_solved(kind, estimate, poses, tolerance) else continue
+      if fit.is_within(tolerance) { return fit }
     }
   }
 
   // Least squares would lead these back to the errors of a long rest, so they start stiffly.
   for guess in second_guesses(kind, targets, tolerance) {
     estimate = fit_near(guess, targets, tolerance) else continue
-    fit = measure_track(kind, improve(estimate, targets, tolerance), poses) else continue
+    fit = measure_solved(kind, improve(estimate, targets, tolerance), poses, tolerance)
+      else continue
     if fit.is_within(tolerance) { return fit }
   }
 
-  // There's no miss if the solver straightened every guess into a slide, which has no axis.
+  // There's no miss if the solver took every guess out of its kind, such as to a slide with no
+  // axis.
   misses.min_by(miss => worst_residual(miss, tolerance))
     else unrefined(kind, targets, poses, tolerance)
 }
@@ -79,6 +81,40 @@ fn search_tracks(kind: TrackKind, targets: [Pose], poses: [Pose], tolerance: Tol
 fn unrefined(kind: TrackKind, targets: [Pose], poses: [Pose], tolerance: Tolerance) -> Fit {
   measure_track(kind, guesses(kind, targets, tolerance)[0], poses)
     else panic("the first guess has an axis")
+}
+
+// Like `measure_track`, but returns none for a screw that only fits by turns that no sample shows.
+fn measure_solved(
+  kind: TrackKind,
+  estimate: Estimate<Track>,
+  poses: [Pose],
+  tolerance: Tolerance,
+) -> Fit? {
+  require estimate.model.kind == kind
+
+  claim if result is some(fit) { is_measured(fit, poses) and fit.joint.kind() == kind.joint }
+
+  fit = try measure_track(kind, estimate, poses)
+  if kind == :screw and fit.is_within(tolerance) and skips_turns(fit, tolerance) { return none }
+  fit
+}
+
+// Whether two samples that are neighbors along the axis are over half a turn apart. Each position
+// may be a tolerance from its sample, and each sample a tolerance from the truth.
+fn skips_turns(screw: Fit, tolerance: Tolerance) -> Bool {
+  longest_step = pi * allowance + min(4.0 * tolerance.angle, pi / 2.0)
+  angles = screw.placements
+    .map(placement => {
+      :angle(angle) = placement.position else panic("a screw's positions are angles")
+      angle
+    })
+    .sorted()
+
+  for index in 1..angles.size {
+    if angles[index] - angles[index - 1] > longest_step { return true }
+  }
+
+  false
 }
 
 fn measure_track(kind: TrackKind, estimate: Estimate<Track>, poses: [Pose]) -> Fit? {
