@@ -2,6 +2,11 @@
 
 ## Open questions
 - How much counts as rounding in rule 4, far from the origin? At 5 million units, an F64 moves a place by a millionth of a 0.001 tolerance. If several joints are equally good, or one fits exactly on a tolerance, that can decide which is given. Places that are round numbers are put back where they were, and others can't be (README.md has the counts). Such input is answered for now, and not refused.
+- Should a flag also depend on the distance tolerance (rule 5)? Ten angle tolerances fix an axis's direction, but its place is only known to about the distance tolerance divided by the turn. With tolerances of 0.01 and 0.0001, a door that's 1 wide and turns by 0.0012 is unflagged, and its axis is typically 3 away from the true one. A ball's center has the same limit. Flagging these needs a length to compare with, such as the arm's.
+- Should a screw be flagged if every step is half a turn? Both hands of thread then fit, so the sign of its pitch is a guess. It's unflagged for now, since its axis is right.
+- Does rule 2 cover a fine thread whose samples are shuffled? Errors can put those out of order along the axis. With errors of up to 90%, a thread that advances 1 to 2 distance tolerances a turn was missed 1 time in 4, and one that advances 2 to 4 of them 1 time in 14. A long arm adds to the errors. Searching every pitch would find these, but would also find a thread in a shaft that turns and slides freely.
+- Should `pose_at` and `motion` check what they're given (rule 7)? They don't for now. A ball's position with a quaternion that isn't of length 1 gives a wrong pose.
+- Is a search that finds no joint fast enough? README.md has the times. Giving up sooner could miss a joint, or make the nearest miss worse.
 
 ## Rules that must always hold
 1. A joint that I'm given explains every one of my samples, within both of my tolerances.
@@ -24,5 +29,5 @@
 - Turning counts as at most half a turn when it's compared with ten tolerances, so with an angle tolerance over 18 degrees, every hinge, screw and ball is flagged.
 - A joint is the least-squares one, with errors measured in tolerances, if that fits. Otherwise it's shifted until the stray samples fit too.
 - The nearest miss is the simplest joint whose worst residual is at most twice that of the best that was found. It isn't a joint, so rule 4 isn't promised for it.
-- A quaternion may have either sign and any length, as long as its parts are finite and not all zero.
+- A quaternion that's given to `identify`, `to_screws` or `to_screw` may have either sign and any length, as long as its parts are finite and not all zero.
 - Input is refused where an F64 can't support an answer: a coordinate or a tolerance over 1e60, a distance tolerance under 1e-60 or under 1e-14 of a coordinate, or an angle tolerance under 1e-14.
