@@ -1,16 +1,13 @@
 # Notes
 
 ## Open questions
-- How much counts as rounding in rule 4, far from the origin? At 5 million units, an F64 moves a place by a millionth of a 0.001 tolerance. If several joints are equally good, or one fits exactly on a tolerance, that can decide which is given. Places that are round numbers are put back where they were, and others can't be (README.md has the counts). Such input is answered for now, and not refused.
 - Should a flag also depend on the distance tolerance (rule 5)? Ten angle tolerances fix an axis's direction, but its place is only known to about the distance tolerance divided by the turn. With tolerances of 0.01 and 0.0001, a door that's 1 wide and turns by 0.0012 is unflagged, and its axis is typically 3 away from the true one. A ball's center has the same limit. Flagging these needs a length to compare with, such as the arm's.
 - Should a screw be flagged if every step is half a turn? Both hands of thread then fit, so the sign of its pitch is a guess. It's unflagged for now, since its axis is right.
-- Does rule 2 cover a fine thread whose samples are shuffled? Errors can put those out of order along the axis. With errors of up to 90%, a thread that advances 1 to 2 distance tolerances a turn was missed 1 time in 4, and one that advances 2 to 4 of them 1 time in 14. A long arm adds to the errors. Searching every pitch would find these, but would also find a thread in a shaft that turns and slides freely.
 - Should `pose_at` and `motion` check what they're given (rule 7)? They don't for now. A ball's position with a quaternion that isn't of length 1 gives a wrong pose.
-- Is a search that finds no joint fast enough? README.md has the times. Giving up sooner could miss a joint, or make the nearest miss worse.
 
 ## Rules that must always hold
 1. A joint that I'm given explains every one of my samples, within both of my tolerances.
-2. I'm never given a joint when a simpler one fits, and never told that none fits when one does. The only exception is a ball whose samples also fit a plane, as README.md defines that.
+2. I'm never given a joint when a simpler one fits, and never told that none fits when one does. There are two exceptions: a ball whose samples also fit a plane, as README.md defines that, and a fine thread whose samples are shuffled.
 3. Each of my samples gets exactly one position and one residual, in the order that I gave them.
 4. Moving both bodies together never changes the joint beyond rounding.
 5. If the motion was too slight to fix an axis, I'm told so.
@@ -20,6 +17,7 @@
 ## Other rules
 - Samples that fit a plane get a ball only if one fits with the measured rotations taken as exact, or the body is seen to tilt by more than three angle tolerances. A plane that's out by a hundred-thousandth of the tolerances still fits.
 - A screw's neighboring samples are taken to be at most half a turn apart, either in the order given or in their measured order along the axis. Otherwise a fine enough thread would explain every mix of turning and sliding. To allow for errors, their positions may be further apart by four angle tolerances, or a quarter turn if that's less.
+- A thread is fine if errors can put its samples out of order along the axis.
 - A screw's step of about half a turn is taken to go the way that the body's slide shows. If that slide is lost in the errors, all such steps have to go the same way.
 - A direction points the way of the body's first sizable movement, so a drawer that starts shut has positive positions.
 - An axis is given by its point that's nearest to the base's origin. A pure slide's screw has its axis through that origin.
@@ -30,4 +28,5 @@
 - A joint is the least-squares one, with errors measured in tolerances, if that fits. Otherwise it's shifted until the stray samples fit too.
 - The nearest miss is the simplest joint whose worst residual is at most twice that of the best that was found. It isn't a joint, so rule 4 isn't promised for it.
 - A quaternion that's given to `identify`, `to_screws` or `to_screw` may have either sign and any length, as long as its parts are finite and not all zero.
+- Input far from the origin is answered. Where several joints fit equally well, or one fits exactly on a tolerance, the rounding of the given places may decide, and rule 4 allows that.
 - Input is refused where an F64 can't support an answer: a coordinate or a tolerance over 1e60, a distance tolerance under 1e-60 or under 1e-14 of a coordinate, or an angle tolerance under 1e-14.
