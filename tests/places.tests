@@ -1,0 +1,60 @@
+// Checks that an axis or a center is flagged if the motion leaves its place a guess.
+import hinges { Kind, Pose, Tolerance, identify, to_screw, to_screws }
+import ./helpers { on_still_base, origin, shifted, turned, x_axis, z_axis }
+import ./scenes { pendulum }
+
+// A tracker whose angles are much better than its places.
+const keen = Tolerance { distance: 0.01, angle: 0.0001 }
+
+fn door(arm: F64, turn: F64, rise: F64 = 0.0) -> List<Pose> {
+  [0.0, 0.5, 1.0].map(part => {
+    shifted(z_axis * (part * rise))
+      .times(turned(origin, z_axis, part * turn))
+      .times(shifted(x_axis * arm))
+  })
+}
+
+// Expects a joint of this kind.
+fn is_flagged(kind: Kind, poses: [Pose]) -> Bool {
+  finding = identify(on_still_base(poses), keen)
+  expect finding is :found(fit) | :too_slight(fit) and fit.joint.kind() == kind
+  finding is :too_slight(_)
+}
+
+test "a door that turns under 0.1 is flagged just if its edge moves under ten tolerances" {
+  expect is_flagged(:hinged, door(1.0, 0.0012))
+  expect is_flagged(:hinged, door(2.0, 0.049))
+  expect not is_flagged(:hinged, door(2.0, 0.051))
+  expect is_flagged(:hinged, door(0.0, 0.099))
+  expect not is_flagged(:hinged, door(0.0, 0.1))
+}
+
+test "a knob has no arm, however far it is from the base" {
+  place = x_axis * 50.0
+  poses = [0.0, 0.025, 0.05].map(angle => turned(place, z_axis, angle).times(shifted(place)))
+  expect is_flagged(:hinged, poses)
+  expect to_screws(on_still_base(poses), keen) is [:too_slight(_), :too_slight(_), :too_slight(_)]
+}
+
+test "a steep thread of either hand blurs a screw's axis" {
+  hand = each(1.0, -1.0)
+  expect not is_flagged(:screw, door(3.0, 0.05, hand * 0.5))
+  expect is_flagged(:screw, door(3.0, 0.05, hand * 5.0))
+}
+
+test "a pendulum that swings a little needs a long arm" {
+  expect is_flagged(:ball, pendulum(1.0, 0.02, 0.0))
+  expect not is_flagged(:ball, pendulum(10.0, 0.02, 0.0))
+}
+
+test "a screw form's arm reaches to the first sample" {
+  expect to_screws(on_still_base(door(2.0, 0.051)), keen)
+    is [:too_slight(_), :too_slight(_), :clear(_)]
+}
+
+test "a lone motion's arm reaches to the origin, and its slide blurs its axis" {
+  turn = turned(x_axis * 2.0, z_axis, 0.051)
+  expect to_screw(turn, keen) is :clear(_)
+  expect to_screw(shifted(z_axis * each(5.0, -5.0)).times(turn), keen) is :too_slight(_)
+  expect to_screw(turned(x_axis, z_axis, 0.051), keen) is :too_slight(_)
+}
