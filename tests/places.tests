@@ -1,7 +1,8 @@
 // Checks that an axis or a center is flagged if the motion leaves its place a guess.
-import hinges { Kind, Pose, Tolerance, identify, to_screw, to_screws }
+import hinges { Kind, Line, Pose, Tolerance, identify, to_screw, to_screws }
+import random
 import ./helpers { on_still_base, origin, shifted, turned, x_axis, z_axis }
-import ./scenes { pendulum }
+import ./scenes { Turning, pendulum, random_turning }
 
 // A tracker whose angles are much better than its places.
 const keen = Tolerance { distance: 0.01, angle: 0.0001 }
@@ -57,4 +58,48 @@ test "a lone motion's arm reaches to the origin, and its slide blurs its axis" {
   expect to_screw(turn, keen) is :clear(_)
   expect to_screw(shifted(z_axis * each(5.0, -5.0)).times(turn), keen) is :too_slight(_)
   expect to_screw(turned(x_axis, z_axis, 0.051), keen) is :too_slight(_)
+}
+
+// Near is within half of the true arm, or within 50 true blurs if that's more.
+fn is_near_truth(miss: F64, truth: Turning) -> Bool {
+  blur = truth.tolerance.distance + truth.pitch.abs() * truth.tolerance.angle
+  miss <= max(truth.arm / 2.0, 50.0 * blur)
+}
+
+fn passes_near_truth(axis: Line, truth: Turning) -> Bool {
+  offset = truth.point - axis.point
+  is_near_truth((offset - axis.direction * offset.dot(axis.direction)).length(), truth)
+}
+
+test "an axis or a center that isn't flagged is near the true one" {
+  set_time_limit(120s)
+  kind = each(Kind.hinged, Kind.screw, Kind.ball)
+  var rng = random.new(1), unflagged = 0
+  for _ in 0..500 {
+    truth = random_turning(kind, 2 + rng.below(8), 0.99, edit rng)
+    :found(fit) = identify(truth.samples, truth.tolerance) else continue
+    match fit.joint.geometry {
+      :fixed | :sliding(_) => continue
+      :hinged(axis) | :screw(axis, _) => expect passes_near_truth(axis, truth)
+      :ball(center) => expect is_near_truth((center - truth.point).length(), truth)
+    }
+
+    unflagged += 1
+  }
+
+  // Flagging everything would pass otherwise.
+  expect unflagged > 200
+}
+
+test "a screw form that isn't flagged has its axis near the true one" {
+  kind = each(Kind.hinged, Kind.screw)
+  var rng = random.new(1), unflagged = 0
+  for _ in 0..2000 {
+    truth = random_turning(kind, 2, 0.99, edit rng)
+    :clear(screw) = to_screws(truth.samples, truth.tolerance)[1] else continue
+    expect passes_near_truth(screw.axis, truth)
+    unflagged += 1
+  }
+
+  expect unflagged > 600
 }

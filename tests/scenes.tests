@@ -87,6 +87,37 @@ pub fn random_puck(count: Int, noise: F64, edit rng: random.Rng) -> (List<Sample
   (seen(poses, noise, tolerance, edit rng), tolerance)
 }
 
+// A body that turns about `point`, which is `arm` from its origin, and slides by `pitch` for each
+// radian.
+pub data Turning { point: Vector, arm: F64, pitch: F64, samples: List<Sample>, tolerance: Tolerance }
+
+// Returns a hinge, a screw or a ball. The turn, the arm, the pitch and the distance from the base
+// each range from where the errors hide them to far beyond, and either tolerance may be the finer.
+pub fn random_turning(kind: Kind, count: Int, noise: F64, edit rng: random.Rng) -> Turning {
+  tolerance = Tolerance {
+    distance: between(edit rng, 1e-5, 1e-2),
+    angle: between(edit rng, 1e-5, 0.03),
+  }
+
+  home = random_pose(edit rng, tolerance.distance * between(edit rng, 1.0, 1e6))
+  direction = random_direction(edit rng)
+  across = direction.cross(random_direction(edit rng))
+  arm = tolerance.distance * between(edit rng, 0.1, 1e5)
+  point = home.at + across * (arm / across.length())
+  range = between(edit rng, 5.0 * tolerance.angle, 3.0)
+  steepness = if kind == :screw { between(edit rng, 0.01, 100.0) * rng.normal().sign() } else { 0.0 }
+  pitch = steepness * tolerance.distance / tolerance.angle
+  is_extreme = rng.chance(0.5)
+  poses = List.filled_by(count, _ => {
+    angle = range * rng.float()
+    axis = if kind == :ball { random_direction(edit rng) } else { direction }
+    exact = shifted(axis * (pitch * angle)).times(turned(point, axis, angle)).times(home)
+    with_errors(exact, noise, is_extreme, tolerance, edit rng)
+  })
+
+  Turning { point, arm, pitch, samples: on_still_base(poses), tolerance }
+}
+
 fn random_tolerance(edit rng: random.Rng) -> Tolerance {
   Tolerance { distance: between(edit rng, 1e-5, 1e-2), angle: between(edit rng, 1e-4, 0.3) }
 }
