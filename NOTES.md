@@ -1,7 +1,6 @@
 # Notes
 
 ## Open questions
-- Should a flag also depend on the distance tolerance (rule 5)? Ten angle tolerances fix an axis's direction, but its place is only known to about the distance tolerance divided by the turn. With tolerances of 0.01 and 0.0001, a door that's 1 wide and turns by 0.0012 is unflagged, and its axis is typically 3 away from the true one. A ball's center has the same limit. Flagging these needs a length to compare with, such as the arm's.
 - Should a screw be flagged if every step is half a turn? Both hands of thread then fit, so the sign of its pitch is a guess. It's unflagged for now, since its axis is right.
 - Should `pose_at` and `motion` check what they're given (rule 7)? They don't for now. A ball's position with a quaternion that isn't of length 1 gives a wrong pose.
 
@@ -9,8 +8,8 @@
 1. A joint that I'm given explains every one of my samples, within both of my tolerances.
 2. I'm never given a joint when a simpler one fits, and never told that none fits when one does. There are two exceptions: a ball whose samples also fit a plane, as README.md defines that, and a fine thread whose samples are shuffled.
 3. Each of my samples gets exactly one position and one residual, in the order that I gave them.
-4. Moving both bodies together never changes the joint beyond rounding.
-5. If the motion was too slight to fix an axis, I'm told so.
+4. Moving both bodies together never changes the joint or its flag beyond rounding.
+5. If the motion was too slight to fix an axis, I'm told so. An axis or a center that isn't flagged is near the true one, in its place as well as its direction.
 6. A motion's screw form is that same motion.
 7. Input that makes no sense is refused, and never turned into an answer.
 
@@ -22,7 +21,7 @@
 - A direction points the way of the body's first sizable movement, so a drawer that starts shut has positive positions.
 - An axis is given by its point that's nearest to the base's origin. A pure slide's screw has its axis through that origin.
 - A hinge's angle counts whole turns, by taking the shorter way from each sample to the next.
-- A screw form's turn is from 0 to pi, and is flagged if it's less than ten angle tolerances. With no turn at all, it's flagged if its slide is less than ten distance tolerances. So a slide that was measured with errors has a flagged screw form, since the errors decide its axis. `identify` is the call for that.
+- A screw form's turn is from 0 to pi, and is flagged by README.md's rule for a turn. With no turn at all, it's flagged if its slide is less than ten distance tolerances. So a slide that was measured with errors has a flagged screw form, since the errors decide its axis. `identify` is the call for that.
 - A ball's tilt is measured from the first sample. Its main axis is either the one that the samples turn about on average, or that of the largest turn, whichever gives less tilt.
 - Turning counts as at most half a turn when it's compared with ten tolerances, so with an angle tolerance over 18 degrees, every hinge, screw and ball is flagged.
 - A joint is the least-squares one, with errors measured in tolerances, if that fits. Otherwise it's shifted until the stray samples fit too.

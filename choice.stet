@@ -4,7 +4,7 @@ import ./joints/fit { Fit, closest, is_measured, is_nearest_miss }
 import ./joints/joint { Kind, Position }
 import ./motion/geometry { Pose }
 import ./motion/input { Tolerance }
-import ./motion/screw_form { fixes_axis, is_ten_tolerances }
+import ./motion/screw_form { fixes_axis, fixes_turning_axis, has_turned_enough, is_ten_tolerances }
 import ./search/search { best_fit }
 import ./search/turning { least_tilt }
 
@@ -26,12 +26,14 @@ pub spec fn Finding.fit(self) -> Fit {
 
 // README.md's table of flags. The numbers are written out, and aren't shared with the code.
 pub spec fn has_moved_enough(fit: Fit, poses: [Pose], tolerance: Tolerance) -> Bool {
+  home = fit.joint.home.at
+  turn = min(range_of(fit), 3.141592653589793)
   match fit.joint.geometry {
     :fixed => true
     :sliding(_) => is_ten_tolerances(range_of(fit), tolerance.distance)
-    :hinged(_) | :screw(_, _) =>
-      is_ten_tolerances(min(range_of(fit), 3.141592653589793), tolerance.angle)
-    :ball(_) => is_ten_tolerances(least_tilt(poses), tolerance.angle)
+    :hinged(axis) => has_turned_enough(turn, axis.distance_to(home), 0.0, tolerance)
+    :screw(axis, pitch) => has_turned_enough(turn, axis.distance_to(home), pitch, tolerance)
+    :ball(center) => has_turned_enough(least_tilt(poses), (home - center).length(), 0.0, tolerance)
   }
 }
 
@@ -101,13 +103,17 @@ pub fn choose(targets: [Pose], poses: [Pose], tolerance: Tolerance) -> Finding {
 fn is_clear(fit: Fit, poses: [Pose], tolerance: Tolerance) -> Bool {
   claim result == has_moved_enough(fit, poses, tolerance)
 
-  match fit.joint.kind() {
+  home = fit.joint.home.at
+
+  // No two rotations are more than half a turn apart, so further turns add nothing.
+  turn = min(travel(fit), pi)
+  match fit.joint.geometry {
     :fixed => true
-    :sliding => fixes_axis(travel(fit), tolerance.distance)
-    // No two rotations are more than half a turn apart, so further turns add nothing.
-    :hinged | :screw => fixes_axis(min(travel(fit), pi), tolerance.angle)
+    :sliding(_) => fixes_axis(travel(fit), tolerance.distance)
+    :hinged(axis) => fixes_turning_axis(turn, axis.distance_to(home), 0.0, tolerance)
+    :screw(axis, pitch) => fixes_turning_axis(turn, axis.distance_to(home), pitch, tolerance)
     // Turns about one axis would leave the center free to be anywhere along it.
-    :ball => fixes_axis(least_tilt(poses), tolerance.angle)
+    :ball(center) => fixes_turning_axis(least_tilt(poses), (home - center).length(), 0.0, tolerance)
   }
 }
 

@@ -60,10 +60,13 @@ pub fn identify(samples: [Sample], tolerance: Tolerance) -> Finding fails InputE
   choice.choose(snapped(poses, input.blur(samples), tolerance), poses, tolerance)
 }
 
-// Returns the screw form of one rigid motion. It fails as a single sample would.
+// Returns the screw form of one rigid motion. It's flagged as if the body's origin started at the
+// origin of the motion's frame, and it fails as a single sample would.
 pub fn to_screw(motion: Pose, tolerance: Tolerance) -> ScrewForm fails InputError {
   claim succeeds == (is_valid_tolerance(tolerance) and is_valid_pose(motion, tolerance))
-  claim if succeeds { screw_form.is_rightly_flagged(result, tolerance) }
+  claim if succeeds {
+    screw_form.is_rightly_flagged(result, Vector.zero(), tolerance)
+  }
 
   // The prover can't follow the sines and arctangents that lie between a motion and its screw.
   tested claim if succeeds {
@@ -73,7 +76,7 @@ pub fn to_screw(motion: Pose, tolerance: Tolerance) -> ScrewForm fails InputErro
   }
 
   checked = input.relative_poses([Sample { base: Pose.identity(), moving: motion }], tolerance)
-  screw_form.screw_form(checked[0], tolerance)
+  screw_form.screw_form(checked[0], Vector.zero(), tolerance)
 }
 
 // Returns a screw for each sample, which takes the moving body there from where it was in the
@@ -83,7 +86,8 @@ pub fn to_screws(samples: [Sample], tolerance: Tolerance) -> List<ScrewForm> fai
   claim if fails error { has_fault(samples, tolerance, error) }
   claim if succeeds { result.size == samples.size }
   claim if succeeds {
-    every form in result { screw_form.is_rightly_flagged(form, tolerance) }
+    start = input.relative_poses(samples, tolerance)[0].at
+    every form in result { screw_form.is_rightly_flagged(form, start, tolerance) }
   }
 
   tested claim if succeeds {
@@ -96,5 +100,5 @@ pub fn to_screws(samples: [Sample], tolerance: Tolerance) -> List<ScrewForm> fai
 
   poses = input.relative_poses(samples, tolerance)
   from_start = poses[0].inverse()
-  poses.map(pose => screw_form.screw_form(pose.times(from_start), tolerance))
+  poses.map(pose => screw_form.screw_form(pose.times(from_start), poses[0].at, tolerance))
 }

@@ -13,6 +13,8 @@ pub type Pose = space.Pose<F64>
 // The line through `point` along `direction`, which has a length of 1.
 pub data Line { point: Vector, direction: Vector }
 
+pub fn Line.distance_to(self, place: Vector) -> F64 { (place - @point).cross(@direction).length() }
+
 // Settles choices that would otherwise be left to rounding, such as which way the axis of a half
 // turn points. Its parts are irrational, so that no axis that people choose is square to it.
 pub const tie_breaker = vector(1.0, 2.0.sqrt(), 7.0.sqrt()) / 10.0.sqrt()

@@ -8,6 +8,9 @@ import ./input { Tolerance, allowance, rounding }
 // How many tolerances a motion has to span before its axis is trusted.
 const clear_motion = 10.0
 
+// A turn of this many radians fixes an axis's place even if the body's origin is on the axis.
+const clear_turn = 0.1
+
 // A turn about `axis`, in radians and by the right-hand rule, with a slide along its direction.
 pub data Screw { axis: Line, turn: F64, slide: F64 }
 
@@ -42,16 +45,36 @@ pub fn fixes_axis(motion: F64, tolerance: F64) -> Bool {
   motion * allowance >= clear_motion * tolerance
 }
 
+// Whether a turn is large enough to fix both the direction and the place of an axis or a center.
+// `arm` is the distance from there to the body's origin, and `pitch` is the slide for each radian.
+pub fn fixes_turning_axis(turn: F64, arm: F64, pitch: F64, tolerance: Tolerance) -> Bool {
+  claim result == has_turned_enough(turn, arm, pitch, tolerance)
+
+  // The place is only known to about the blur divided by the turn. An error in the axis's direction
+  // adds to the blur, since it makes part of the slide look like a swing about the axis.
+  blur = tolerance.distance + pitch.abs() * tolerance.angle
+  fixes_axis(turn, tolerance.angle)
+    and (turn * allowance >= clear_turn or fixes_axis(turn * arm, blur))
+}
+
+// README.md's rule for a turn. The numbers are written out, and aren't shared with the code.
+pub spec fn has_turned_enough(turn: F64, arm: F64, pitch: F64, tolerance: Tolerance) -> Bool {
+  is_ten_tolerances(turn, tolerance.angle)
+    and (turn * 1.000001 >= 0.1
+      or is_ten_tolerances(turn * arm, tolerance.distance + pitch.abs() * tolerance.angle))
+}
+
 // For the claims. A millionth short counts as rounding.
 pub spec fn is_ten_tolerances(motion: F64, tolerance: F64) -> Bool {
   motion * 1.000001 >= 10.0 * tolerance
 }
 
-// Whether a screw has the flag that NOTES.md gives it.
-pub spec fn is_rightly_flagged(form: ScrewForm, tolerance: Tolerance) -> Bool {
+// Whether a screw has the flag that NOTES.md gives it, for a body whose origin starts at `start`.
+pub spec fn is_rightly_flagged(form: ScrewForm, start: Vector, tolerance: Tolerance) -> Bool {
   :clear(screw) | :too_slight(screw) = form
+  arm = screw.axis.distance_to(start)
   (form is :clear(_))
-    == (is_ten_tolerances(screw.turn, tolerance.angle)
+    == (has_turned_enough(screw.turn, arm, screw.slide / screw.turn, tolerance)
       or (screw.turn == 0.0 and is_ten_tolerances(screw.slide, tolerance.distance)))
 }
 
@@ -63,8 +86,9 @@ pub spec fn takes(screw: Screw, from: Pose, to: Pose) -> Bool {
     and vector_part(reached.turn.times(to.turn.inverse())).length() <= 1e-13
 }
 
-pub fn screw_form(motion: Pose, tolerance: Tolerance) -> ScrewForm {
-  claim if tolerance.angle >= 1e-14 { is_rightly_flagged(result, tolerance) }
+// `start` is where the body's origin is before the motion.
+pub fn screw_form(motion: Pose, start: Vector, tolerance: Tolerance) -> ScrewForm {
+  claim if tolerance.angle >= 1e-14 { is_rightly_flagged(result, start, tolerance) }
 
   screw = screw_of(motion)
 
@@ -72,7 +96,8 @@ pub fn screw_form(motion: Pose, tolerance: Tolerance) -> ScrewForm {
   is_clear = if screw.turn == 0.0 {
     fixes_axis(screw.slide, tolerance.distance)
   } else {
-    fixes_axis(screw.turn, tolerance.angle)
+    arm = screw.axis.distance_to(start)
+    fixes_turning_axis(screw.turn, arm, screw.slide / screw.turn, tolerance)
   }
 
   if is_clear { :clear(screw) } else { :too_slight(screw) }

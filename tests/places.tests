@@ -1,7 +1,9 @@
 // Checks that an axis or a center is flagged if the motion leaves its place a guess.
 import hinges { Kind, Line, Pose, Tolerance, identify, to_screw, to_screws }
 import random
-import ./helpers { on_still_base, origin, shifted, turned, x_axis, z_axis }
+import ./helpers {
+  carried_around, carried_far, on_still_base, origin, shifted, turned, x_axis, z_axis,
+}
 import ./scenes { Turning, pendulum, random_turning }
 
 // A tracker whose angles are much better than its places.
@@ -58,6 +60,19 @@ test "a lone motion's arm reaches to the origin, and its slide blurs its axis" {
   expect to_screw(turn, keen) is :clear(_)
   expect to_screw(shifted(z_axis * each(5.0, -5.0)).times(turn), keen) is :too_slight(_)
   expect to_screw(turned(x_axis, z_axis, 0.051), keen) is :too_slight(_)
+}
+
+// In the first two, the turn times the arm is exactly ten blurs.
+test "a place that's exactly on its limit isn't flagged, wherever the pair is carried" (seed: u32) {
+  (arm, turn, rise) = each((2.0, 0.05, 0.0), (4.0, 0.05, 5.0), (0.0, 0.1, 0.0))
+  var rng = random.new(seed)
+  for (part, is_clear) in [(1.0, true), (0.99999, false)] {
+    still = on_still_base(door(arm, part * turn, part * rise))
+    for samples in [still, carried_around(still, edit rng), carried_far(still, edit rng)] {
+      expect (identify(samples, keen) is :found(_)) == is_clear
+      expect (to_screws(samples, keen)[2] is :clear(_)) == is_clear
+    }
+  }
 }
 
 // Near is within half of the true arm, or within 50 true blurs if that's more.

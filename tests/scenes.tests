@@ -89,7 +89,13 @@ pub fn random_puck(count: Int, noise: F64, edit rng: random.Rng) -> (List<Sample
 
 // A body that turns about `point`, which is `arm` from its origin, and slides by `pitch` for each
 // radian.
-pub data Turning { point: Vector, arm: F64, pitch: F64, samples: List<Sample>, tolerance: Tolerance }
+pub data Turning {
+  point: Vector,
+  arm: F64,
+  pitch: F64,
+  samples: List<Sample>,
+  tolerance: Tolerance,
+}
 
 // Returns a hinge, a screw or a ball. The turn, the arm, the pitch and the distance from the base
 // each range from where the errors hide them to far beyond, and either tolerance may be the finer.
@@ -105,7 +111,12 @@ pub fn random_turning(kind: Kind, count: Int, noise: F64, edit rng: random.Rng) 
   arm = tolerance.distance * between(edit rng, 0.1, 1e5)
   point = home.at + across * (arm / across.length())
   range = between(edit rng, 5.0 * tolerance.angle, 3.0)
-  steepness = if kind == :screw { between(edit rng, 0.01, 100.0) * rng.normal().sign() } else { 0.0 }
+  steepness = if kind == :screw {
+    between(edit rng, 0.01, 100.0) * rng.normal().sign()
+  } else {
+    0.0
+  }
+
   pitch = steepness * tolerance.distance / tolerance.angle
   is_extreme = rng.chance(0.5)
   poses = List.filled_by(count, _ => {
