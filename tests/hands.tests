@@ -1,7 +1,9 @@
 // Checks that a screw is flagged if its samples can't show its hand of thread.
 import hinges { Finding, Pose, Tolerance, identify }
 import math { pi }
+import random
 import ./helpers { on_still_base, origin, shifted, turned, x_axis, z_axis }
+import ./scenes { seen }
 
 const fine = Tolerance { distance: 0.0001, angle: 0.01 }
 const eight_half_turns: List<F64> = List.filled_by(9, step => F64(step))
@@ -28,4 +30,30 @@ test "a sample in between settles a thread's hand" {
   expect left_hand_after(eight_half_turns + [8.5]) is :found(fit)
     and fit.joint.geometry is :screw(_, pitch)
     and pitch.is_near(-0.001 / pi, 1e-9)
+}
+
+// These threads go back and forth by half turns, and advance at least ten tolerances in each.
+test "a thread that's turned by half turns is given with its true hand, or else is flagged" {
+  set_time_limit(120s)
+  hand = each(-1.0, 1.0)
+  has_sample_between = each(false, true)
+  var rng = random.new(1)
+  for _ in 0..60 {
+    tolerance = Tolerance { ..fine, angle: [0.0001, 0.01, 0.1][rng.below(3)] }
+    pitch = hand * 0.001 / pi * 100.0.pow(rng.float())
+    var half_turns: List<F64> = [0.0, 1.0, 2.0], count = 2.0
+    for _ in 0..rng.below(8) {
+      count += if rng.chance(0.3) { -1.0 } else { 1.0 }
+      half_turns.push(count)
+    }
+
+    if has_sample_between { half_turns.insert(rng.below(2), 0.5) }
+    way = rng.normal().sign()
+    poses = thread(pitch, half_turns.map(amount => amount * way))
+    finding = identify(seen(poses, 0.99, tolerance, edit rng), tolerance)
+    :found(fit) | :too_slight(fit) = finding else panic("there's no joint")
+    :screw(_, found) = fit.joint.geometry else panic("it's another joint")
+    if finding is :found(_) { expect found.sign() == hand }
+    expect (finding is :found(_)) == has_sample_between
+  }
 }
