@@ -1,7 +1,10 @@
 # Notes
 
 ## Open questions
-- Should a screw be flagged if every step is half a turn? Both hands of thread then fit, so the sign of its pitch is a guess. It's unflagged for now, since its axis is right.
+- Should a screw be flagged whenever the other hand of thread fits too? The flag for half turns misses three such cases, which can get the wrong hand, unflagged. With errors of up to 90%, in 200 recordings of eight half turns each:
+  - Steps that were each one angle tolerance short of half a turn got it 26 times, since the positions drift past four tolerances.
+  - A last sample only 18 degrees past a half turn got it 87 times, on a thread that advances ten distance tolerances in half a turn.
+  - A last sample a full quarter turn past got it 127 times, on a thread that advances two.
 - Should `pose_at` and `motion` check what they're given (rule 7)? They don't for now. A ball's position with a quaternion that isn't of length 1 gives a wrong pose.
 
 ## Rules that must always hold

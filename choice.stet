@@ -3,7 +3,7 @@ import math { pi }
 import ./joints/fit { Fit, closest, is_measured, is_nearest_miss }
 import ./joints/joint { Kind, Position }
 import ./motion/geometry { Pose }
-import ./motion/input { Tolerance }
+import ./motion/input { Tolerance, allowance }
 import ./motion/screw_form { fixes_axis, fixes_turning_axis, has_turned_enough, is_ten_tolerances }
 import ./search/search { best_fit }
 import ./search/turning { least_tilt }
@@ -11,8 +11,8 @@ import ./search/turning { least_tilt }
 pub type Finding =
   // The simplest joint that's within the tolerances for every sample.
   | found(Fit)
-  // The same, but the motion was too slight to fix the joint's axis, or a ball's center. More
-  // motion may show that it's somewhere else, or that the joint is of another kind.
+  // The same, but the motion was too slight to fix the joint's axis, a ball's center or a screw's
+  // hand of thread. More motion may show that those differ, or that the joint is of another kind.
   | too_slight(Fit)
   // No joint is within the tolerances. This is the nearest miss, whose residuals show which
   // samples are to blame.
@@ -33,7 +33,18 @@ pub spec fn has_moved_enough(fit: Fit, poses: [Pose], tolerance: Tolerance) -> B
     :sliding(_) => is_ten_tolerances(range_of(fit), tolerance.distance)
     :hinged(axis) => has_turned_enough(turn, axis.distance_to(home), 0.0, tolerance)
     :screw(axis, pitch) => has_turned_enough(turn, axis.distance_to(home), pitch, tolerance)
+      and not is_all_half_turns(fit, tolerance)
     :ball(center) => has_turned_enough(least_tilt(poses), (home - center).length(), 0.0, tolerance)
+  }
+}
+
+// Whether every position is within four angle tolerances of a whole number of half turns. A
+// millionth over counts as rounding.
+pub spec fn is_all_half_turns(fit: Fit, tolerance: Tolerance) -> Bool {
+  every placement in fit.placements {
+    angle = amount_of(placement.position)
+    nearest = (angle / 3.141592653589793).round() * 3.141592653589793
+    (angle - nearest).abs() <= 4.0 * tolerance.angle * 1.000001
   }
 }
 
@@ -112,19 +123,35 @@ fn is_clear(fit: Fit, poses: [Pose], tolerance: Tolerance) -> Bool {
     :sliding(_) => fixes_axis(travel(fit), tolerance.distance)
     :hinged(axis) => fixes_turning_axis(turn, axis.distance_to(home), 0.0, tolerance)
     :screw(axis, pitch) => fixes_turning_axis(turn, axis.distance_to(home), pitch, tolerance)
+      and not fits_either_hand(fit, tolerance)
     // Turns about one axis would leave the center free to be anywhere along it.
     :ball(center) => fixes_turning_axis(least_tilt(poses), (home - center).length(), 0.0, tolerance)
   }
+}
+
+// Half a turn reaches the same rotation either way, so samples that are all half turns apart fit
+// both hands of thread. Each position may be a tolerance from its sample, and each sample a
+// tolerance from the truth, and so may the first, which the others are measured from.
+fn fits_either_hand(screw: Fit, tolerance: Tolerance) -> Bool {
+  claim result == is_all_half_turns(screw, tolerance)
+
+  amounts_in(screw).all(angle => {
+    (angle - (angle / pi).round() * pi).abs() <= 4.0 * tolerance.angle * allowance
+  })
 }
 
 // Returns the range of the positions' distances or angles.
 fn travel(fit: Fit) -> F64 {
   claim identical(result, range_of(fit))
 
-  amounts = fit.placements.map(placement => {
+  amounts = amounts_in(fit)
+  (amounts.max() else panic("there is a sample")) - (amounts.min() else panic("there is a sample"))
+}
+
+// Returns the positions' distances or angles.
+fn amounts_in(fit: Fit) -> List<F64> {
+  fit.placements.map(placement => {
     :distance(amount) | :angle(amount) = placement.position else return 0.0
     amount
   })
-
-  (amounts.max() else panic("there is a sample")) - (amounts.min() else panic("there is a sample"))
 }

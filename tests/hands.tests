@@ -1,8 +1,8 @@
 // Checks that a screw is flagged if its samples can't show its hand of thread.
-import hinges { Finding, Pose, Tolerance, identify }
+import hinges { Finding, Pose, Tolerance, identify, to_screws }
 import math { pi }
 import random
-import ./helpers { on_still_base, origin, shifted, turned, x_axis, z_axis }
+import ./helpers { carried_around, on_still_base, origin, shifted, turned, x_axis, z_axis }
 import ./scenes { seen }
 
 const fine = Tolerance { distance: 0.0001, angle: 0.01 }
@@ -30,6 +30,23 @@ test "a sample in between settles a thread's hand" {
   expect left_hand_after(eight_half_turns + [8.5]) is :found(fit)
     and fit.joint.geometry is :screw(_, pitch)
     and pitch.is_near(-0.001 / pi, 1e-9)
+}
+
+test "a screw is flagged up to exactly four tolerances from its half turns" (seed: u32) {
+  var rng = random.new(seed)
+  side = each(1.0, -1.0)
+  for (offset, is_flagged) in [(0.04, true), (0.040001, false)] {
+    poses = thread(0.01, [0.0, 1.0, 1.0 + side * offset / pi, 2.0, 1.0, 0.0, -1.0])
+    finding = identify(carried_around(on_still_base(poses), edit rng), fine)
+    expect finding is :found(fit) | :too_slight(fit) and fit.joint.kind() == :screw
+    expect (finding is :too_slight(_)) == is_flagged
+  }
+}
+
+test "half turns don't flag a hinge or a screw form" {
+  expect identify(on_still_base(thread(0.0, eight_half_turns)), fine) is :found(fit)
+    and fit.joint.kind() == :hinged
+  expect to_screws(on_still_base(thread(-0.001 / pi, [0.0, 1.0])), fine)[1] is :clear(_)
 }
 
 // These threads go back and forth by half turns, and advance at least ten tolerances in each.
