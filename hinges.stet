@@ -60,6 +60,16 @@ pub fn identify(samples: [Sample], tolerance: Tolerance) -> Finding fails InputE
   choice.choose(snapped(poses, input.blur(samples), tolerance), poses, tolerance)
 }
 
+// No two rotations are over half a turn apart, so no wider angle tolerance changes the answer.
+pub proof fn half_a_turn_is_enough(samples: [Sample], distance: F64, angle: F64) {
+  require angle >= 3.141592653589793
+
+  claim if identify(samples, Tolerance { distance, angle }) returns wide
+      and identify(samples, Tolerance { distance, angle: 3.141592653589793 }) returns half {
+    identical(wide, half)
+  }
+}
+
 // Returns the screw form of one rigid motion. It's flagged as if the body's origin started at the
 // origin of the motion's frame, and it fails as a single sample would.
 pub fn to_screw(motion: Pose, tolerance: Tolerance) -> ScrewForm fails InputError {
@@ -102,3 +112,4 @@ pub fn to_screws(samples: [Sample], tolerance: Tolerance) -> List<ScrewForm> fai
   from_start = poses[0].inverse()
   poses.map(pose => screw_form.screw_form(pose.times(from_start), poses[0].at, tolerance))
 }
+

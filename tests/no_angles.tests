@@ -1,7 +1,9 @@
 // Checks recordings that only have places, whose angle tolerance is set to let any rotation pass.
-import hinges { Tolerance, identify }
+import hinges { Finding, Kind, Pose, Rotation, Tolerance, identify }
 import math { pi }
-import ./helpers { is_near, on_still_base, origin, shifted, xyz }
+import random
+import ./helpers { is_near, on_still_base, origin, random_pose, shifted, xyz }
+import ./scenes { random_scene }
 
 test "places on a sphere are a flagged ball, however large the angle tolerance is" {
   places = [
@@ -19,4 +21,29 @@ test "places on a sphere are a flagged ball, however large the angle tolerance i
   expect identify(on_still_base(places.map(place => shifted(place))), tolerance) is :too_slight(fit)
     and fit.joint.geometry is :ball(center)
     and is_near(center, origin, 0.001)
+}
+
+fn verdict(finding: Finding) -> (Kind, Bool)? {
+  :found(fit) | :too_slight(fit) = finding else return none
+  (fit.joint.kind(), finding is :too_slight(_))
+}
+
+// The rotations are as they were measured, or left out, or nonsense.
+test "every angle tolerance of half a turn or more gives the same verdict and kind" {
+  set_time_limit(120s)
+  kind = each(Kind.all)
+  var rng = random.new(1)
+  for _ in 0..12 {
+    scene = random_scene(kind, 4 + rng.below(5), 0.9, edit rng)
+    source = rng.below(3)
+    samples = on_still_base(scene.samples.map(sample => Pose {
+      ..sample.moving,
+      turn: [sample.moving.turn, Rotation.identity(), random_pose(edit rng).turn][source],
+    }))
+
+    at_half_turn = verdict(identify(samples, Tolerance { ..scene.tolerance, angle: pi }))
+    for angle in [4.0, 1000.0, 1e60] {
+      expect verdict(identify(samples, Tolerance { ..scene.tolerance, angle })) == at_half_turn
+    }
+  }
 }
