@@ -27,12 +27,12 @@ pub spec fn Finding.fit(self) -> Fit {
 // README.md's table of flags. The numbers are written out, and aren't shared with the code.
 pub spec fn has_moved_enough(fit: Fit, poses: [Pose], tolerance: Tolerance) -> Bool {
   home = fit.joint.home.at
-  turn = min(range_of(fit), 3.141592653589793)
+  range = range_of(fit)
   match fit.joint.geometry {
     :fixed => true
-    :sliding(_) => is_ten_tolerances(range_of(fit), tolerance.distance)
-    :hinged(axis) => has_turned_enough(turn, axis.distance_to(home), 0.0, tolerance)
-    :screw(axis, pitch) => has_turned_enough(turn, axis.distance_to(home), pitch, tolerance)
+    :sliding(_) => is_ten_tolerances(range, tolerance.distance)
+    :hinged(axis) => has_turned_enough(range, axis.distance_to(home), 0.0, tolerance)
+    :screw(axis, pitch) => has_turned_enough(range, axis.distance_to(home), pitch, tolerance)
       and not is_all_half_turns(fit, tolerance)
     :ball(center) => has_turned_enough(least_tilt(poses), (home - center).length(), 0.0, tolerance)
   }
@@ -68,9 +68,27 @@ pub proof fn two_samples_fix_the_axis(fit: Fit, poses: [Pose], tolerance: Tolera
     is_ten_tolerances(amount_of(a.position) - amount_of(b.position), limit)
   }
 
+  counting_half_a_turn(range_of(fit), tolerance.angle)
   prove is_ten_tolerances(range_of(fit), limit)
   prove any a in fit.placements, b in fit.placements {
     identical(range_of(fit), amount_of(a.position) - amount_of(b.position))
+  }
+}
+
+// With an angle tolerance of half a turn or more, every joint that turns is flagged.
+pub proof fn no_turn_is_enough(fit: Fit, poses: [Pose], tolerance: Tolerance) {
+  claim if tolerance.angle >= 3.141592653589793 and fit.joint.kind() is :hinged | :screw | :ball {
+    not has_moved_enough(fit, poses, tolerance)
+  }
+
+  counting_half_a_turn(range_of(fit), tolerance.angle)
+  counting_half_a_turn(least_tilt(poses), tolerance.angle)
+}
+
+// What follows if a turn is ten tolerances even when it's counted as at most half a turn.
+proof fn counting_half_a_turn(turn: F64, tolerance: F64) {
+  claim if is_ten_tolerances(min(turn, 3.141592653589793), tolerance) {
+    is_ten_tolerances(turn, tolerance) and tolerance < 3.141592653589793
   }
 }
 
@@ -115,14 +133,11 @@ fn is_clear(fit: Fit, poses: [Pose], tolerance: Tolerance) -> Bool {
   claim result == has_moved_enough(fit, poses, tolerance)
 
   home = fit.joint.home.at
-
-  // No two rotations are more than half a turn apart, so further turns add nothing.
-  turn = min(travel(fit), pi)
   match fit.joint.geometry {
     :fixed => true
     :sliding(_) => fixes_axis(travel(fit), tolerance.distance)
-    :hinged(axis) => fixes_turning_axis(turn, axis.distance_to(home), 0.0, tolerance)
-    :screw(axis, pitch) => fixes_turning_axis(turn, axis.distance_to(home), pitch, tolerance)
+    :hinged(axis) => fixes_turning_axis(travel(fit), axis.distance_to(home), 0.0, tolerance)
+    :screw(axis, pitch) => fixes_turning_axis(travel(fit), axis.distance_to(home), pitch, tolerance)
       and not fits_either_hand(fit, tolerance)
     // Turns about one axis would leave the center free to be anywhere along it.
     :ball(center) => fixes_turning_axis(least_tilt(poses), (home - center).length(), 0.0, tolerance)

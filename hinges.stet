@@ -5,6 +5,7 @@
 
 pub module
 
+import math { pi }
 import ./choice
 import ./joints/fit
 import ./joints/joint
@@ -57,10 +58,17 @@ pub fn identify(samples: [Sample], tolerance: Tolerance) -> Finding fails InputE
   }
 
   poses = input.relative_poses(samples, tolerance)
-  choice.choose(snapped(poses, input.blur(samples), tolerance), poses, tolerance)
+
+  // No two rotations are over half a turn apart, so a wider tolerance would let nothing more fit.
+  // It would only change how the searches weigh the angles, and can lead them astray.
+  limits = Tolerance { ..tolerance, angle: min(tolerance.angle, pi) }
+  finding = choice.choose(snapped(poses, input.blur(samples), limits), poses, limits)
+  proof choice.no_turn_is_enough(finding.fit(), poses, tolerance)
+  proof choice.no_turn_is_enough(finding.fit(), poses, limits)
+  finding
 }
 
-// No two rotations are over half a turn apart, so no wider angle tolerance changes the answer.
+// Every angle tolerance of half a turn or more gives the same answer, to the last bit.
 pub proof fn half_a_turn_is_enough(samples: [Sample], distance: F64, angle: F64) {
   require angle >= 3.141592653589793
 
@@ -112,4 +120,3 @@ pub fn to_screws(samples: [Sample], tolerance: Tolerance) -> List<ScrewForm> fai
   from_start = poses[0].inverse()
   poses.map(pose => screw_form.screw_form(pose.times(from_start), poses[0].at, tolerance))
 }
-

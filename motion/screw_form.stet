@@ -53,13 +53,15 @@ pub fn fixes_turning_axis(turn: F64, arm: F64, pitch: F64, tolerance: Tolerance)
   // The place is only known to about the blur divided by the turn. An error in the axis's direction
   // adds to the blur, since it makes part of the slide look like a swing about the axis.
   blur = tolerance.distance + pitch.abs() * tolerance.angle
-  fixes_axis(turn, tolerance.angle)
+
+  // No two rotations are more than half a turn apart, so further turns add nothing.
+  fixes_axis(min(turn, pi), tolerance.angle)
     and (turn * allowance >= clear_turn or fixes_axis(turn * arm, blur))
 }
 
 // README.md's rule for a turn. The numbers are written out, and aren't shared with the code.
 pub spec fn has_turned_enough(turn: F64, arm: F64, pitch: F64, tolerance: Tolerance) -> Bool {
-  is_ten_tolerances(turn, tolerance.angle)
+  is_ten_tolerances(min(turn, 3.141592653589793), tolerance.angle)
     and (turn * 1.000001 >= 0.1
       or is_ten_tolerances(turn * arm, tolerance.distance + pitch.abs() * tolerance.angle))
 }
