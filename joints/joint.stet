@@ -1,6 +1,7 @@
 // The kinds of joint, and the poses that each allows.
 import ../motion/geometry { Line, Pose, Rotation, Vector, rotation_about }
 import ../motion/screw_form { Screw }
+import ../motion/valid { is_rotation }
 
 // The kinds of joint, from the simplest to the least simple.
 pub type Kind = fixed | sliding | hinged | screw | ball
@@ -40,9 +41,28 @@ pub fn Joint.kind(self) -> Kind {
   }
 }
 
+// Whether the position is for this kind of joint, every number in both is finite, and no quaternion
+// is zero.
+pub spec fn makes_sense(joint: Joint, position: Position) -> Bool {
+  is_rotation(joint.home.turn) and joint.home.at.is_finite() and match (joint.geometry, position) {
+    (:fixed, :still) => true
+    (:sliding(direction), :distance(distance)) => direction.is_finite() and distance.is_finite()
+    (:hinged(axis), :angle(turn)) =>
+      axis.point.is_finite() and axis.direction.is_finite() and turn.is_finite()
+    (:screw(axis, pitch), :angle(turn)) => axis.point.is_finite()
+      and axis.direction.is_finite()
+      and pitch.is_finite()
+      and turn.is_finite()
+    (:ball(center), :rotation(rotation)) => center.is_finite() and is_rotation(rotation)
+    else => false
+  }
+}
+
 // Returns the moving body's pose in the base's frame, or none if the position is for another kind
 // of joint.
 pub fn Joint.pose_at(self, position: Position) -> Pose? {
+  claim (result is not none) == makes_sense(self, position)
+
   motion = match (@geometry, position) {
     (:fixed, :still) => Pose.identity()
     (:sliding(direction), :distance(distance)) => Pose {

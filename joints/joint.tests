@@ -1,5 +1,9 @@
+import arrays
 import math { pi }
-import ../tests/helpers { is_same_pose, origin, shifted, x_axis, xyz, y_axis, z_axis }
+import random
+import ../tests/helpers {
+  is_same_pose, origin, random_pose, shifted, turned, x_axis, xyz, y_axis, z_axis,
+}
 
 const home = shifted(xyz(3.0, 0.0, 0.0))
 const post = Line { point: x_axis, direction: z_axis }
@@ -41,3 +45,30 @@ test "a ball's position and its home needn't have quaternions of length 1" {
 expect ball_at([0.0, 0.0, 0.0, 1.0], [0.0; 4]) is none
 expect ball_at([0.0; 4], [0.0, 0.0, 0.0, 1.0]) is none
 expect Joint { home, geometry: :hinged(post) }.pose_at(:angle(F64.nan())) is none
+
+fn with_any_length(rotation: Rotation, edit rng: random.Rng) -> Rotation {
+  length =
+    [1.0, 1.000001, 0.2, 3.0, 1e-300, 1e-160, 1e200, 1e308][rng.below(8)] * rng.normal().sign()
+  Rotation { parts: arrays.map(rotation.parts, part => part * length) }
+}
+
+test "a quaternion's length and sign make no difference to any joint's pose" (seed: u32) {
+  var rng = random.new(seed)
+  (start, swing) = (random_pose(edit rng), random_pose(edit rng).turn)
+  (geometry, position, motion): (Geometry, Position, Pose) = each(
+    (:fixed, :still, Pose.identity()),
+    (:sliding(z_axis), :distance(2.0), shifted(z_axis * 2.0)),
+    (:hinged(post), :angle(1.0), turned(x_axis, z_axis, 1.0)),
+    (:screw(post, 0.5), :angle(1.0), shifted(z_axis * 0.5).times(turned(x_axis, z_axis, 1.0))),
+    (
+      :ball(x_axis),
+      :rotation(with_any_length(swing, edit rng)),
+      Pose { turn: swing, at: x_axis - swing.rotate(x_axis) },
+    ),
+  )
+
+  joint = Joint { home: Pose { ..start, turn: with_any_length(start.turn, edit rng) }, geometry }
+  expect joint.pose_at(position) is some(pose)
+    and is_same_pose(pose, motion.times(start), 1e-14)
+    and pose.turn.parts.sum(part => part * part).is_near(1.0, 1e-14)
+}
