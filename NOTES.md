@@ -5,7 +5,7 @@
   - Steps that were each one angle tolerance short of half a turn got it 26 times, since the positions drift past four tolerances.
   - A last sample only 18 degrees past a half turn got it 87 times, on a thread that advances ten distance tolerances in half a turn.
   - A last sample a full quarter turn past got it 127 times, on a thread that advances two.
-- Should `pose_at` and `motion` check what they're given (rule 7)? They don't for now. A ball's position with a quaternion that isn't of length 1 gives a wrong pose.
+- Should `pose_at` also give none for finite numbers that are too large to work with (rule 7)? An angle over about 2e16 still gives a pose of NaNs, and lengths near 1e308 can overflow.
 
 ## Rules that must always hold
 1. A joint that I'm given explains every one of my samples, within both of my tolerances.
@@ -14,7 +14,7 @@
 4. Moving both bodies together never changes the joint or its flag beyond rounding.
 5. If the motion was too slight to fix an axis, I'm told so. An axis or a center that isn't flagged is near the true one, in its place as well as its direction.
 6. A motion's screw form is that same motion.
-7. Input that makes no sense is refused, and never turned into an answer.
+7. Input that makes no sense is refused, and never turned into an answer. The exceptions are that `motion` checks nothing, and that `pose_at` takes directions as given.
 
 ## Other rules
 - Samples that fit a plane get a ball only if one fits with the measured rotations taken as exact, or the body is seen to tilt by more than three angle tolerances. A plane that's out by a hundred-thousandth of the tolerances still fits.
@@ -29,6 +29,6 @@
 - Turning counts as at most half a turn when it's compared with ten tolerances, so with an angle tolerance over 18 degrees, every hinge, screw and ball is flagged.
 - A joint is the least-squares one, with errors measured in tolerances, if that fits. Otherwise it's shifted until the stray samples fit too.
 - The nearest miss is the simplest joint whose worst residual is at most twice that of the best that was found. It isn't a joint, so rule 4 isn't promised for it.
-- A quaternion that's given to `identify`, `to_screws` or `to_screw` may have either sign and any length, as long as its parts are finite and not all zero.
+- A quaternion that's given to `identify`, `to_screws`, `to_screw` or `pose_at` may have either sign and any length, as long as its parts are finite and not all zero.
 - Input far from the origin is answered. Where several joints fit equally well, or one fits exactly on a tolerance, the rounding of the given places may decide, and rule 4 allows that.
 - Input is refused where an F64 can't support an answer: a coordinate or a tolerance over 1e60, a distance tolerance under 1e-60 or under 1e-14 of a coordinate, or an angle tolerance under 1e-14.

@@ -32,7 +32,7 @@ pub spec fn is_measured(fit: Fit, poses: [Pose]) -> Bool {
   }
 }
 
-// Takes one position for each pose, of the sort that the joint has.
+// Takes a finite joint, and one finite position for each pose, of the sort that the joint has.
 pub fn measure(joint: Joint, positions: [Position], poses: [Pose]) -> Fit {
   require positions.size == poses.size
 
@@ -40,7 +40,7 @@ pub fn measure(joint: Joint, positions: [Position], poses: [Pose]) -> Fit {
 
   var placements = List<Placement>()
   for index, position in positions {
-    expected = joint.pose_at(position) else panic("a search gave a position for another joint")
+    expected = joint.pose_at(position) else panic("a search gave a position with no pose")
     placements.push(Placement { position, residual: residual_between(expected, poses[index]) })
   }
 

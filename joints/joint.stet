@@ -1,5 +1,6 @@
 // The kinds of joint, and the poses that each allows.
 import ../motion/geometry { Line, Pose, Rotation, Vector, rotation_about }
+import ../motion/input { normalized }
 import ../motion/screw_form { Screw }
 import ../motion/valid { is_rotation }
 
@@ -59,9 +60,13 @@ pub spec fn makes_sense(joint: Joint, position: Position) -> Bool {
 }
 
 // Returns the moving body's pose in the base's frame, or none if the position is for another kind
-// of joint.
+// of joint, a number isn't finite or a quaternion is zero. Quaternions may have any other length,
+// but directions are taken as given.
 pub fn Joint.pose_at(self, position: Position) -> Pose? {
   claim (result is not none) == makes_sense(self, position)
+
+  if not (@home.at.is_finite() and @geometry.is_finite()) { return none }
+  if position is :distance(amount) | :angle(amount) and not amount.is_finite() { return none }
 
   motion = match (@geometry, position) {
     (:fixed, :still) => Pose.identity()
@@ -71,9 +76,19 @@ pub fn Joint.pose_at(self, position: Position) -> Pose? {
     }
     (:hinged(axis), :angle(turn)) => Screw { axis, turn, slide: 0.0 }.motion()
     (:screw(axis, pitch), :angle(turn)) => Screw { axis, turn, slide: pitch * turn }.motion()
-    (:ball(center), :rotation(rotation)) => rotation_about(center, rotation)
+    (:ball(center), :rotation(rotation)) => rotation_about(center, try normalized(rotation))
     else => return none
   }
 
-  motion.times(@home)
+  motion.times(Pose { ..@home, turn: try normalized(@home.turn) })
+}
+
+fn Geometry.is_finite(self) -> Bool {
+  match self {
+    :fixed => true
+    :sliding(vector) | :ball(vector) => vector.is_finite()
+    :hinged(axis) => axis.point.is_finite() and axis.direction.is_finite()
+    :screw(axis, pitch) =>
+      axis.point.is_finite() and axis.direction.is_finite() and pitch.is_finite()
+  }
 }

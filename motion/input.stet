@@ -130,7 +130,7 @@ fn checked_pose(pose: Pose, index: Int, tolerance: Tolerance) -> Pose fails Inpu
 // A quaternion means the same rotation at any length, so it's normalized and not refused. It's
 // scaled first, since the squares of its parts could overflow, or be too small to keep their
 // digits.
-fn normalized(turn: Rotation) -> Rotation? {
+pub fn normalized(turn: Rotation) -> Rotation? {
   claim (result is not none) == is_rotation(turn)
   tested claim if result is some(unit) {
     [x, y, z, w] = unit.parts
