@@ -62,7 +62,7 @@ pub fn identify(samples: [Sample], tolerance: Tolerance) -> Finding fails InputE
   // No two rotations are over half a turn apart, so a wider tolerance would let nothing more fit.
   // It would only change how the searches weigh the angles, and can lead them astray.
   limits = Tolerance { ..tolerance, angle: min(tolerance.angle, pi) }
-  finding = choice.choose(snapped(poses, input.blur(samples), limits), poses, limits)
+  finding = choice.choose(snapped(poses, input.place_rounding(samples), limits), poses, limits)
   proof choice.no_turn_is_enough(finding.fit(), poses, tolerance)
   proof choice.no_turn_is_enough(finding.fit(), poses, limits)
   finding

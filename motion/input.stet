@@ -41,7 +41,8 @@ InputError is Shown {
 }
 
 // Checks the input, and returns the moving body's pose in the base's frame for each sample.
-// Later steps see only these and `blur`, so they don't depend on what the bodies did together.
+// Later steps see only these and `place_rounding`, so they don't depend on what the bodies did
+// together.
 pub fn relative_poses(samples: [Sample], tolerance: Tolerance) -> List<Pose> fails InputError {
   claim if succeeds { result.size == samples.size and result.size > 0 }
   claim if succeeds { tolerance.distance > 0.0 and tolerance.angle > 0.0 }
@@ -102,7 +103,7 @@ pub proof fn only_the_gap_counts(here: [Sample], there: [Sample], tolerance: Tol
 
 // Returns how far the rounding of the samples' places may have moved a relative pose's coordinate.
 // That's a unit in the last place along each axis, and the base's rotation can add those together.
-pub fn blur(samples: [Sample]) -> F64 {
+pub fn place_rounding(samples: [Sample]) -> F64 {
   var size = 0.0
   for sample in samples {
     size = max(size, max(sample.base.at.max_abs_component(), sample.moving.at.max_abs_component()))

@@ -14,9 +14,9 @@ import ../motion/input { Tolerance }
 // poses could miss a joint that fits them.
 const longest_reach = 1e-5
 
-// `blur` is how far rounding may have moved the poses' coordinates.
-pub fn snapped(poses: [Pose], blur: F64, tolerance: Tolerance) -> List<Pose> {
-  reach = min(blur, longest_reach * tolerance.distance)
+// `rounding` is how far rounding may have moved the poses' coordinates.
+pub fn snapped(poses: [Pose], rounding: F64, tolerance: Tolerance) -> List<Pose> {
+  reach = min(rounding, longest_reach * tolerance.distance)
   round_numbers_per_length = power_of_ten_near(100.0 / tolerance.distance)
   cells_per_length = power_of_ten_near(1e8 / tolerance.distance)
   cells_per_part = power_of_ten_near(1e9 / min(tolerance.angle, 1.0))
