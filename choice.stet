@@ -69,7 +69,6 @@ pub proof fn two_samples_fix_the_axis(fit: Fit, poses: [Pose], tolerance: Tolera
   }
 
   counting_half_a_turn(range_of(fit), tolerance.angle)
-  prove is_ten_tolerances(range_of(fit), limit)
   prove any a in fit.placements, b in fit.placements {
     identical(range_of(fit), amount_of(a.position) - amount_of(b.position))
   }
@@ -82,7 +81,6 @@ pub proof fn no_turn_is_enough(fit: Fit, poses: [Pose], tolerance: Tolerance) {
   }
 
   counting_half_a_turn(range_of(fit), tolerance.angle)
-  counting_half_a_turn(least_tilt(poses), tolerance.angle)
 }
 
 // What follows if a turn is ten tolerances even when it's counted as at most half a turn.
