@@ -3,11 +3,13 @@ import hinges {
   Finding, Fit, Geometry, Kind, Line, Pose, Position, Sample, Tolerance, Vector, identify,
   to_screws,
 }
+import math { pi }
 import random
 import ./helpers {
-  carried_around, carried_far, coarse, is_near, is_same_pose, on_still_base, origin, usual,
+  carried_around, carried_far, coarse, is_near, is_same_pose, on_still_base, origin, shifted,
+  turned, usual, x_axis, z_axis,
 }
-import ./scenes { Scene, gentle_ball, pendulum, random_scene, round_samples }
+import ./scenes { Scene, gentle_ball, pendulum, random_scene, random_turning, round_samples }
 
 // How much two answers may differ by rounding.
 const near_limit = 1e-7
@@ -126,6 +128,28 @@ test "a measured joint is the same in map coordinates" {
 fn verdict(finding: Finding) -> (Kind, Bool)? {
   :found(fit) | :too_slight(fit) = finding else return none
   (fit.joint.kind(), finding is :too_slight(_))
+}
+
+test "a turn of any proportions keeps its kind and its flag wherever the pair is carried" {
+  set_time_limit(120s)
+  kind = each(Kind.hinged, Kind.screw, Kind.ball)
+  var rng = random.new(1)
+  for _ in 0..100 {
+    truth = random_turning(kind, 2 + rng.below(8), 0.9, edit rng)
+    still = verdict(identify(truth.samples, truth.tolerance))
+    expect verdict(identify(carried_around(truth.samples, edit rng), truth.tolerance)) == still
+    expect verdict(identify(carried_far(truth.samples, edit rng), truth.tolerance)) == still
+  }
+}
+
+test "a thread that fits either hand gets the same one wherever the pair is carried" (seed: u32) {
+  var rng = random.new(seed)
+  poses = List.filled_by(3 + rng.below(7), step => {
+    shifted(z_axis * (-0.01 * F64(step))).times(turned(x_axis, z_axis, pi * F64(step)))
+  })
+
+  expect verdict(identify(on_still_base(poses), usual)) == some((Kind.screw, true))
+  expect_unchanged_when_carried(on_still_base(poses), usual, edit rng)
 }
 
 fn is_in_whole_millimeters(place: Vector) -> Bool {
