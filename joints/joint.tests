@@ -1,4 +1,3 @@
-import arrays
 import math { pi }
 import random
 import ../tests/helpers {
@@ -49,7 +48,8 @@ expect Joint { home, geometry: :hinged(post) }.pose_at(:angle(F64.nan())) is non
 fn with_any_length(rotation: Rotation, edit rng: random.Rng) -> Rotation {
   length =
     [1.0, 1.000001, 0.2, 3.0, 1e-300, 1e-160, 1e200, 1e308][rng.below(8)] * rng.normal().sign()
-  Rotation { parts: arrays.map(rotation.parts, part => part * length) }
+  [x, y, z, w] = rotation.parts
+  Rotation { parts: [x * length, y * length, z * length, w * length] }
 }
 
 test "a quaternion's length and sign make no difference to any joint's pose" (seed: u32) {
