@@ -1,20 +1,21 @@
 # Notes
 
 ## Open questions
-- Should a screw be flagged whenever the other hand of thread fits too? The flag for half turns misses three such cases, which can get the wrong hand, unflagged. With errors of up to 90%, in 200 recordings of eight half turns each:
-  - Steps that were each one angle tolerance short of half a turn got it 26 times, since the positions drift past four tolerances.
-  - A last sample only 18 degrees past a half turn got it 87 times, on a thread that advances ten distance tolerances in half a turn.
-  - A last sample a full quarter turn past got it 127 times, on a thread that advances two.
-- Should `pose_at` also give none for finite numbers that are too large to work with (rule 7)? An angle over about 2e16 still gives a pose of NaNs, and lengths near 1e308 can overflow.
+The ticket's words on flags would let glitches clear a flag in three ways, which rule 9 forbids. Rule 9 is kept, so `identify_with_strays` flags these too. Is that what you want?
+- One glitch that lands on a thread between its half turns would settle its hand. So a screw is also flagged if the samples between its half turns could all be glitches within the limits.
+- One glitch that fits a ball could be the first sample, which tilt is measured from, or could tip the main axis. So the tilt is also measured from the samples that are left without the brief ones, and the lesser counts.
+- Two bursts of glitches would count as successive if the true sample between them became a stray. So the motion also has to last when the strays that are within ten tolerances of the joint are counted.
 
 ## Rules that must always hold
-1. A joint that I'm given explains every one of my samples, within both of my tolerances.
-2. I'm never given a joint when a simpler one fits, and never told that none fits when one does. There are two exceptions: a ball whose samples also fit a plane, as README.md defines that, and a fine thread whose samples are shuffled.
+1. A joint that I'm given explains every one of my samples that isn't listed as a stray, within both of my tolerances. Its strays never exceed either of my limits.
+2. I'm never given a joint when a simpler one fits, and never told that none fits when one does. With limits on strays, a joint fits if its strays are within them. There are two exceptions: a ball whose samples also fit a plane, as README.md defines that, and a fine thread whose samples are shuffled.
 3. Each of my samples gets exactly one position and one residual, in the order that I gave them.
-4. Moving both bodies together never changes the joint or its flag beyond rounding.
+4. Moving both bodies together never changes the joint, its flag or its strays beyond rounding.
 5. If the motion was too slight to fix an axis, I'm told so. An axis or a center that isn't flagged is near the true one, in its place as well as its direction.
 6. A motion's screw form is that same motion.
-7. Input that makes no sense is refused, and never turned into an answer. The exceptions are that `motion` checks nothing, and that `pose_at` takes directions as given.
+7. Input that makes no sense is refused, and never turned into an answer. The exceptions are that `motion` checks nothing, and that `pose_at` takes directions as given. It's never taken for a stray.
+8. A sample is a stray only if the joint can't explain it at any position that the rule on a screw's steps allows. Strays don't pull the joint.
+9. Glitches within my limits never clear the flag of motion that's too slight without them.
 
 ## Other rules
 - Samples that fit a plane get a ball only if one fits with the measured rotations taken as exact, or the body is seen to tilt by more than three angle tolerances. A plane that's out by a hundred-thousandth of the tolerances still fits.
@@ -27,8 +28,14 @@
 - A screw form's turn is from 0 to pi, and is flagged by README.md's rule for a turn. With no turn at all, it's flagged if its slide is less than ten distance tolerances. So a slide that was measured with errors has a flagged screw form, since the errors decide its axis. `identify` is the call for that.
 - A ball's tilt is measured from the first sample. Its main axis is either the one that the samples turn about on average, or that of the largest turn, whichever gives less tilt.
 - Turning counts as at most half a turn when it's compared with ten tolerances, so with an angle tolerance over 18 degrees, every hinge, screw and ball is flagged.
-- A joint is the least-squares one, with errors measured in tolerances, if that fits. Otherwise it's shifted until the stray samples fit too.
-- The nearest miss is the simplest joint whose worst residual is at most twice that of the best that was found. It isn't a joint, so rule 4 isn't promised for it.
-- A quaternion that's given to `identify`, `to_screws`, `to_screw` or `pose_at` may have either sign and any length, as long as its parts are finite and not all zero.
+- A joint is the least-squares one, with errors measured in tolerances, if that fits. Otherwise it's shifted until the outlying samples fit too.
+- The nearest miss of `identify` is the simplest joint whose worst residual is at most twice that of the best that was found. That of `identify_with_strays` is the simplest that has at most twice as many strays as the fewest found. A miss isn't a joint, so rule 4 isn't promised for it.
+- With strays, the rules above on whole turns, steps, directions and planes apply to the kept samples alone. So a burst that hides over half a turn loses a hinge a whole turn, and can rule a screw out.
+- Among joints of one kind that are within the limits, the search looks for the one with the fewest strays. So a sample that's barely out is kept if shifting the joint makes room for it.
+- A stray's position is the least-squares one, with errors measured in tolerances. On a hinge or a screw, it's within half a turn of the kept sample before it, or of zero if there's none.
+- With a limit of R strays in a row, motion only counts toward clearing a flag as far as R + 1 successive kept samples all reach.
+- A limit on strays is refused if it's negative, or if the limit in all is half of the samples or more. A fault in the samples or the tolerances is named first. A limit in a row that's over the limit in all counts as that.
+- `pose_at` gives none if the numbers are too large for the pose to be finite.
+- A quaternion that's given to `identify`, `identify_with_strays`, `to_screws`, `to_screw` or `pose_at` may have either sign and any length, as long as its parts are finite and not all zero.
 - Input far from the origin is answered. Where several joints fit equally well, or one fits exactly on a tolerance, the rounding of the given places may decide, and rule 4 allows that.
 - Input is refused where an F64 can't support an answer: a coordinate or a tolerance over 1e60, a distance tolerance under 1e-60 or under 1e-14 of a coordinate, or an angle tolerance under 1e-14.
