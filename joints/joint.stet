@@ -60,9 +60,24 @@ pub spec fn makes_sense(joint: Joint, position: Position) -> Bool {
 }
 
 // Returns the moving body's pose in the base's frame, or none if the position is for another kind
-// of joint, a number isn't finite or a quaternion is zero. Quaternions may have any other length,
-// but directions are taken as given.
+// of joint, a number isn't finite, a quaternion is zero, or the numbers are too large for the pose
+// to be finite. Quaternions may have any other length, but directions are taken as given.
 pub fn Joint.pose_at(self, position: Position) -> Pose? {
+  claim if result is some(pose) { makes_sense(self, position) and is_finite_pose(pose) }
+  claim if result is none and makes_sense(self, position) {
+    @unchecked_pose_at(position) is some(pose) and not is_finite_pose(pose)
+  }
+
+  pose = try @unchecked_pose_at(position)
+  if pose.at.is_finite() and pose.turn.parts.all(part => part.is_finite()) { pose } else { none }
+}
+
+pub spec fn is_finite_pose(pose: Pose) -> Bool {
+  pose.at.is_finite() and every part in pose.turn.parts { part.is_finite() }
+}
+
+// Like `pose_at`, but the pose may have overflowed.
+fn Joint.unchecked_pose_at(self, position: Position) -> Pose? {
   claim (result is not none) == makes_sense(self, position)
 
   if not (@home.at.is_finite() and @geometry.is_finite()) { return none }

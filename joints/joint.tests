@@ -72,3 +72,26 @@ test "a quaternion's length and sign make no difference to any joint's pose" (se
     and is_same_pose(pose, motion.times(start), 1e-14)
     and pose.turn.parts.sum(part => part * part).is_near(1.0, 1e-14)
 }
+
+test "numbers that are too large give a finite pose or none" {
+  size = each(1e15, 1e17, -1e17, 1e200, 1.7e308)
+  far = Line { point: x_axis * size, direction: z_axis }
+  (geometry, position): (Geometry, Position) = each(
+    (:hinged(post), :angle(size)),
+    (:hinged(far), :angle(3.0)),
+    (:screw(post, size), :angle(size)),
+    (:screw(post, size), :angle(3.0)),
+    (:ball(x_axis * size), :rotation(quarter_turn)),
+  )
+
+  pose = Joint { home, geometry }.pose_at(position) else return
+  expect pose.at.is_finite() and pose.turn.parts.all(part => part.is_finite())
+}
+
+test "a slide has a pose for as long as its place is finite" {
+  rail = Joint { home: shifted(x_axis * 1e308), geometry: :sliding(x_axis) }
+  expect rail.pose_at(:distance(-1e308)) is some(pose) and pose.at == origin
+  expect rail.pose_at(:distance(1e308)) is none
+}
+
+expect Joint { home, geometry: :hinged(post) }.pose_at(:angle(1e15)) is not none
