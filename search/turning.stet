@@ -70,7 +70,7 @@ pub fn windings(angles: [F64], heights: [F64], error: F64) -> List<List<F64>> {
 }
 
 // An angle that's half a turn from `near` ends up above it, however it was rounded.
-fn nearest_equivalent(angle: F64, near: F64) -> F64 {
+pub fn nearest_equivalent(angle: F64, near: F64) -> F64 {
   angle + tau * ((near - angle + pi * allowance) / tau).floor()
 }
 
