@@ -1,0 +1,28 @@
+// Picks out some of the samples.
+
+// Returns the items that are marked.
+pub fn only<T: Owned + Copy>(items: [T], is_marked: [Bool]) -> List<T> {
+  require items.size == is_marked.size
+
+  marked(is_marked).map(index => items[index])
+}
+
+// Returns the indexes that are marked, in order.
+pub fn marked(is_marked: [Bool]) -> List<Int> {
+  var indexes = List<Int>()
+  for index, is_one in is_marked {
+    if is_one { indexes.push(index) }
+  }
+
+  indexes
+}
+
+// Returns at most `count` of the items, in order, from the first to about the last. They're
+// unevenly spaced, so that they don't keep step with a motion or a glitch that repeats.
+pub fn thinned<T: Owned + Copy>(items: [T], count: Size) -> List<T> {
+  if items.size <= count { return copy items }
+  List.filled_by(count, rank => {
+    (from, to) = (rank * items.size / count, (rank + 1) * items.size / count)
+    items[from + rank * rank * 7919 % (to - from)]
+  })
+}
