@@ -145,12 +145,14 @@ fn is_clear(fit: Fit, poses: [Pose], tolerance: Tolerance) -> Bool {
 // Half a turn reaches the same rotation either way, so samples that are all half turns apart fit
 // both hands of thread. Each position may be a tolerance from its sample, and each sample a
 // tolerance from the truth, and so may the first, which the others are measured from.
-fn fits_either_hand(screw: Fit, tolerance: Tolerance) -> Bool {
+pub fn fits_either_hand(screw: Fit, tolerance: Tolerance) -> Bool {
   claim result == is_all_half_turns(screw, tolerance)
 
-  amounts_in(screw).all(angle => {
-    (angle - (angle / pi).round() * pi).abs() <= 4.0 * tolerance.angle * allowance
-  })
+  amounts_in(screw).all(angle => is_half_turns(angle, tolerance))
+}
+
+pub fn is_half_turns(angle: F64, tolerance: Tolerance) -> Bool {
+  (angle - (angle / pi).round() * pi).abs() <= 4.0 * tolerance.angle * allowance
 }
 
 // Returns the range of the positions' distances or angles.
@@ -162,7 +164,7 @@ fn travel(fit: Fit) -> F64 {
 }
 
 // Returns the positions' distances or angles.
-fn amounts_in(fit: Fit) -> List<F64> {
+pub fn amounts_in(fit: Fit) -> List<F64> {
   fit.placements.map(placement => {
     :distance(amount) | :angle(amount) = placement.position else return 0.0
     amount

@@ -1,0 +1,118 @@
+// Says whether a joint that has strays moved enough, counting only the motion that lasts.
+import ../choice { amounts_in, fits_either_hand, is_all_half_turns, is_half_turns }
+import ../joints/fit { Fit }
+import ../motion/geometry { Pose }
+import ../motion/input { Tolerance }
+import ../motion/screw_form { fixes_axis, fixes_turning_axis, has_turned_enough, is_ten_tolerances }
+import ./lasting { lasting_range }
+import ./limits { StrayLimits, are_within }
+import ./split { Split }
+import ./subsets { marked, only, thinned }
+import ./tilt { lasting_tilt, trial_count }
+
+// A stray that's within this many tolerances of the joint may be a true sample of slight motion.
+const near_stray = 10.0
+
+// README.md's table of flags, for the motion that lasts among the marked samples.
+pub spec fn has_lasted(
+  fit: Fit,
+  poses: [Pose],
+  is_counted: [Bool],
+  tolerance: Tolerance,
+  limits: StrayLimits,
+) -> Bool {
+  home = fit.joint.home.at
+  match fit.joint.geometry {
+    :fixed => true
+    :sliding(_) => is_ten_tolerances(travel(fit, is_counted, limits), tolerance.distance)
+    :hinged(axis) =>
+      has_turned_enough(travel(fit, is_counted, limits), axis.distance_to(home), 0.0, tolerance)
+    :screw(axis, pitch) =>
+      has_turned_enough(travel(fit, is_counted, limits), axis.distance_to(home), pitch, tolerance)
+    :ball(center) => {
+      tilt = lasting_tilt(only(poses, is_counted), limits)
+      has_turned_enough(tilt, (home - center).length(), 0.0, tolerance)
+    }
+  }
+}
+
+// Takes a split whose strays are within the limits.
+pub fn is_clear(split: Split, poses: [Pose], tolerance: Tolerance, limits: StrayLimits) -> Bool {
+  claim if result {
+    has_lasted(split.fit, poses, split.is_kept, tolerance, limits)
+  }
+
+  claim if result and split.fit.joint.kind() == :screw {
+    not is_all_half_turns(split.kept(), tolerance)
+  }
+
+  // Nothing else is flagged, but for the doubts that NOTES.md gives.
+  claim if not result and has_lasted(split.fit, poses, split.is_kept, tolerance, limits) {
+    not has_lasted(split.fit, poses, maybe_true(split, tolerance), tolerance, limits)
+      or (split.fit.joint.kind() == :screw and may_be_half_turns(split, tolerance, limits))
+  }
+
+  if not lasts(split.fit, poses, split.is_kept, tolerance, limits) { return false }
+
+  // Two bursts of glitches are successive among the kept samples if the joint that suits them makes
+  // a stray of the true sample between them.
+  is_near = maybe_true(split, tolerance)
+  (is_near == split.is_kept or lasts(split.fit, poses, is_near, tolerance, limits))
+    and not (split.fit.joint.kind() == :screw and may_be_half_turns(split, tolerance, limits))
+}
+
+fn lasts(
+  fit: Fit,
+  poses: [Pose],
+  is_counted: [Bool],
+  tolerance: Tolerance,
+  limits: StrayLimits,
+) -> Bool {
+  claim result == has_lasted(fit, poses, is_counted, tolerance, limits)
+
+  home = fit.joint.home.at
+  match fit.joint.geometry {
+    :fixed => true
+    :sliding(_) => fixes_axis(travel(fit, is_counted, limits), tolerance.distance)
+    :hinged(axis) =>
+      fixes_turning_axis(travel(fit, is_counted, limits), axis.distance_to(home), 0.0, tolerance)
+    :screw(axis, pitch) =>
+      fixes_turning_axis(travel(fit, is_counted, limits), axis.distance_to(home), pitch, tolerance)
+    :ball(center) => {
+      tilt = lasting_tilt(only(poses, is_counted), limits)
+      fixes_turning_axis(tilt, (home - center).length(), 0.0, tolerance)
+    }
+  }
+}
+
+fn travel(fit: Fit, is_counted: [Bool], limits: StrayLimits) -> F64 {
+  lasting_range(only(amounts_in(fit), is_counted), limits.in_a_row)
+}
+
+// Marks the kept samples, and the strays that are near the joint.
+fn maybe_true(split: Split, tolerance: Tolerance) -> List<Bool> {
+  near = Tolerance {
+    distance: near_stray * tolerance.distance,
+    angle: near_stray * tolerance.angle,
+  }
+
+  split.fit.placements.map(placement => placement.residual.is_within(near))
+}
+
+// Whether the true samples may all be whole half turns from the first of them, which leaves a
+// thread's hand a guess. They may if the others are few enough to be glitches.
+fn may_be_half_turns(screw: Split, tolerance: Tolerance, limits: StrayLimits) -> Bool {
+  claim if is_all_half_turns(screw.kept(), tolerance) { result }
+
+  if fits_either_hand(screw.kept(), tolerance) { return true }
+
+  // The first true sample may come after a whole burst.
+  (angles, is_near) = (amounts_in(screw.fit), maybe_true(screw, tolerance))
+  thinned(marked(is_near[..limits.in_a_row + 1]).reversed(), trial_count).any(first => {
+    is_true = List.filled_by(angles.size, index => {
+      is_near[index] and is_half_turns(angles[index] - angles[first], tolerance)
+    })
+
+    are_within(is_true, limits)
+  })
+}

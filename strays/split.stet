@@ -1,0 +1,10 @@
+// A joint's fit, with its samples split into the kept ones and the strays.
+import ../joints/fit { Fit }
+import ./subsets { only }
+
+pub data Split { fit: Fit, is_kept: List<Bool> } where is_kept.size == fit.placements.size
+
+// Returns the fit as if the strays weren't there.
+pub fn Split.kept(self) -> Fit {
+  Fit { joint: @fit.joint, placements: only(@fit.placements, @is_kept) }
+}
