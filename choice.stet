@@ -1,7 +1,7 @@
 // Chooses among the kinds of joint, and says how far the choice can be trusted.
 import math { pi }
 import ./joints/fit { Fit, closest, is_measured, is_nearest_miss }
-import ./joints/joint { Kind, Position }
+import ./joints/joint { Kind, Position, amount_in }
 import ./motion/geometry { Pose }
 import ./motion/input { Tolerance, allowance }
 import ./motion/screw_form { fixes_axis, fixes_turning_axis, has_turned_enough, is_ten_tolerances }
@@ -165,8 +165,5 @@ fn travel(fit: Fit) -> F64 {
 
 // Returns the positions' distances or angles.
 pub fn amounts_in(fit: Fit) -> List<F64> {
-  fit.placements.map(placement => {
-    :distance(amount) | :angle(amount) = placement.position else return 0.0
-    amount
-  })
+  fit.placements.map(placement => amount_in(placement.position))
 }

@@ -32,6 +32,12 @@ pub type Position =
   // For a ball joint. The rotation is about the center, in the base's frame.
   | rotation(Rotation)
 
+// Returns a position's distance or angle, or zero if it has neither.
+pub fn amount_in(position: Position) -> F64 {
+  :distance(amount) | :angle(amount) = position else return 0.0
+  amount
+}
+
 pub fn Joint.kind(self) -> Kind {
   match @geometry {
     :fixed => :fixed

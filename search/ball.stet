@@ -54,11 +54,15 @@ pub fn guess_ball(poses: [Pose], tolerance: Tolerance) -> Estimate<Ball> {
   model = Ball {
     center: vector(solution[0], solution[1], solution[2]),
     pivot: vector(solution[3], solution[4], solution[5]),
-    has_corrections: least_tilt(poses) > false_tilt * tolerance.angle * allowance,
+    has_corrections: is_seen_to_tilt(poses, tolerance),
     step_length: tolerance.distance,
   }
 
   Estimate { model, coordinates: poses.map(_ => Vector.zero()) }
+}
+
+pub fn is_seen_to_tilt(poses: [Pose], tolerance: Tolerance) -> Bool {
+  least_tilt(poses) > false_tilt * tolerance.angle * allowance
 }
 
 // Returns the joint's pose for a measured pose and its correction.

@@ -1,10 +1,12 @@
 // Restates a solved model as a joint and its samples' positions, with the first sample at home.
-import ../joints/joint { Geometry, Joint, Position }
-import ../motion/geometry { Line, Pose, Vector, preferred_sense }
+import ../joints/joint { Geometry, Joint, Position, amount_in }
+import ../motion/geometry { Line, Pose, Vector, preferred_sense, vector }
+import ../motion/input { Tolerance }
 import ./ball { Ball }
 import ./solver { Estimate }
-import ./track { Track }
+import ./track { Track, TrackKind }
 import ./turning { unwrapped }
+import ./twist { Twist }
 
 // A movement counts as the first once it's this fraction of the largest. The fraction is 1/e, so
 // that evenly spaced samples never land on it.
@@ -66,4 +68,39 @@ pub fn describe_ball(estimate: Estimate<Ball>, poses: [Pose]) -> Proposal {
   })
 
   Proposal { joint: Joint { home, geometry: :ball(ball.center) }, positions }
+}
+
+// The reverse of `describe_track`. Returns none for a ball.
+pub fn as_track(proposal: Proposal, tolerance: Tolerance) -> Estimate<Track>? {
+  home = proposal.joint.home
+  (kind, rate): (TrackKind, Twist) = match proposal.joint.geometry {
+    :fixed => (:fixed, Twist {})
+    :sliding(direction) => (:sliding, Twist { shift: direction })
+    :hinged(axis) => (:hinged, rate_about(axis, 0.0, home))
+    :screw(axis, pitch) => (:screw, rate_about(axis, pitch, home))
+    :ball(_) => return none
+  }
+
+  Estimate {
+    model: Track(kind, home, rate, tolerance),
+    coordinates: proposal.positions.map(position => vector(amount_in(position), 0.0, 0.0)),
+  }
+}
+
+fn rate_about(axis: Line, pitch: F64, home: Pose) -> Twist {
+  shift = axis.direction.cross(home.at - axis.point) + axis.direction * pitch
+  Twist { turn: axis.direction, shift }
+}
+
+// Returns the same joint and poses as a search would have described them, with the first at home.
+pub fn restated(proposal: Proposal, tolerance: Tolerance) -> Proposal? {
+  if as_track(proposal, tolerance) is some(track) { return describe_track(track) }
+
+  home = try proposal.joint.pose_at(proposal.positions[0])
+  positions = proposal.positions.map(position => {
+    :rotation(turn) = position else panic("a ball's positions are rotations")
+    Position.rotation(turn.times(proposal.joint.home.turn).times(home.turn.inverse()))
+  })
+
+  Proposal { joint: Joint { ..proposal.joint, home }, positions }
 }

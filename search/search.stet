@@ -99,10 +99,14 @@ fn measure_solved(
   fit
 }
 
-// Whether two samples that are neighbors along the axis are over half a turn apart. Each position
-// may be a tolerance from its sample, and each sample a tolerance from the truth.
+// How far apart a screw's neighboring positions may be. That's half a turn, but each position may
+// be a tolerance from its sample, and each sample a tolerance from the truth.
+pub fn longest_step(tolerance: Tolerance) -> F64 {
+  pi * allowance + min(4.0 * tolerance.angle, pi / 2.0)
+}
+
+// Whether two samples that are neighbors along the axis are over half a turn apart.
 fn skips_turns(screw: Fit, tolerance: Tolerance) -> Bool {
-  longest_step = pi * allowance + min(4.0 * tolerance.angle, pi / 2.0)
   angles = screw.placements
     .map(placement => {
       :angle(angle) = placement.position else panic("a screw's positions are angles")
@@ -111,7 +115,7 @@ fn skips_turns(screw: Fit, tolerance: Tolerance) -> Bool {
     .sorted()
 
   for index in 1..angles.size {
-    if angles[index] - angles[index - 1] > longest_step { return true }
+    if angles[index] - angles[index - 1] > longest_step(tolerance) { return true }
   }
 
   false

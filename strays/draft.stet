@@ -1,0 +1,149 @@
+// Turns a joint that explains some of the samples into an answer. The joint is fitted to the kept
+// samples alone, it keeps every sample that it can explain, and the others are given positions.
+import ../joints/fit { is_measured, measure }
+import ../joints/joint { Joint, Kind, Position, amount_in }
+import ../motion/geometry { Pose, Vector }
+import ../motion/input { Tolerance, allowance }
+import ../search/ball { is_seen_to_tilt }
+import ../search/describe { Proposal, restated }
+import ../search/plane { fits_plane }
+import ../search/search { best_fit, longest_step }
+import ./passing { Window }
+import ./placing { least_squares_position, nearest_placing }
+import ./split { Split, explains_kept }
+import ./subsets { marked, only }
+
+// Each new fit may explain a few more samples, which would call for another.
+const max_fits = 3
+
+// A joint, and the position of each sample that's kept so far. At least one is.
+pub data Draft { joint: Joint, positions: List<Position?> }
+
+// Returns none if the rules on steps or planes don't allow this joint for the kept samples. As in
+// `best_fit`, it aims at the targets and measures against the poses.
+pub fn finished(take rough: Draft, targets: [Pose], poses: [Pose], tolerance: Tolerance) -> Split? {
+  claim if result is some(split) {
+    is_measured(split.fit, poses) and explains_kept(split, tolerance)
+  }
+
+  var draft = rough
+  for _ in 0..max_fits {
+    is_kept = draft.is_kept()
+    fit = best_fit(draft.joint.kind(), only(targets, is_kept), only(poses, is_kept), tolerance)
+    if not fit.is_within(tolerance) { break }
+    positions = fit.placements.map(placement => placement.position)
+    draft.replace(Proposal { joint: fit.joint, positions })
+    if not draft.keep_more(poses, tolerance) { return draft.split(targets, poses, tolerance) }
+  }
+
+  // The joint explains the kept samples, although a search from scratch didn't end with it.
+  _ = draft.keep_more(poses, tolerance)
+  if not draft.is_allowed(targets, tolerance) { return none }
+  positions = draft.positions.filter_map(position => position)
+  draft.replace(try restated(Proposal { joint: draft.joint, positions }, tolerance))
+  draft.split(targets, poses, tolerance)
+}
+
+fn Draft.is_kept(self) -> List<Bool> { @positions.map(position => position is not none) }
+
+// Takes a position for each kept sample.
+fn Draft.replace(edit self, proposal: Proposal) {
+  @joint = proposal.joint
+  for rank, index in marked(@is_kept()) { @positions[index] = proposal.positions[rank] }
+}
+
+fn Draft.is_allowed(self, targets: [Pose], tolerance: Tolerance) -> Bool {
+  match @joint.geometry {
+    :fixed | :sliding(_) | :hinged(_) => true
+    :screw(axis, _) =>
+      step_orders(axis.direction, targets).any(order => @has_short_steps(order, tolerance))
+    :ball(_) => {
+      kept = only(targets, @is_kept())
+      is_seen_to_tilt(kept, tolerance) or not fits_plane(kept, tolerance)
+    }
+  }
+}
+
+// Returns the orders in which a screw's steps may be counted: as given, and along its axis.
+pub fn step_orders(direction: Vector, poses: [Pose]) -> [List<Int>; 2] {
+  given = List.filled_by(poses.size, index => index)
+  heights = poses.map(pose => pose.at.dot(direction))
+  [given, given.sorted_by(index => heights[index])]
+}
+
+fn Draft.has_short_steps(self, order: [Int], tolerance: Tolerance) -> Bool {
+  angles = @angles_in(order)
+  for rank in 1..angles.size {
+    if (angles[rank] - angles[rank - 1]).abs() > longest_step(tolerance) { return false }
+  }
+
+  true
+}
+
+fn Draft.angles_in(self, order: [Int]) -> List<F64> {
+  order.filter_map(index => @positions[index].map(position => amount_in(position)))
+}
+
+// Keeps each stray that the joint can explain, and returns whether there were any.
+fn Draft.keep_more(edit self, poses: [Pose], tolerance: Tolerance) -> Bool {
+  before = @is_kept()
+  if @joint.geometry is :screw(axis, _) {
+    // A sample that's kept can bring another within a step.
+    orders = step_orders(axis.direction, poses)
+    loop {
+      earlier = @is_kept()
+      for order in orders {
+        if not @has_short_steps(order, tolerance) { continue }
+        @keep_between(order, poses, tolerance)
+        @keep_between(order.reversed(), poses, tolerance)
+      }
+
+      if @is_kept() == earlier { break }
+    }
+  } else {
+    for index, pose in poses {
+      if not before[index] { @try_keeping(index, pose, Window.around(0.0), tolerance) }
+    }
+  }
+
+  @is_kept() != before
+}
+
+// Keeps each stray that a screw can explain within a step of the kept samples on either side of it.
+fn Draft.keep_between(edit self, order: [Int], poses: [Pose], tolerance: Tolerance) {
+  step = longest_step(tolerance)
+  var ahead = @angles_in(order).reversed(), last: F64? = none
+  for index in order {
+    if @positions[index] is not none {
+      last = ahead.pop()
+    } else if last is some(behind) {
+      next = ahead.last() else behind
+      window = Window { low: max(behind, next) - step, high: min(behind, next) + step }
+      @try_keeping(index, poses[index], window, tolerance)
+      if @positions[index] is some(position) { last = amount_in(position) }
+    }
+  }
+}
+
+fn Draft.try_keeping(edit self, index: Int, pose: Pose, window: Window, tolerance: Tolerance) {
+  placing = nearest_placing(@joint, pose, window, tolerance)
+  if placing.error <= allowance { @positions[index] = placing.position }
+}
+
+fn Draft.split(self, targets: [Pose], poses: [Pose], tolerance: Tolerance) -> Split {
+  claim is_measured(result.fit, poses) and explains_kept(result, tolerance)
+
+  var positions = List<Position>(), near = 0.0
+  for index, known in @positions {
+    if known is some(position) { near = amount_in(position) }
+    positions.push(known else least_squares_position(@joint, targets[index], near, tolerance))
+  }
+
+  // The residuals have the last word, whatever the search believed.
+  fit = measure(@joint, positions, poses)
+  is_kept = List.filled_by(poses.size, index => {
+    @positions[index] is not none and fit.placements[index].residual.is_within(tolerance)
+  })
+
+  Split { fit, is_kept }
+}

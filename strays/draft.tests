@@ -1,0 +1,86 @@
+import math { tau }
+import ../joints/joint { Geometry }
+import ../motion/geometry { Line, Rotation }
+import ../tests/helpers {
+  is_same_pose, origin, shifted, turned, usual, x_axis, xyz, y_axis, z_axis,
+}
+
+const home = shifted(x_axis * 0.5)
+const post = Line { point: origin, direction: z_axis }
+
+fn screwed(pitch: F64, angle: F64) -> Pose {
+  shifted(z_axis * (pitch * angle)).times(turned(origin, z_axis, angle)).times(home)
+}
+
+// Starts from a draft that keeps just the samples that are marked with a dot.
+fn finish(geometry: Geometry, angles: [F64], marks: Str, poses: [Pose]) -> Split? {
+  positions: List<Position?> = List.filled_by(angles.size, index => {
+    if marks.bytes[index] == '.' { some(Position.angle(angles[index])) } else { none }
+  })
+
+  finished(Draft { joint: Joint { home, geometry }, positions }, poses, poses, usual)
+}
+
+fn has_angles(split: Split, angles: [F64]) -> Bool {
+  List
+    .filled_by(angles.size, index => index)
+    .all(index => amount_in(split.fit.placements[index].position).is_near(angles[index], 1e-9))
+}
+
+test "every sample that fits is kept, and the first of them is at home" {
+  angles = [0.0, 0.1, 0.2, 0.3, 3.9, 0.4]
+  var poses = angles.map(angle => screwed(0.0, angle))
+  for index in [0, 4] { poses[index].at.z += 0.3 }
+  split = finish(:hinged(post), angles, "xx..xx", poses) else panic("there's no joint")
+  expect split.is_kept == [false, true, true, true, false, true]
+  expect has_angles(split, [-0.1, 0.0, 0.1, 0.2, 3.8 - tau, 0.3])
+}
+
+test "a screw keeps a sample at another turn only if that's within a step along its axis" {
+  angles = [-4.0, -2.0, 0.0, 2.0, 4.0, 6.0, -1.0, 9.5]
+  poses = angles.map(angle => screwed(0.01, angle))
+  split = finish(:screw(post, 0.01), angles, "xx...xxx", poses) else panic("there's no joint")
+  expect split.is_kept == [true, true, true, true, true, true, true, false]
+  expect has_angles(split, [0.0, 2.0, 4.0, 6.0, 8.0, 10.0, 3.0])
+}
+
+test "a screw isn't given if its kept samples are over half a turn apart" {
+  angles = [0.0, 1.0, 3.0, 5.0, 6.0]
+  poses = angles.map(angle => screwed(0.01, angle))
+  poses_with_gap = poses[..2] + [shifted(y_axis)] + poses[3..]
+  expect finish(:screw(post, 0.01), angles, "..x..", poses_with_gap) is none
+}
+
+test "a distant ball isn't given for kept samples that fit a plane" {
+  poses = [origin, x_axis, y_axis, xyz(1.0, 1.0, 0.0)].map(place => shifted(place * 0.1))
+  joint = Joint { home: Pose.identity(), geometry: :ball(z_axis * 1000.0) }
+  positions: List<Position?> = poses.map(pose => {
+    some(nearest_placing(joint, pose, Window.around(0.0), usual).position)
+  })
+
+  expect finished(Draft { joint, positions }, poses, poses, usual) is none
+}
+
+test "a restated joint reaches the same poses, with the first at home and the first step forward" {
+  tipped = [0.3, 0.1, -0.4].map(angle => {
+    Position.rotation(Rotation.from_rotation_vector(xyz(angle, 0.2, 0.0)))
+  })
+
+  angles = [2.0, 1.0, 2.5].map(angle => Position.angle(angle))
+  (geometry, positions): (Geometry, List<Position>) = each(
+    (:sliding(y_axis), [2.0, 1.0, 2.5].map(distance => Position.distance(distance))),
+    (:hinged(post), angles),
+    (:screw(post, 0.01), angles),
+    (:ball(origin), tipped),
+  )
+
+  joint = Joint { home, geometry }
+  after = restated(Proposal { joint, positions }, usual) else panic("it has an axis")
+  expect is_same_pose(after.joint.home, joint.pose_at(positions[0]) else panic("there's no pose"))
+  expect geometry is :ball(_) or amount_in(after.positions[1]).is_near(1.0, 1e-9)
+  for index, position in positions {
+    expect joint.pose_at(position) is some(wanted)
+      and after.joint.pose_at(after.positions[index]) is some(reached)
+      and is_same_pose(reached, wanted)
+  }
+}
