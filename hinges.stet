@@ -14,6 +14,9 @@ import ./motion/input
 import ./motion/screw_form
 import ./motion/valid { has_fault, is_valid_input, is_valid_pose, is_valid_tolerance }
 import ./search/snapping { snapped }
+import ./strays/limits as stray_limits
+import ./strays/subsets { unmarked }
+import ./strays/verdict
 
 pub type Vector = geometry.Vector
 pub type Rotation = geometry.Rotation
@@ -32,6 +35,12 @@ pub type Residual = fit.Residual
 pub type Placement = fit.Placement
 pub type Fit = fit.Fit
 pub type Finding = choice.Finding
+pub type StrayLimits = stray_limits.StrayLimits
+pub type LimitError = stray_limits.LimitError
+
+// `strays` has the indexes of the samples that the finding's joint doesn't explain, in order. If
+// there's no joint, they're the nearest miss's, and break a limit.
+pub data FindingWithStrays { finding: Finding, strays: List<Int> }
 
 // Finds the first joint that explains every sample within the tolerances, in the order fixed,
 // sliding, hinged, screw, ball. The first sample is at position zero.
@@ -76,6 +85,21 @@ pub proof fn half_a_turn_is_enough(samples: [Sample], distance: F64, angle: F64)
       and identify(samples, Tolerance { distance, angle: 3.141592653589793 }) returns half {
     identical(wide, half)
   }
+}
+
+// Like `identify`, but the joint may leave some samples unexplained, up to both of the limits. The
+// first of the others is at position zero.
+pub fn identify_with_strays(
+  samples: [Sample],
+  tolerance: Tolerance,
+  limits: StrayLimits,
+) -> FindingWithStrays fails InputError | LimitError {
+  poses = input.relative_poses(samples, tolerance)
+  counted = stray_limits.checked_limits(limits, samples.size)
+  capped = Tolerance { ..tolerance, angle: min(tolerance.angle, pi) }
+  targets = snapped(poses, input.place_rounding(samples), capped)
+  (finding, is_kept) = verdict.choose(targets, poses, capped, counted)
+  FindingWithStrays { finding, strays: unmarked(is_kept) }
 }
 
 // Returns the screw form of one rigid motion. It's flagged as if the body's origin started at the

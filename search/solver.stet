@@ -126,6 +126,19 @@ pub fn fit_near<M: Model>(guess: Estimate<M>, poses: [Pose], tolerance: Toleranc
   })
 }
 
+// Like `refine`, but gives up sooner, for a search that tries many sets of poses that can't fit.
+pub fn refine_briefly<M: Model>(
+  guess: Estimate<M>,
+  poses: [Pose],
+  tolerance: Tolerance,
+) -> Estimate<M> {
+  objective = Objective(tolerance, 0.0)
+  least_squares = objective.minimize(guess, poses)
+  Survey { worst, lower_bound } = objective.survey(least_squares, poses)
+  if worst <= 1.0 or lower_bound > hopeless_bound { return least_squares }
+  fit_near(least_squares, poses, tolerance) else least_squares
+}
+
 // Refines an estimate that fits, which may only have been made to suit a few of the poses. Returns
 // it as it was if the refined one doesn't fit.
 pub fn improve<M: Model>(fitting: Estimate<M>, poses: [Pose], tolerance: Tolerance) -> Estimate<M> {

@@ -14,10 +14,30 @@ import ./split { Split, explains_kept }
 import ./subsets { marked, only }
 
 // Each new fit may explain a few more samples, which would call for another.
-const max_fits = 3
+const max_fits = 2
 
 // A joint, and the position of each sample that's kept so far. At least one is.
 pub data Draft { joint: Joint, positions: List<Position?> }
+
+// Returns the plain search's joint of this kind for the kept samples, if it finds one that fits.
+pub fn fitted(
+  kind: Kind,
+  is_kept: [Bool],
+  targets: [Pose],
+  poses: [Pose],
+  tolerance: Tolerance,
+) -> Draft? {
+  fit = best_fit(kind, only(targets, is_kept), only(poses, is_kept), tolerance)
+  if not fit.is_within(tolerance) { return none }
+  draft_of(fit.joint, fit.placements.map(placement => placement.position), is_kept)
+}
+
+// Takes a position for each kept sample.
+fn draft_of(joint: Joint, kept_positions: [Position], is_kept: [Bool]) -> Draft {
+  var positions = List<Position?>.filled(is_kept.size, none)
+  for rank, index in marked(is_kept) { positions[index] = kept_positions[rank] }
+  Draft { joint, positions }
+}
 
 // Returns none if the rules on steps or planes don't allow this joint for the kept samples. As in
 // `best_fit`, it aims at the targets and measures against the poses.
@@ -28,11 +48,7 @@ pub fn finished(take rough: Draft, targets: [Pose], poses: [Pose], tolerance: To
 
   var draft = rough
   for _ in 0..max_fits {
-    is_kept = draft.is_kept()
-    fit = best_fit(draft.joint.kind(), only(targets, is_kept), only(poses, is_kept), tolerance)
-    if not fit.is_within(tolerance) { break }
-    positions = fit.placements.map(placement => placement.position)
-    draft.replace(Proposal { joint: fit.joint, positions })
+    draft = fitted(draft.joint.kind(), draft.is_kept(), targets, poses, tolerance) else break
     if not draft.keep_more(poses, tolerance) { return draft.split(targets, poses, tolerance) }
   }
 
@@ -40,17 +56,11 @@ pub fn finished(take rough: Draft, targets: [Pose], poses: [Pose], tolerance: To
   _ = draft.keep_more(poses, tolerance)
   if not draft.is_allowed(targets, tolerance) { return none }
   positions = draft.positions.filter_map(position => position)
-  draft.replace(try restated(Proposal { joint: draft.joint, positions }, tolerance))
-  draft.split(targets, poses, tolerance)
+  proposal = try restated(Proposal { joint: draft.joint, positions }, tolerance)
+  draft_of(proposal.joint, proposal.positions, draft.is_kept()).split(targets, poses, tolerance)
 }
 
 fn Draft.is_kept(self) -> List<Bool> { @positions.map(position => position is not none) }
-
-// Takes a position for each kept sample.
-fn Draft.replace(edit self, proposal: Proposal) {
-  @joint = proposal.joint
-  for rank, index in marked(@is_kept()) { @positions[index] = proposal.positions[rank] }
-}
 
 fn Draft.is_allowed(self, targets: [Pose], tolerance: Tolerance) -> Bool {
   match @joint.geometry {

@@ -17,6 +17,9 @@ pub fn marked(is_marked: [Bool]) -> List<Int> {
   indexes
 }
 
+// Returns the other indexes, in order.
+pub fn unmarked(is_marked: [Bool]) -> List<Int> { marked(is_marked.map(is_one => not is_one)) }
+
 // Returns at most `count` of the items, in order, from the first to about the last. They're
 // unevenly spaced, so that they don't keep step with a motion or a glitch that repeats.
 pub fn thinned<T: Owned + Copy>(items: [T], count: Size) -> List<T> {

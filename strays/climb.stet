@@ -1,0 +1,129 @@
+// Improves a trial joint, by fitting it to the samples that it nearly explains.
+import ../motion/geometry { Pose }
+import ../motion/input { Tolerance }
+import ./limits { StrayLimits, are_within, stray_count }
+import ./subsets { unmarked }
+import ./survey { Survey, Trial, hopeful_error, near_error }
+
+// A climb that's going anywhere needs fewer steps than these.
+const max_spreads = 30
+const max_moves = 16
+
+// How many of the nearest strays are each tried alone.
+const single_count = 3
+
+// Among this few samples, those that are near can be too few to say where the others should be.
+const few_samples = 32
+
+// Returns none if it ends with a joint that explains nothing.
+pub fn climbed(trial: Trial, poses: [Pose], tolerance: Tolerance, limits: StrayLimits) -> Survey? {
+  var best = spread(Survey(trial, poses, tolerance), poses, tolerance)
+  if best.count_within(1.0) == 0 { return none }
+  if is_hopeless(best) { return best }
+
+  var tried = Set<List<Bool>>()
+  for _ in 0..max_moves {
+    best = next_move(best, edit tried, poses, tolerance, limits) else break
+  }
+
+  best
+}
+
+// No limits allow a joint that's far from half of the samples, so small gains aren't worth the
+// time.
+pub fn is_hopeless(survey: Survey) -> Bool {
+  count = survey.placings.size
+  count > few_samples and 2 * survey.count_within(near_error) <= count
+}
+
+// Whether a survey is within the limits while the other isn't, or else has fewer strays.
+pub fn is_better(survey: Survey, other: Survey, limits: StrayLimits) -> Bool {
+  rank(survey, limits) < rank(other, limits)
+}
+
+fn rank(survey: Survey, limits: StrayLimits) -> (Bool, Int) {
+  is_kept = survey.within(1.0)
+  (not are_within(is_kept, limits), stray_count(is_kept))
+}
+
+// A joint holds for some way past the samples that it was fitted to, so each fit reaches further.
+fn spread(take start: Survey, poses: [Pose], tolerance: Tolerance) -> Survey {
+  var survey = start
+  for _ in 0..max_spreads {
+    before = survey.count_within(near_error)
+    if before == 0 { break }
+    var next = survey.refitted(survey.within(near_error), poses, tolerance)
+
+    // The nearest samples that are left may be too far off for that, if they're sparse.
+    if not has_spread(next, before)
+        and next.count_within(hopeful_error) > next.count_within(near_error) {
+      wider = next.refitted(next.within(hopeful_error), poses, tolerance)
+      if wider.count_within(near_error) > next.count_within(near_error) { next = wider }
+    }
+
+    if next.count_within(1.0) == 0 { break }
+    survey = next
+    if not has_spread(survey, before) { break }
+  }
+
+  survey
+}
+
+fn has_spread(survey: Survey, before: Int) -> Bool {
+  survey.count_within(near_error) > before + before / 20
+}
+
+// Returns the first better survey that one of the sets of samples leads to.
+fn next_move(
+  survey: Survey,
+  edit tried: Set<List<Bool>>,
+  poses: [Pose],
+  tolerance: Tolerance,
+  limits: StrayLimits,
+) -> Survey? {
+  for is_member in member_sets(survey, limits) {
+    if tried.has(is_member) or not is_member.has(true) { continue }
+    tried.add(is_member)
+    next = survey.refitted(is_member, poses, tolerance)
+    if is_better(next, survey, limits) { return next }
+  }
+
+  none
+}
+
+// Returns sets of samples that a nearby joint might explain, with the boldest first.
+fn member_sets(survey: Survey, limits: StrayLimits) -> List<List<Bool>> {
+  is_kept = survey.within(1.0)
+  if not is_kept.has(false) { return [] }
+
+  var sets = [near_error, 2.0, 1.5, 1.2, 1.0].map(limit => survey.within(limit))
+  if not are_within(is_kept, limits) { sets.push(fewest_needed(survey, limits)) }
+  for index in survey.nearest_first(unmarked(is_kept)).first_items(single_count) {
+    var is_member = copy is_kept
+    is_member[index] = true
+    sets.push(is_member)
+  }
+
+  sets
+}
+
+// Leaves out as many samples as the limits allow, starting with the furthest.
+pub fn fewest_needed(survey: Survey, limits: StrayLimits) -> List<Bool> {
+  count = survey.placings.size
+  var is_member = List.filled(count, true), left_out = 0
+
+  // Each run of samples that are left out has its length at both of its ends. Sample 0 is at 1.
+  var runs = List.filled(count + 2, 0)
+  for index in reverse survey.nearest_first(List.filled_by(count, index => index)) {
+    if left_out == limits.in_all { break }
+    (before, after) = (runs[index], runs[index + 2])
+    length = before + 1 + after
+    if length > limits.in_a_row { continue }
+    runs[index + 1 - before] = length
+    runs[index + 1 + after] = length
+    is_member[index] = false
+    left_out += 1
+  }
+
+  is_member
+}

@@ -1,0 +1,99 @@
+// Chooses among the kinds of joint when some of the samples may be strays.
+import ../choice { Finding }
+import ../joints/joint { Kind }
+import ../motion/geometry { Pose }
+import ../motion/input { Tolerance }
+import ../search/search { best_fit }
+import ./consensus { best_survey }
+import ./draft { finished, fitted }
+import ./flags { is_clear }
+import ./limits { StrayLimits, are_within, stray_count }
+import ./split { Split }
+import ./subsets { marked, thinned, unmarked }
+import ./survey { Survey }
+
+// A recording that's longer than this is screened on some of its kept samples and as many strays.
+const longest_unscreened = 600
+const screening_count = 100
+
+// Returns the finding, and marks the samples that it keeps. Takes limits that were checked. The
+// targets are the same poses, snapped for the searches to aim at.
+pub fn choose(
+  targets: [Pose],
+  poses: [Pose],
+  tolerance: Tolerance,
+  limits: StrayLimits,
+) -> (Finding, List<Bool>) {
+  var misses = List<Split>()
+  for kind in Kind.all {
+    first = best_split(kind, targets, poses, tolerance, limits) else continue
+    if are_within(first.is_kept, limits) {
+      split = simplified(first, targets, poses, tolerance, limits)
+      if is_clear(split, poses, tolerance, limits) { return (:found(split.fit), split.is_kept) }
+      return (:too_slight(split.fit), split.is_kept)
+    }
+
+    misses.push(first)
+  }
+
+  miss = nearest_miss(misses)
+  (:no_joint(miss.fit), miss.is_kept)
+}
+
+// Returns a joint of this kind whose strays are within the limits if it finds one, and otherwise
+// the one with the fewest.
+fn best_split(
+  kind: Kind,
+  targets: [Pose],
+  poses: [Pose],
+  tolerance: Tolerance,
+  limits: StrayLimits,
+) -> Split? {
+  survey = best_survey(kind, targets, tolerance, limits)
+  if not (survey is some(known) and surely_has_strays(kind, known, targets, tolerance)) {
+    whole = best_fit(kind, targets, poses, tolerance)
+    if whole.is_within(tolerance) {
+      return Split { fit: whole, is_kept: List.filled(poses.size, true) }
+    }
+  }
+
+  finished((try survey).draft(), targets, poses, tolerance)
+}
+
+// The plain search is slow to give up on a long recording. If some of its samples don't fit, nor do
+// all of them. That isn't so for a screw or a ball, by the rules on steps and planes.
+fn surely_has_strays(kind: Kind, survey: Survey, targets: [Pose], tolerance: Tolerance) -> Bool {
+  if targets.size <= longest_unscreened or kind is :screw | :ball { return false }
+
+  is_kept = survey.within(1.0)
+  indexes = thinned(marked(is_kept), screening_count) + thinned(unmarked(is_kept), screening_count)
+  few = indexes.sorted().map(index => targets[index])
+  not best_fit(kind, few, few, tolerance).is_within(tolerance)
+}
+
+// The search for a simpler kind may have missed just for not knowing which samples to keep.
+fn simplified(
+  split: Split,
+  targets: [Pose],
+  poses: [Pose],
+  tolerance: Tolerance,
+  limits: StrayLimits,
+) -> Split {
+  if stray_count(split.is_kept) == 0 { return split }
+
+  for kind in Kind.all {
+    if Int(kind) >= Int(split.fit.joint.kind()) { break }
+    draft = fitted(kind, split.is_kept, targets, poses, tolerance) else continue
+    simpler = finished(draft, targets, poses, tolerance) else continue
+    if are_within(simpler.is_kept, limits) { return simpler }
+  }
+
+  split
+}
+
+// Returns the first miss that has at most twice as many strays as the fewest.
+fn nearest_miss(misses: [Split]) -> Split {
+  counts = misses.map(miss => stray_count(miss.is_kept))
+  fewest = counts.min() else panic("a fixed joint explains any one sample")
+  misses[counts.find_where(count => count <= 2 * fewest) else panic("the fewest is among them")]
+}

@@ -1,0 +1,154 @@
+// Plain cases of `identify_with_strays`.
+import hinges {
+  FindingWithStrays, Fit, Kind, Pose, Rotation, StrayLimits, identify, identify_with_strays,
+}
+import math { tau }
+import random
+import ./helpers {
+  is_near, on_still_base, origin, random_direction, shifted, turned, usual, x_axis, xyz, z_axis,
+}
+
+fn door_at(angle: F64) -> Pose { turned(origin, z_axis, angle).times(shifted(x_axis * 0.5)) }
+
+fn lifted(pose: Pose) -> Pose { shifted(z_axis * 0.3).times(pose) }
+
+fn opening(count: Int, step: F64) -> List<Pose> {
+  List.filled_by(count, index => door_at(step * F64(index)))
+}
+
+fn with_limits(poses: [Pose], in_all: Int, in_a_row: Int) -> FindingWithStrays {
+  identify_with_strays(on_still_base(poses), usual, StrayLimits { in_all, in_a_row })
+}
+
+fn fit_of(answer: FindingWithStrays) -> Fit {
+  :found(fit) | :too_slight(fit) | :no_joint(fit) = answer.finding
+  fit
+}
+
+// A hinge or a screw has to have the z axis as its axis, and a ball the origin as its center.
+fn summary(answer: FindingWithStrays) -> Text {
+  joint = fit_of(answer).joint
+  if joint.geometry is :hinged(axis) | :screw(axis, _) {
+    expect is_near(axis.point, origin) and is_near(axis.direction, z_axis)
+  }
+
+  if joint.geometry is :ball(center) { expect is_near(center, origin) }
+  "{answer.finding.name} {joint.kind()} {answer.strays}"
+}
+
+fn is_at(answer: FindingWithStrays, index: Int, wanted: F64) -> Bool {
+  fit_of(answer).placements[index].position is :angle(angle) and angle.is_near(wanted, 1e-9)
+}
+
+fn three_lifted() -> List<Pose> {
+  var poses = opening(20, 0.05)
+  for index in [0, 7, 8] { poses[index] = lifted(poses[index]) }
+  poses
+}
+
+test "a door with three lifted samples is a hinge, from its first kept sample" {
+  expect identify(on_still_base(three_lifted()), usual) is :no_joint(_)
+  answer = with_limits(three_lifted(), 3, 2)
+  expect summary(answer) == "found hinged [0, 7, 8]"
+  expect [(0, -0.05), (1, 0.0), (7, 0.3), (19, 0.9)].all(((index, at)) => is_at(answer, index, at))
+  for index, placement in fit_of(answer).placements {
+    expect placement.residual.distance.is_near(if index is 0 | 7 | 8 { 0.3 } else { 0.0 }, 1e-9)
+    expect placement.residual.angle < 1e-9
+  }
+}
+
+test "the nearest miss lists the strays that break a limit" {
+  (in_all, in_a_row) = each((2, 2), (3, 1), (0, 0))
+  expect summary(with_limits(three_lifted(), in_all, in_a_row)) == "no_joint hinged [0, 7, 8]"
+}
+
+test "a brief opening is a hinge, unless it could be one burst of glitches" {
+  var poses = List.filled(100, door_at(0.0))
+  for rank, angle in [0.2, 0.4, 0.6, 0.8, 0.6, 0.4, 0.2] { poses[50 + rank] = door_at(angle) }
+  expect summary(with_limits(poses, 10, 2)) == "found hinged []"
+  expect summary(with_limits(poses, 10, 7)) == "found fixed [50, 51, 52, 53, 54, 55, 56]"
+}
+
+test "a hinge with a stray beats a ball with none" {
+  var poses = opening(20, 0.05)
+  poses[10] = turned(origin, x_axis, 0.1).times(poses[10])
+  expect summary(with_limits(poses, 1, 1)) == "found hinged [10]"
+  expect summary(with_limits(poses, 0, 0)) == "too_slight ball []"
+  expect with_limits(poses, 0, 0).finding == identify(on_still_base(poses), usual)
+}
+
+test "a glitch that fits a slide doesn't clear its flag" {
+  var poses = List.filled_by(11, index => shifted(x_axis * (0.0005 * F64(index))))
+  poses[5] = shifted(x_axis * 0.3)
+  :found(plain) = identify(on_still_base(poses), usual) else panic("it's flagged")
+  expect summary(with_limits(poses, 1, 1)) == "too_slight sliding []"
+  expect fit_of(with_limits(poses, 1, 1)) == plain
+
+  poses[6] = poses[5]
+  expect summary(with_limits(poses, 2, 1)) == "found sliding []"
+  expect summary(with_limits(poses, 2, 2)) == "too_slight sliding []"
+}
+
+test "a stray doesn't change the count of whole turns" {
+  var poses = opening(40, 0.5)
+  poses[20] = lifted(door_at(13.0))
+  hinge = with_limits(poses, 1, 1)
+  expect summary(hinge) == "found hinged [20]"
+  expect is_at(hinge, 39, 19.5) and is_at(hinge, 20, 13.0 - tau)
+
+  for index in 0..40 { poses[index].at.z += 0.002 * F64(index) }
+  screw = with_limits(poses, 1, 1)
+  expect summary(screw) == "found screw [20]" and is_at(screw, 39, 19.5)
+  expect fit_of(screw).joint.geometry is :screw(_, pitch) and pitch.is_near(0.004, 1e-9)
+}
+
+test "a ball is found in spite of strays that agree" {
+  poses = List.filled_by(30, index => {
+    if index % 10 == 3 { return shifted(xyz(1.0, 1.0, 1.0)) }
+    phase = 0.4 * F64(index)
+    turned(origin, xyz(phase.cos(), phase.sin(), 0.0), 0.5).times(shifted(z_axis * -0.5))
+  })
+
+  expect summary(with_limits(poses, 3, 1)) == "found ball [3, 13, 23]"
+}
+
+test "a lid is a hinge with tolerances at three sigma, and twelve glitches" {
+  set_time_limit(120s)
+  var rng = random.new(each(1, 2, 3))
+  var poses = List.filled_by(600, index => {
+    exact = door_at(1.7 * (1.0 - (F64(index) / 299.5 - 1.0).abs()))
+    wobble = xyz(rng.normal(), rng.normal(), rng.normal()) * (usual.angle / 3.0)
+    shake = xyz(rng.normal(), rng.normal(), rng.normal()) * (usual.distance / 3.0)
+    Pose { turn: Rotation.from_rotation_vector(wobble).times(exact.turn), at: exact.at + shake }
+  })
+
+  glitches = rng.sample(List.filled_by(600, index => index), 12)
+  for index in glitches { poses[index].at += random_direction(edit rng) * 0.3 }
+  answer = with_limits(poses, 60, 5)
+  expect answer.finding is :found(fit)
+    and fit.joint.geometry is :hinged(axis)
+    and axis.point.length() <= 0.001
+    and is_near(axis.direction, z_axis, 0.01)
+  expect glitches.all(index => answer.strays.has(index))
+}
+
+test "limits are refused if they're negative, or allow half of the samples" {
+  expect with_limits(three_lifted(), 10, 2) fails :half_or_more
+  expect with_limits(three_lifted(), -1, 0) fails :negative_limit
+  expect with_limits(three_lifted(), 3, -1) fails :negative_limit
+}
+
+test "a limit in a row counts as at most the limit in all" {
+  expect summary(with_limits(three_lifted(), 9, 2)) == "found hinged [0, 7, 8]"
+  expect summary(with_limits(three_lifted(), 3, 50)) == "found hinged [0, 7, 8]"
+  expect summary(with_limits(three_lifted(), 9, 9)) == "too_slight hinged [0, 7, 8]"
+}
+
+test "a sample that makes no sense is refused, and isn't taken for a stray" {
+  var poses = three_lifted()
+  poses[7].at.y = F64.nan()
+  expect with_limits(poses, 3, 2) fails :bad_position(7)
+  expect with_limits([], 0, 0) fails :no_samples
+}
+
+expect summary(with_limits([door_at(1.0)], 0, 0)) == "found fixed []"
