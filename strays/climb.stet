@@ -17,7 +17,11 @@ const few_samples = 32
 
 // Returns none if it ends with a joint that explains nothing.
 pub fn climbed(trial: Trial, poses: [Pose], tolerance: Tolerance, limits: StrayLimits) -> Survey? {
-  var best = spread(Survey(trial, poses, tolerance), poses, tolerance)
+  start = Survey(trial, poses, tolerance)
+  var best = spread(start, poses, tolerance)
+
+  // Samples that are barely out can spoil a joint that was good already.
+  if is_better(start, best, limits) { best = start }
   if best.count_within(1.0) == 0 { return none }
   if is_hopeless(best) { return best }
 

@@ -1,0 +1,136 @@
+// Checks the rules on strays for drawn recordings, against the true samples and the plain call.
+import hinges {
+  Finding, Fit, Kind, Pose, Position, Sample, StrayLimits, Tolerance, identify,
+  identify_with_strays,
+}
+import math { pi }
+import random
+import ./glitches { with_glitches }
+import ./helpers { random_direction }
+import ./scenes { Scene, random_scene }
+
+fn fit_of(finding: Finding) -> Fit {
+  :found(fit) | :too_slight(fit) | :no_joint(fit) = finding
+  fit
+}
+
+// No joint at all comes after every kind.
+fn rank_of(finding: Finding) -> Int {
+  if finding is :no_joint(_) { Kind.all.size } else { Int(fit_of(finding).joint.kind()) }
+}
+
+fn without(samples: [Sample], strays: [Int]) -> List<Sample> {
+  List
+    .filled_by(samples.size, index => index)
+    .filter(index => not strays.has(index))
+    .map(index => samples[index])
+}
+
+fn keep_to(strays: [Int], limits: StrayLimits) -> Bool {
+  strays.size <= limits.in_all and strays.all(first => {
+    strays.count(other => first <= other <= first + limits.in_a_row) <= limits.in_a_row
+  })
+}
+
+test "far glitches never hide a drawn joint, and don't pull it" {
+  set_time_limit(300s)
+  kind = each(Kind.all)
+  var rng = random.new(each(0..12))
+  Scene { samples, tolerance, .. } = random_scene(kind, 4 + rng.below(20), 0.9, edit rng)
+  recording = with_glitches(samples, tolerance, edit rng)
+  answer = identify_with_strays(recording.samples, tolerance, recording.limits)
+  truth = identify(samples, tolerance)
+  expect rank_of(answer.finding) <= rank_of(truth)
+  if answer.strays == recording.glitches and rank_of(answer.finding) == rank_of(truth) {
+    expect fit_of(answer.finding).joint == fit_of(truth).joint
+  }
+}
+
+test "the plain call's joint is given with no strays, unless a simpler kind has some" {
+  set_time_limit(300s)
+  kind = each(Kind.all)
+  var rng = random.new(each(0..8))
+  count = 1 + rng.below(12)
+  Scene { samples, tolerance, .. } = random_scene(kind, count, 0.9, edit rng)
+  plain = identify(samples, tolerance)
+  strict = identify_with_strays(samples, tolerance, StrayLimits { in_all: 0, in_a_row: 0 })
+  expect if plain is :no_joint(_) {
+    strict.finding is :no_joint(_)
+  } else {
+    strict.finding == plain
+  }
+
+  limits = StrayLimits { in_all: (count - 1) / 2, in_a_row: 2 }
+  answer = identify_with_strays(samples, tolerance, limits)
+  expect rank_of(answer.finding) <= rank_of(plain)
+  if rank_of(answer.finding) == rank_of(plain) and plain is not :no_joint(_) {
+    expect fit_of(answer.finding) == fit_of(plain) and answer.strays.is_empty()
+  }
+}
+
+// Returns how far a pose is from the joint at a position, as the larger error in tolerances.
+fn error_at(fit: Fit, position: Position, pose: Pose, tolerance: Tolerance) -> F64 {
+  reached = fit.joint.pose_at(position) else panic("the position suits the joint")
+  angle = reached.turn.times(pose.turn.inverse()).to_rotation_vector().length()
+  max((reached.at - pose.at).length() / tolerance.distance, angle / tolerance.angle)
+}
+
+// The errors are up to 1.5 tolerances, so many samples are barely in or barely out.
+test "a joint explains all but its strays, and can explain none of those" {
+  set_time_limit(300s)
+  kind = each(Kind.all)
+  var rng = random.new(each(0..8))
+  Scene { samples, tolerance, .. } = random_scene(kind, 7 + rng.below(10), 1.5, edit rng)
+  limits = StrayLimits { in_all: 3, in_a_row: 1 + rng.below(2) }
+  answer = identify_with_strays(samples, tolerance, limits)
+  fit = fit_of(answer.finding)
+  expect keep_to(answer.strays, limits) == (answer.finding is not :no_joint(_))
+
+  var last_kept: F64? = none
+  for index, placement in fit.placements {
+    error = error_at(fit, placement.position, samples[index].moving, tolerance)
+    expect (error > 1.000001) == answer.strays.has(index)
+    :angle(angle) = placement.position else continue
+    if answer.strays.has(index) {
+      expect (angle - (last_kept else 0.0)).abs() <= pi * 1.000001
+
+      // The position is the least-squares one, so any that fits would be next to it.
+      for step in -100..=100 {
+        nearby = Position.angle(angle + 0.02 * F64(step) * tolerance.angle)
+        expect error_at(fit, nearby, samples[index].moving, tolerance) > 1.0
+      }
+    } else {
+      expect if last_kept is some(last) { (angle - last).abs() <= 4.0 } else { angle == 0.0 }
+      last_kept = angle
+    }
+  }
+}
+
+// The slow model: tries the plain call without every set of strays that the limits allow.
+fn simplest_rank(samples: [Sample], tolerance: Tolerance, limits: StrayLimits) -> Int {
+  var simplest = Kind.all.size
+  for choice in 0..1 << samples.size {
+    strays =
+      List.filled_by(samples.size, index => index).filter(index => ((choice >> index) & 1) == 1)
+    if not keep_to(strays, limits) { continue }
+    simplest = min(simplest, rank_of(identify(without(samples, strays), tolerance)))
+  }
+
+  simplest
+}
+
+test "no simpler kind fits without some other strays, even if they're barely out" {
+  set_time_limit(300s)
+  seed = each(0..36)
+  var rng = random.new(seed)
+  scene = random_scene(Kind.all[seed % 4], 5 + rng.below(3), [0.9, 1.5][rng.below(2)], edit rng)
+  var samples = copy scene.samples
+  for _ in 0..rng.below(3) {
+    size = scene.tolerance.distance * [2.5, 4.0, 100.0][rng.below(3)]
+    samples[rng.below(samples.size)].moving.at += random_direction(edit rng) * size
+  }
+
+  limits = StrayLimits { in_all: 1 + rng.below(2), in_a_row: 1 + rng.below(2) }
+  expect rank_of(identify_with_strays(samples, scene.tolerance, limits).finding)
+    <= simplest_rank(samples, scene.tolerance, limits)
+}
