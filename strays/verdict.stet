@@ -29,7 +29,9 @@ pub fn choose(
     first = best_split(kind, targets, poses, tolerance, limits) else continue
     if are_within(first.is_kept, limits) {
       split = simplified(first, targets, poses, tolerance, limits)
-      if is_clear(split, poses, tolerance, limits) { return (:found(split.fit), split.is_kept) }
+
+      // A ball's lasting tilt comes from a search, which rounding mustn't steer either.
+      if is_clear(split, targets, tolerance, limits) { return (:found(split.fit), split.is_kept) }
       return (:too_slight(split.fit), split.is_kept)
     }
 

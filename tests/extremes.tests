@@ -1,5 +1,8 @@
 // Tries long recordings, and sizes at the ends of what's allowed.
-import hinges { Finding, Fit, Kind, Pose, Rotation, Sample, Tolerance, identify, to_screws }
+import hinges {
+  Finding, Fit, Kind, Pose, Rotation, Sample, StrayLimits, Tolerance, identify,
+  identify_with_strays, to_screws,
+}
 import random
 import ./helpers {
   on_still_base, origin, random_direction, random_pose, shifted, turned, usual, x_axis, y_axis,
@@ -68,8 +71,7 @@ test "any numbers at all are answered or refused" (samples: List<Sample>, tolera
   expect_finite_or_refused(samples.first_items(6), usual)
 }
 
-test "valid input of any proportions is answered" (seed: u32) {
-  var rng = random.new(seed)
+fn of_any_proportions(edit rng: random.Rng) -> (List<Sample>, Tolerance) {
   tolerance = Tolerance {
     distance: 10.0.powi([-59, -9, 0, 45][rng.below(4)]),
     angle: 10.0.powi([-13, -7, -2, 0, 1, 59][rng.below(6)]),
@@ -82,8 +84,24 @@ test "valid input of any proportions is answered" (seed: u32) {
     at: random_pose(edit rng, reach).at,
   }))
 
+  (samples, tolerance)
+}
+
+test "valid input of any proportions is answered" (seed: u32) {
+  var rng = random.new(seed)
+  (samples, tolerance) = of_any_proportions(edit rng)
   expect identify(samples, tolerance) succeeds
   expect_finite_or_refused(samples, tolerance)
+}
+
+test "valid input of any proportions is answered with strays too" {
+  set_time_limit(300s)
+  var rng = random.new(each(0..100))
+  (samples, tolerance) = of_any_proportions(edit rng)
+  limits = StrayLimits { in_all: (samples.size - 1) / 2, in_a_row: rng.below(3) }
+  fit = fit_of(identify_with_strays(samples, tolerance, limits).finding)
+  expect fit.placements.size == samples.size
+    and fit.placements.all(one => (one.residual.distance + one.residual.angle).is_finite())
 }
 
 test "a long rail with a trace of a twist is answered" {

@@ -6,7 +6,9 @@ import hinges {
 import math { pi }
 import random
 import ./glitches { with_glitches }
-import ./helpers { random_direction }
+import ./helpers {
+  on_still_base, origin, random_direction, shifted, turned, usual, x_axis, xyz, z_axis,
+}
 import ./scenes { Scene, random_scene }
 
 fn fit_of(finding: Finding) -> Fit {
@@ -133,4 +135,42 @@ test "no simpler kind fits without some other strays, even if they're barely out
   limits = StrayLimits { in_all: 1 + rng.below(2), in_a_row: 1 + rng.below(2) }
   expect rank_of(identify_with_strays(samples, scene.tolerance, limits).finding)
     <= simplest_rank(samples, scene.tolerance, limits)
+}
+
+// Returns the pose that a motion of this kind reaches, after so many tolerances.
+fn moved(kind: Kind, amount: F64, spin: F64) -> Pose {
+  slide = shifted(z_axis * (amount * usual.distance))
+  turn = turned(origin, z_axis, amount * usual.angle)
+  motion = match kind {
+    :fixed => Pose.identity()
+    :sliding => slide
+    :hinged => turn
+    :screw => slide.times(turn)
+    :ball => turned(origin, z_axis, spin).times(turned(origin, x_axis, amount * usual.angle))
+  }
+
+  motion.times(shifted(xyz(0.5, 0.0, 0.2)))
+}
+
+test "glitches never clear the flag of slight motion, even if they fit its joint" {
+  set_time_limit(300s)
+  kind = each(Kind.sliding, Kind.hinged, Kind.screw, Kind.ball)
+  var rng = random.new(each(0..10))
+  burst = 1 + rng.below(3)
+  var poses = List<Pose>(), true_poses = List<Pose>()
+  for step in 0..=20 {
+    if step % 10 == 0 {
+      glitch = moved(kind, 100.0 * rng.normal(), 3.0 * rng.float())
+      poses.append(List.filled(rng.below(burst + 1), glitch))
+    }
+
+    if step == 20 { break }
+    pose = moved(kind, 7.0 * rng.float(), 3.0 * rng.float())
+    poses.push(pose)
+    true_poses.push(pose)
+  }
+
+  expect identify(on_still_base(true_poses), usual) is :too_slight(_)
+  limits = StrayLimits { in_all: min(3 * burst, poses.size - 20), in_a_row: burst }
+  expect identify_with_strays(on_still_base(poses), usual, limits).finding is :too_slight(_)
 }

@@ -152,3 +152,87 @@ test "a sample that makes no sense is refused, and isn't taken for a stray" {
 }
 
 expect summary(with_limits([door_at(1.0)], 0, 0)) == "found fixed []"
+
+// No hinge can reach both a sample and its neighbors if they're over two tolerances apart.
+test "strays that are barely out don't pull the joint" {
+  var poses = opening(40, 0.02)
+  for index in [5, 12, 13, 20, 27, 28, 34] { poses[index].at.z += 0.0021 }
+  expect summary(with_limits(poses, 7, 2)) == "found hinged [5, 12, 13, 20, 27, 28, 34]"
+}
+
+test "strays that agree don't pull the joint, at either end or however far off" {
+  lift = each(0.005, 1e3, 1e10)
+  var poses = opening(20, 0.05)
+  for index in [0, 1, 2, 9, 10, 17, 18, 19] { poses[index].at.z += lift }
+  answer = with_limits(poses, 8, 3)
+  expect summary(answer) == "found hinged [0, 1, 2, 9, 10, 17, 18, 19]"
+  expect is_at(answer, 3, 0.0) and is_at(answer, 19, 0.8)
+}
+
+// The swapped samples and the resting ones fit a slide, which would have fewer strays.
+test "a brief motion that lasts beats many more glitches that agree" {
+  set_time_limit(120s)
+  poses = List.filled_by(1000, index => {
+    if index % 10 == 3 { return lifted(door_at(0.0)) }
+    door_at(if 504 <= index < 510 { 0.2 * F64(index - 503) } else { 0.0 })
+  })
+
+  expect summary(with_limits(poses, 200, 2))
+    == "found hinged {List.filled_by(100, k => 10 * k + 3)}"
+}
+
+test "a puck with a glitch isn't taken for a distant ball" {
+  set_time_limit(120s)
+  var poses = List.filled_by(12, index => {
+    shifted(xyz(0.1 * F64(index % 4), 0.1 * F64(index / 4), 0.0))
+      .times(turned(origin, z_axis, 0.3 * F64(index * index)))
+  })
+
+  poses[5] = turned(origin, x_axis, 1.0).times(lifted(poses[5]))
+  expect with_limits(poses, 1, 1).finding is :no_joint(_)
+}
+
+fn cap_at(angle: F64) -> Pose { shifted(z_axis * (0.004 * angle)).times(door_at(angle)) }
+
+test "a sample on a screw's thread is a stray only if it's over a step from the others" {
+  var poses = List.filled_by(30, index => cap_at(0.5 * F64(index)))
+  poses[3] = cap_at(17.0)
+  poses[9] = cap_at(21.0)
+  answer = with_limits(poses, 2, 1)
+  expect summary(answer) == "found screw [9]" and is_at(answer, 3, 17.0)
+}
+
+test "a burst that hides over half a turn rules a screw out" {
+  set_time_limit(120s)
+  var poses = List.filled_by(20, index => cap_at(F64(index)))
+  for index in 9..11 { poses[index].at.x += 0.3 }
+  expect summary(with_limits(poses, 3, 3)) == "found screw [9, 10]"
+  poses[11].at.x += 0.3
+  expect with_limits(poses, 3, 3).finding is :no_joint(_)
+}
+
+test "a shuffled screw is found in spite of strays" {
+  set_time_limit(120s)
+  var rng = random.new(1), poses = List.filled_by(30, index => cap_at(F64(index)))
+  rng.shuffle(edit poses)
+  for index in [0, 14] { poses.insert(index, shifted(xyz(1.0, 1.0, 1.0))) }
+  answer = with_limits(poses, 2, 1)
+  expect answer.finding is :found(fit) and fit.joint.kind() == :screw and answer.strays == [0, 14]
+}
+
+test "a long recording whose samples all fit gets the plain call's joint" {
+  set_time_limit(120s)
+  var poses = opening(700, 0.002)
+  poses[350].at.z += 0.0019
+  expect with_limits(poses, 5, 1).finding == identify(on_still_base(poses), usual)
+}
+
+test "the nearest miss is the simplest with at most twice the fewest strays" {
+  var poses = List.filled(20, door_at(0.0))
+  for index in [2, 4] { poses[index] = door_at(0.1 * F64(index)) }
+  poses[10] = turned(xyz(1.0, 1.0, 1.0), x_axis, 1.0)
+  poses[12] = turned(xyz(-1.0, 2.0, 0.5), x_axis, 2.0)
+  expect summary(with_limits(poses, 1, 1)) == "no_joint fixed [2, 4, 10, 12]"
+  poses[6] = door_at(0.6)
+  expect summary(with_limits(poses, 1, 1)) == "no_joint hinged [10, 12]"
+}

@@ -1,10 +1,11 @@
 // Checks that moving both bodies together changes nothing.
 import hinges {
-  Finding, Fit, Geometry, Kind, Line, Pose, Position, Sample, Tolerance, Vector, identify,
-  to_screws,
+  Finding, Fit, Geometry, Kind, Line, Pose, Position, Sample, StrayLimits, Tolerance, Vector,
+  identify, identify_with_strays, to_screws,
 }
 import math { pi }
 import random
+import ./glitches { Recording, with_glitches }
 import ./helpers {
   carried_around, carried_far, coarse, is_near, is_same_pose, on_still_base, origin, shifted,
   turned, usual, x_axis, z_axis,
@@ -180,4 +181,44 @@ test "a drawing's screws are the same in map coordinates" (seed: u32) {
     expect (form is :clear(_)) == (far[index] is :clear(_))
     if form is :clear(_) { expect is_same_line(one.axis, other.axis, far_limit) }
   }
+}
+
+fn expect_same_strays(
+  a: [Sample],
+  b: [Sample],
+  tolerance: Tolerance,
+  limits: StrayLimits,
+  limit: F64,
+) {
+  one = identify_with_strays(a, tolerance, limits)
+  other = identify_with_strays(b, tolerance, limits)
+  expect_same_finding(one.finding, other.finding, limit)
+  expect one.finding is :no_joint(_) or one.strays == other.strays
+}
+
+test "a joint and its strays are the same wherever the pair is carried" {
+  set_time_limit(300s)
+  kind = each(Kind.all)
+  noise = each(0.0, 0.9, 1.2)
+  var rng = random.new(each(1, 2))
+  scene = random_scene(kind, 4 + rng.below(10), noise, edit rng)
+  Recording { samples, limits, .. } = with_glitches(scene.samples, scene.tolerance, edit rng)
+  expect_same_strays(
+    samples,
+    carried_around(samples, edit rng),
+    scene.tolerance,
+    limits,
+    near_limit,
+  )
+  if noise < 1.0 {
+    expect_same_strays(samples, carried_far(samples, edit rng), scene.tolerance, limits, far_limit)
+  }
+}
+
+test "rounding doesn't choose among strays that tie" {
+  set_time_limit(300s)
+  var rng = random.new(each(0..100))
+  samples = round_samples(edit rng)
+  limits = StrayLimits { in_all: (samples.size - 1) / 2, in_a_row: 1 + rng.below(2) }
+  expect_same_strays(samples, carried_around(samples, edit rng), usual, limits, near_limit)
 }
