@@ -94,12 +94,55 @@ pub fn identify_with_strays(
   tolerance: Tolerance,
   limits: StrayLimits,
 ) -> FindingWithStrays fails InputError | LimitError {
+  claim succeeds
+    == (is_valid_input(samples, tolerance) and stray_limits.are_valid_limits(limits, samples.size))
+  claim if fails InputError(error) { has_fault(samples, tolerance, error) }
+  claim if not is_valid_input(samples, tolerance) { fails InputError }
+  claim if succeeds {
+    fit.is_measured(result.finding.fit(), input.relative_poses(samples, tolerance))
+  }
+
+  // The strays are samples, each listed once and in order.
+  claim if succeeds {
+    (every index in result.strays { 0 <= index < samples.size })
+      and every rank in 1..result.strays.size { result.strays[rank - 1] < result.strays[rank] }
+  }
+
+  // No other sample is out of tolerance by more than a millionth.
+  claim if succeeds {
+    every index, placement in result.finding.fit().placements {
+      result.strays.has(index)
+        or (placement.residual.distance <= tolerance.distance * 1.000001
+          and placement.residual.angle <= tolerance.angle * 1.000001)
+    }
+  }
+
+  // A joint that's given never has too many strays, in all or in a row.
+  claim if succeeds and result.finding is not :no_joint(_) {
+    result.strays.size <= limits.in_all and every first in result.strays {
+      any index in first..=first + limits.in_a_row { not result.strays.has(index) }
+    }
+  }
+
   poses = input.relative_poses(samples, tolerance)
   counted = stray_limits.checked_limits(limits, samples.size)
   capped = Tolerance { ..tolerance, angle: min(tolerance.angle, pi) }
   targets = snapped(poses, input.place_rounding(samples), capped)
   (finding, is_kept) = verdict.choose(targets, poses, capped, counted)
-  FindingWithStrays { finding, strays: unmarked(is_kept) }
+  strays = unmarked(is_kept)
+  prove if finding is not :no_joint(_) {
+    every first in strays {
+      any index in first..=first + counted.in_a_row { not strays.has(index) }
+    }
+  } by {
+    prove every first in strays {
+      any index in first..=first + counted.in_a_row { not strays.has(index) }
+    } by {
+      stray_limits.runs_are_short(is_kept, strays, counted.in_a_row, first)
+    }
+  }
+
+  FindingWithStrays { finding, strays }
 }
 
 // Returns the screw form of one rigid motion. It's flagged as if the body's origin started at the

@@ -66,3 +66,13 @@ pub fn are_within(is_kept: [Bool], limits: StrayLimits) -> Bool {
 
   stray_count(is_kept) <= limits.in_all
 }
+
+// Restates the limit in a row for a list of the strays' indexes.
+pub proof fn runs_are_short(is_kept: [Bool], strays: [Int], longest: Int, first: Int) {
+  require 0 <= longest and has_short_gaps(is_kept, longest) and strays.has(first)
+  require every index in strays { 0 <= index < is_kept.size and not is_kept[index] }
+
+  claim any index in first..=first + longest { not strays.has(index) }
+
+  if first + longest >= is_kept.size { prove not strays.has(first + longest) }
+}

@@ -18,7 +18,19 @@ pub fn marked(is_marked: [Bool]) -> List<Int> {
 }
 
 // Returns the other indexes, in order.
-pub fn unmarked(is_marked: [Bool]) -> List<Int> { marked(is_marked.map(is_one => not is_one)) }
+pub fn unmarked(is_marked: [Bool]) -> List<Int> {
+  claim result.size == is_marked.count(is_one => not is_one)
+  claim every index in result { 0 <= index < is_marked.size and not is_marked[index] }
+  claim every index, is_one in is_marked { is_one or result.has(index) }
+  claim every rank in 1..result.size { result[rank - 1] < result[rank] }
+
+  var indexes = List<Int>()
+  for index, is_one in is_marked {
+    if not is_one { indexes.push(index) }
+  }
+
+  indexes
+}
 
 // Returns at most `count` of the items, in order, from the first to about the last. They're
 // unevenly spaced, so that they don't keep step with a motion or a glitch that repeats.

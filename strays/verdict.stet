@@ -1,14 +1,15 @@
 // Chooses among the kinds of joint when some of the samples may be strays.
 import ../choice { Finding }
+import ../joints/fit { is_measured }
 import ../joints/joint { Kind }
 import ../motion/geometry { Pose }
 import ../motion/input { Tolerance }
 import ../search/search { best_fit }
 import ./consensus { best_survey }
-import ./draft { finished, fitted }
+import ./draft { Draft, finished, fitted }
 import ./flags { is_clear }
 import ./limits { StrayLimits, are_within, stray_count }
-import ./split { Split }
+import ./split { Split, explains_kept }
 import ./subsets { marked, thinned, unmarked }
 import ./survey { Survey }
 
@@ -24,6 +25,26 @@ pub fn choose(
   tolerance: Tolerance,
   limits: StrayLimits,
 ) -> (Finding, List<Bool>) {
+  spec finding = result.0
+  spec is_kept = result.1
+  spec kind = finding.fit().joint.kind()
+
+  claim is_measured(finding.fit(), poses) and is_kept.size == poses.size
+  claim explains_kept(Split { fit: finding.fit(), is_kept }, tolerance)
+  claim (finding is :no_joint(_)) == not are_within(is_kept, limits)
+  claim if finding is not :no_joint(_) {
+    (finding is :found(_))
+      == is_clear(Split { fit: finding.fit(), is_kept }, targets, tolerance, limits)
+  }
+
+  // Every kind that was passed over had been searched for, and had too many strays.
+  claim every other: Kind {
+    if finding is :no_joint(_) or Int(other) < Int(kind) {
+      not (best_split(other, targets, poses, tolerance, limits) is some(split)
+        and are_within(split.is_kept, limits))
+    }
+  }
+
   var misses = List<Split>()
   for kind in Kind.all {
     first = best_split(kind, targets, poses, tolerance, limits) else continue
@@ -51,6 +72,18 @@ fn best_split(
   tolerance: Tolerance,
   limits: StrayLimits,
 ) -> Split? {
+  claim if result is some(split) {
+    is_measured(split.fit, poses)
+      and explains_kept(split, tolerance)
+      and split.fit.joint.kind() == kind
+  }
+
+  // The plain search's joint is given whenever it fits, unless screening ruled that out.
+  spec plain = best_fit(kind, targets, poses, tolerance)
+  claim if (targets.size <= 600 or kind is :screw | :ball) and plain.is_within(tolerance) {
+    result is some(split) and identical(split.fit, plain) and every kept in split.is_kept { kept }
+  }
+
   survey = best_survey(kind, targets, tolerance, limits)
   if not (survey is some(known) and surely_has_strays(kind, known, targets, tolerance)) {
     whole = best_fit(kind, targets, poses, tolerance)
@@ -59,7 +92,19 @@ fn best_split(
     }
   }
 
-  finished((try survey).draft(), targets, poses, tolerance)
+  finished_as(kind, (try survey).draft(), targets, poses, tolerance)
+}
+
+fn finished_as(
+  kind: Kind,
+  draft: Draft,
+  targets: [Pose],
+  poses: [Pose],
+  tolerance: Tolerance,
+) -> Split? {
+  split = try finished(draft, targets, poses, tolerance)
+  if split.fit.joint.kind() != kind { panic("a search left its kind") }
+  split
 }
 
 // The plain search is slow to give up on a long recording. If some of its samples don't fit, nor do
@@ -81,12 +126,18 @@ fn simplified(
   tolerance: Tolerance,
   limits: StrayLimits,
 ) -> Split {
+  claim identical(result, split)
+    or (is_measured(result.fit, poses)
+      and explains_kept(result, tolerance)
+      and are_within(result.is_kept, limits)
+      and Int(result.fit.joint.kind()) < Int(split.fit.joint.kind()))
+
   if stray_count(split.is_kept) == 0 { return split }
 
   for kind in Kind.all {
     if Int(kind) >= Int(split.fit.joint.kind()) { break }
     draft = fitted(kind, split.is_kept, targets, poses, tolerance) else continue
-    simpler = finished(draft, targets, poses, tolerance) else continue
+    simpler = finished_as(kind, draft, targets, poses, tolerance) else continue
     if are_within(simpler.is_kept, limits) { return simpler }
   }
 
@@ -95,6 +146,16 @@ fn simplified(
 
 // Returns the first miss that has at most twice as many strays as the fewest.
 fn nearest_miss(misses: [Split]) -> Split {
+  claim any index, miss in misses {
+    identical(result, miss)
+      and (every other in misses { stray_count(miss.is_kept) <= 2 * stray_count(other.is_kept) })
+      and every earlier in misses[..index] {
+        any other in misses {
+          stray_count(earlier.is_kept) > 2 * stray_count(other.is_kept)
+        }
+      }
+  }
+
   counts = misses.map(miss => stray_count(miss.is_kept))
   fewest = counts.min() else panic("a fixed joint explains any one sample")
   misses[counts.find_where(count => count <= 2 * fewest) else panic("the fewest is among them")]
