@@ -12,7 +12,7 @@ import ./climb { climbed, fewest_needed, is_better, is_hopeless }
 import ./draft { step_orders }
 import ./limits { StrayLimits, are_within }
 import ./subsets { marked, thinned, unmarked }
-import ./survey { Survey, Trial, core_size, hopeful_error, near_error }
+import ./survey { Survey, Trial, core_size, far_error, hopeful_error, near_error }
 
 // Each round compares its trial joints on samples from all over, and on some that are still
 // unexplained. If the body mostly rests, only those show how it moves.
@@ -25,9 +25,6 @@ const rounds = [
 ]
 
 const climbs_per_round = 3
-
-// A sample that's this many tolerances from a trial joint says no more about it by being further.
-const far_error = 100.0
 
 // The fewest samples that fix a joint, and how many handfuls a round draws. Most of a screw's are
 // spoiled by its whole turns.

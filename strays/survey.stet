@@ -18,6 +18,9 @@ pub const near_error = 3.0
 // There's still some hope of explaining a sample that's this many tolerances away.
 pub const hopeful_error = 15.0
 
+// A sample that's this many tolerances away says no more about a joint by being further.
+pub const far_error = 100.0
+
 // `refitted` starts with this many of its samples, and then adds a batch of the worst at a time.
 pub const core_size = 96
 const batch_size = 16

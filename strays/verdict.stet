@@ -9,13 +9,8 @@ import ./consensus { best_survey }
 import ./draft { Draft, finished, fitted }
 import ./flags { is_clear }
 import ./limits { StrayLimits, are_within, stray_count }
+import ./screening { must_have_strays }
 import ./split { Split, explains_kept }
-import ./subsets { marked, thinned, unmarked }
-import ./survey { Survey }
-
-// A recording that's longer than this is screened on some of its kept samples and as many strays.
-const longest_unscreened = 600
-const screening_count = 100
 
 // Returns the finding, and marks the samples that it keeps. Takes limits that were checked. The
 // targets are the same poses, snapped for the searches to aim at.
@@ -80,12 +75,12 @@ fn best_split(
 
   // The plain search's joint is given whenever it fits, unless screening ruled that out.
   spec plain = best_fit(kind, targets, poses, tolerance)
-  claim if (targets.size <= 600 or kind is :screw | :ball) and plain.is_within(tolerance) {
+  claim if targets.size <= 600 and plain.is_within(tolerance) {
     result is some(split) and identical(split.fit, plain) and every kept in split.is_kept { kept }
   }
 
   survey = best_survey(kind, targets, tolerance, limits)
-  if not (survey is some(known) and surely_has_strays(kind, known, targets, tolerance)) {
+  if not (survey is some(known) and must_have_strays(known, targets, tolerance, limits)) {
     whole = best_fit(kind, targets, poses, tolerance)
     if whole.is_within(tolerance) {
       return Split { fit: whole, is_kept: List.filled(poses.size, true) }
@@ -105,17 +100,6 @@ fn finished_as(
   split = try finished(draft, targets, poses, tolerance)
   if split.fit.joint.kind() != kind { panic("a search left its kind") }
   split
-}
-
-// The plain search is slow to give up on a long recording. If some of its samples don't fit, nor do
-// all of them. That isn't so for a screw or a ball, by the rules on steps and planes.
-fn surely_has_strays(kind: Kind, survey: Survey, targets: [Pose], tolerance: Tolerance) -> Bool {
-  if targets.size <= longest_unscreened or kind is :screw | :ball { return false }
-
-  is_kept = survey.within(1.0)
-  indexes = thinned(marked(is_kept), screening_count) + thinned(unmarked(is_kept), screening_count)
-  few = indexes.sorted().map(index => targets[index])
-  not best_fit(kind, few, few, tolerance).is_within(tolerance)
 }
 
 // The search for a simpler kind may have missed just for not knowing which samples to keep.

@@ -1,6 +1,7 @@
-// Gives each kind of joint 100,000 jittery samples. The time limit is far above what that takes, so
-// that it only catches time that grows faster than the samples do.
-import hinges { Kind, Pose, Rotation, Sample, Tolerance, Vector }
+// Gives each kind of joint 100,000 jittery samples, and then the same with 1,000 glitches. The time
+// limit is far above what that takes, so that it only catches time that grows faster than the
+// samples do.
+import hinges { Kind, Pose, Rotation, Sample, StrayLimits, Tolerance, Vector }
 import random
 
 const count = 100_000
@@ -34,6 +35,22 @@ fn recording(kind: Kind) -> List<Sample> {
   })
 }
 
+// Spoils one sample in a hundred, in pairs. Half of the pairs are far off, and turned at random.
+fn with_glitches(take samples: List<Sample>) -> (List<Sample>, List<Int>) {
+  var rng = random.new(2), spoiled = samples
+  glitches = List.filled_by(count / 100, rank => 200 * (rank / 2) + rank % 2)
+  for rank, index in glitches {
+    edit pose = spoiled[index].moving
+    pose.at += Vector { x: 0.3, y: 0.0, z: 0.0 } + within_cube(edit rng, 0.1)
+    if rank % 4 >= 2 {
+      pose.turn = Rotation.from_rotation_vector(within_cube(edit rng, 6.0))
+      pose.at += within_cube(edit rng, 1e4)
+    }
+  }
+
+  (spoiled, glitches)
+}
+
 fn main() -> u8 {
   for kind in Kind.all {
     samples = recording(kind)
@@ -43,6 +60,18 @@ fn main() -> u8 {
     Console.print("{kind}: {finding.name} in {time}")
     :found(fit) = finding else return 1
     if fit.joint.kind() != kind or fit.placements.size != count or time > time_limit { return 1 }
+
+    (spoiled, glitches) = with_glitches(samples)
+    restart = Clock.monotonic()
+    limits = StrayLimits { in_all: 2 * glitches.size, in_a_row: 5 }
+    answer = hinges.identify_with_strays(spoiled, tolerance, limits)
+    slower = Clock.monotonic() - restart
+    Console.print("{kind}: {answer.finding.name} with {answer.strays.size} strays in {slower}")
+    :found(spoiled_fit) = answer.finding else return 1
+    if spoiled_fit.joint.kind() != kind or answer.strays != glitches { return 1 }
+
+    // A lid has to take at most ten times as long as it does without the glitches.
+    if slower > if kind == :hinged { time * 10 } else { time_limit } { return 1 }
   }
 
   0
