@@ -23,7 +23,7 @@ pub fn climbed(trial: Trial, poses: [Pose], tolerance: Tolerance, limits: StrayL
   // Samples that are barely out can spoil a joint that was good already.
   if is_better(start, best, limits) { best = start }
   if best.count_within(1.0) == 0 { return none }
-  if is_hopeless(best) { return best }
+  if is_hopeless(best, limits) { return best }
 
   var tried = Set<List<Bool>>()
   for _ in 0..max_moves {
@@ -33,11 +33,12 @@ pub fn climbed(trial: Trial, poses: [Pose], tolerance: Tolerance, limits: StrayL
   best
 }
 
-// No limits allow a joint that's far from half of the samples, so small gains aren't worth the
-// time.
-pub fn is_hopeless(survey: Survey) -> Bool {
+// Whether small gains aren't worth the time. No limits allow a joint that's far from half of the
+// samples.
+pub fn is_hopeless(survey: Survey, limits: StrayLimits) -> Bool {
   count = survey.placings.size
-  count > few_samples and 2 * survey.count_within(near_error) <= count
+  (count > few_samples and 2 * survey.count_within(near_error) <= count)
+    or survey.is_long_miss(limits)
 }
 
 // Whether a survey is within the limits while the other isn't, or else has fewer strays.

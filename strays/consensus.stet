@@ -79,7 +79,7 @@ fn most_promising(ratings: [Rating]) -> List<Trial> {
 // A climb only moves downhill. If the motion is faint, the plain search may still find a joint for
 // the samples that a miss came near.
 fn from_scratch(miss: Survey, poses: [Pose], tolerance: Tolerance, limits: StrayLimits) -> Survey? {
-  if is_hopeless(miss) { return none }
+  if is_hopeless(miss, limits) { return none }
 
   var sets: List<List<Bool>> = [miss.within(near_error)]
   sets.push_unique(fewest_needed(miss, limits))

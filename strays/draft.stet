@@ -53,6 +53,21 @@ pub fn finished(take rough: Draft, targets: [Pose], poses: [Pose], tolerance: To
   }
 
   // The joint explains the kept samples, although a search from scratch didn't end with it.
+  finished_as_is(draft, targets, poses, tolerance)
+}
+
+// Like `finished`, but doesn't fit the joint again.
+pub fn finished_as_is(
+  take rough: Draft,
+  targets: [Pose],
+  poses: [Pose],
+  tolerance: Tolerance,
+) -> Split? {
+  claim if result is some(split) {
+    is_measured(split.fit, poses) and explains_kept(split, tolerance)
+  }
+
+  var draft = rough
   _ = draft.keep_more(poses, tolerance)
   if not draft.is_allowed(targets, tolerance) { return none }
   positions = draft.positions.filter_map(position => position)

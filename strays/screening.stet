@@ -8,9 +8,7 @@ import ./limits { StrayLimits, are_within }
 import ./passing { Window }
 import ./placing { nearest_placing }
 import ./subsets { marked, thinned, unmarked }
-import ./survey { Survey, far_error }
-
-const longest_unscreened = 600
+import ./survey { Survey, far_error, long_recording }
 
 // How many of the kept samples are looked at, and how many of the strays.
 const screening_count = 100
@@ -24,7 +22,7 @@ pub fn must_have_strays(
 ) -> Bool {
   claim if result { poses.size > 600 }
 
-  if poses.size <= longest_unscreened { return false }
+  if poses.size <= long_recording { return false }
 
   is_kept = survey.within(1.0)
   strays = thinned(unmarked(is_kept), screening_count)

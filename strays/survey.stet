@@ -8,6 +8,7 @@ import ../search/describe { Proposal, as_track, describe_ball, describe_track }
 import ../search/search { longest_step }
 import ../search/solver { Estimate, refine_briefly }
 import ./draft { Draft, step_orders }
+import ./limits { StrayLimits, are_within }
 import ./passing { Window }
 import ./placing { Placing, nearest_placing }
 import ./subsets { marked, only, thinned }
@@ -20,6 +21,9 @@ pub const hopeful_error = 15.0
 
 // A sample that's this many tolerances away says no more about a joint by being further.
 pub const far_error = 100.0
+
+// Over this many samples, the searches skip slow steps that are very unlikely to help.
+pub const long_recording = 600
 
 // `refitted` starts with this many of its samples, and then adds a batch of the worst at a time.
 pub const core_size = 96
@@ -68,6 +72,12 @@ pub fn Survey.within(self, limit: F64) -> List<Bool> {
 
 pub fn Survey.count_within(self, limit: F64) -> Int {
   @placings.count(placing => placing.error <= limit * allowance)
+}
+
+// Whether the recording is long, and too much of it is beyond any hope for this joint. The kinds
+// that are passed over would otherwise take most of the time, as when a lid is mostly shut.
+pub fn Survey.is_long_miss(self, limits: StrayLimits) -> Bool {
+  @placings.size > long_recording and not are_within(@within(hopeful_error), limits)
 }
 
 // Orders samples from the nearest to the furthest. Errors are rounded, so that ties stay ties.

@@ -6,7 +6,7 @@ import ../motion/geometry { Pose }
 import ../motion/input { Tolerance }
 import ../search/search { best_fit }
 import ./consensus { best_survey }
-import ./draft { Draft, finished, fitted }
+import ./draft { finished, finished_as_is, fitted }
 import ./flags { is_clear }
 import ./limits { StrayLimits, are_within, stray_count }
 import ./screening { must_have_strays }
@@ -87,17 +87,17 @@ fn best_split(
     }
   }
 
-  finished_as(kind, (try survey).draft(), targets, poses, tolerance)
+  rough = try survey
+  split = if rough.is_long_miss(limits) {
+    finished_as_is(rough.draft(), targets, poses, tolerance)
+  } else {
+    finished(rough.draft(), targets, poses, tolerance)
+  }
+
+  of_kind(kind, try split)
 }
 
-fn finished_as(
-  kind: Kind,
-  draft: Draft,
-  targets: [Pose],
-  poses: [Pose],
-  tolerance: Tolerance,
-) -> Split? {
-  split = try finished(draft, targets, poses, tolerance)
+fn of_kind(kind: Kind, take split: Split) -> Split {
   if split.fit.joint.kind() != kind { panic("a search left its kind") }
   split
 }
@@ -121,7 +121,7 @@ fn simplified(
   for kind in Kind.all {
     if Int(kind) >= Int(split.fit.joint.kind()) { break }
     draft = fitted(kind, split.is_kept, targets, poses, tolerance) else continue
-    simpler = finished_as(kind, draft, targets, poses, tolerance) else continue
+    simpler = of_kind(kind, finished(draft, targets, poses, tolerance) else continue)
     if are_within(simpler.is_kept, limits) { return simpler }
   }
 

@@ -12,11 +12,12 @@ fn within_cube(edit rng: random.Rng, side: F64) -> Vector {
   Vector { x: rng.float() - 0.5, y: rng.float() - 0.5, z: rng.float() - 0.5 } * side
 }
 
-fn recording(kind: Kind) -> List<Sample> {
+// The body rests until sample `start`.
+fn recording(kind: Kind, start: Int) -> List<Sample> {
   var rng = random.new(1)
   home = Pose { turn: Rotation.identity(), at: Vector { x: 0.5, y: 0.0, z: 0.2 } }
   List.filled_by(count, step => {
-    along = Vector { x: 0.0, y: 0.0, z: (0.001 * F64(step)).sin() }
+    along = Vector { x: 0.0, y: 0.0, z: (0.001 * F64(max(step - start, 0))).sin() }
     (turn, shift) = match kind {
       :fixed => (Vector.zero(), Vector.zero())
       :sliding => (Vector.zero(), along)
@@ -52,8 +53,9 @@ fn with_glitches(take samples: List<Sample>) -> (List<Sample>, List<Int>) {
 }
 
 fn main() -> u8 {
-  for kind in Kind.all {
-    samples = recording(kind)
+  // The last is a lid that's mostly shut, which a fixed joint nearly explains.
+  for (kind, rest) in Kind.all.map(kind => (kind, 0)) + [(Kind.hinged, count - 2000)] {
+    samples = recording(kind, rest)
     start = Clock.monotonic()
     finding = hinges.identify(samples, tolerance)
     time = Clock.monotonic() - start

@@ -236,3 +236,13 @@ test "the nearest miss is the simplest with at most twice the fewest strays" {
   poses[6] = door_at(0.6)
   expect summary(with_limits(poses, 1, 1)) == "no_joint hinged [10, 12]"
 }
+
+test "a long recording's nearest miss blames just its glitches" {
+  set_time_limit(120s)
+  var rng = random.new(1), poses = opening(700, 0.002)
+  for edit pose in poses { pose.at += random_direction(edit rng) * 0.0009 }
+  for index in [0, 300, 301] { poses[index] = lifted(poses[index]) }
+  answer = with_limits(poses, 3, 1)
+  expect answer.finding is :no_joint(miss) and miss.joint.kind() == :hinged
+  expect answer.strays == [0, 300, 301] and is_at(answer, 1, 0.0)
+}
