@@ -4,7 +4,7 @@
 The ticket's words on flags would let glitches clear a flag in three ways, which rule 9 forbids. Rule 9 is kept, so `identify_with_strays` flags these too. Is that what you want?
 - One glitch that lands on a thread between its half turns would settle its hand. So a screw is also flagged if the samples between its half turns could all be glitches within the limits.
 - One glitch that fits a ball could be the first sample, which tilt is measured from, or could tip the main axis. So the tilt is also measured from the samples that are left without the brief ones, and the lesser counts.
-- Two bursts of glitches would count as successive if the true sample between them became a stray. So the motion also has to last when the strays that are within ten tolerances of the joint are counted.
+- Two bursts of glitches would count as successive if the true sample between them became a stray. So the motion also has to last when the strays that are within ten tolerances of the joint are counted. And a slide, a hinge or a screw is flagged if its samples that moved could all be glitches, and `identify` flags the rest along with the strays between them, or with all of the strays.
 
 ## Rules that must always hold
 1. A joint that I'm given explains every one of my samples that isn't listed as a stray, within both of my tolerances. Its strays never exceed either of my limits.
@@ -31,6 +31,7 @@ The ticket's words on flags would let glitches clear a flag in three ways, which
 - A joint is the least-squares one, with errors measured in tolerances, if that fits. Otherwise it's shifted until the outlying samples fit too.
 - The nearest miss of `identify` is the simplest joint whose worst residual is at most twice that of the best that was found. That of `identify_with_strays` is the simplest that has at most twice as many strays as the fewest found. A miss isn't a joint, so rule 4 isn't promised for it.
 - With strays, the rules above on whole turns, steps, directions and planes apply to the kept samples alone. So a burst that hides over half a turn loses a hinge a whole turn, and can rule a screw out.
+- A sample that's on a screw's thread is kept only if the kept samples then still have steps of at most half a turn, all in the order given or all in their order along the axis. So a stray on a fine thread can have a small residual.
 - Among joints of one kind that are within the limits, the search looks for the one with the fewest strays. So a sample that's barely out is kept if shifting the joint makes room for it.
 - A stray's position is the least-squares one, with errors measured in tolerances. On a hinge or a screw, it's within half a turn of the kept sample before it, or of zero if there's none.
 - With a limit of R strays in a row, motion only counts toward clearing a flag as far as R + 1 successive kept samples all reach.

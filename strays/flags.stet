@@ -1,13 +1,15 @@
 // Says whether a joint that has strays moved enough, counting only the motion that lasts.
-import ../choice { amounts_in, fits_either_hand, is_all_half_turns, is_half_turns }
+import ../choice { amounts_in, choose, fits_either_hand, is_all_half_turns, is_half_turns }
 import ../joints/fit { Fit }
+import ../joints/joint { Joint }
 import ../motion/geometry { Pose }
 import ../motion/input { Tolerance }
 import ../motion/screw_form { fixes_axis, fixes_turning_axis, has_turned_enough, is_ten_tolerances }
 import ./lasting { lasting_range }
 import ./limits { StrayLimits, are_within }
 import ./split { Split }
-import ./subsets { marked, only, thinned }
+import ./subsets { marked, only, thinned, unmarked }
+import ./survey { long_recording }
 import ./tilt { lasting_tilt, trial_count }
 
 // A stray that's within this many tolerances of the joint may be a true sample of slight motion.
@@ -49,6 +51,7 @@ pub fn is_clear(split: Split, poses: [Pose], tolerance: Tolerance, limits: Stray
   // Nothing else is flagged, but for the doubts that NOTES.md gives.
   claim if not result and has_lasted(split.fit, poses, split.is_kept, tolerance, limits) {
     not has_lasted(split.fit, poses, maybe_true(split, tolerance), tolerance, limits)
+      or may_be_two_bursts(split, poses, tolerance, limits)
       or (split.fit.joint.kind() == :screw and may_be_half_turns(split, tolerance, limits))
   }
 
@@ -58,6 +61,7 @@ pub fn is_clear(split: Split, poses: [Pose], tolerance: Tolerance, limits: Stray
   // a stray of the true sample between them.
   is_near = maybe_true(split, tolerance)
   (is_near == split.is_kept or lasts(split.fit, poses, is_near, tolerance, limits))
+    and not may_be_two_bursts(split, poses, tolerance, limits)
     and not (split.fit.joint.kind() == :screw and may_be_half_turns(split, tolerance, limits))
 }
 
@@ -70,18 +74,24 @@ fn lasts(
 ) -> Bool {
   claim result == has_lasted(fit, poses, is_counted, tolerance, limits)
 
-  home = fit.joint.home.at
-  match fit.joint.geometry {
+  motion = if fit.joint.kind() == :ball {
+    lasting_tilt(only(poses, is_counted), limits)
+  } else {
+    travel(fit, is_counted, limits)
+  }
+
+  is_enough(motion, fit.joint, tolerance)
+}
+
+// Takes a slide, a turn or a tilt, whichever the joint has.
+fn is_enough(motion: F64, joint: Joint, tolerance: Tolerance) -> Bool {
+  home = joint.home.at
+  match joint.geometry {
     :fixed => true
-    :sliding(_) => fixes_axis(travel(fit, is_counted, limits), tolerance.distance)
-    :hinged(axis) =>
-      fixes_turning_axis(travel(fit, is_counted, limits), axis.distance_to(home), 0.0, tolerance)
-    :screw(axis, pitch) =>
-      fixes_turning_axis(travel(fit, is_counted, limits), axis.distance_to(home), pitch, tolerance)
-    :ball(center) => {
-      tilt = lasting_tilt(only(poses, is_counted), limits)
-      fixes_turning_axis(tilt, (home - center).length(), 0.0, tolerance)
-    }
+    :sliding(_) => fixes_axis(motion, tolerance.distance)
+    :hinged(axis) => fixes_turning_axis(motion, axis.distance_to(home), 0.0, tolerance)
+    :screw(axis, pitch) => fixes_turning_axis(motion, axis.distance_to(home), pitch, tolerance)
+    :ball(center) => fixes_turning_axis(motion, (home - center).length(), 0.0, tolerance)
   }
 }
 
@@ -97,6 +107,40 @@ fn maybe_true(split: Split, tolerance: Tolerance) -> List<Bool> {
   }
 
   split.fit.placements.map(placement => placement.residual.is_within(near))
+}
+
+// Whether the kept samples that moved could all be glitches, and the strays between them true
+// samples of some other joint, which the plain call would flag.
+fn may_be_two_bursts(
+  split: Split,
+  poses: [Pose],
+  tolerance: Tolerance,
+  limits: StrayLimits,
+) -> Bool {
+  if split.fit.joint.kind() is :fixed | :ball { return false }
+
+  (amounts, kept) = (amounts_in(split.fit), marked(split.is_kept))
+  middle = only(amounts, split.is_kept).sorted()[kept.size / 2]
+  has_moved = List.filled_by(amounts.size, index => {
+    split.is_kept[index] and is_enough((amounts[index] - middle).abs(), split.fit.joint, tolerance)
+  })
+
+  var between = List<Int>()
+  for rank in 1..kept.size {
+    if has_moved[kept[rank - 1]] and has_moved[kept[rank]] {
+      for stray in kept[rank - 1] + 1..kept[rank] { between.push(stray) }
+    }
+  }
+
+  if between.is_empty() or not are_within(has_moved.map(moved => not moved), limits) {
+    return false
+  }
+
+  resting = thinned(kept.filter(index => not has_moved[index]), long_recording)
+  [between, unmarked(split.is_kept)].any(strays => {
+    others = (resting + thinned(strays, long_recording)).sorted().map(index => poses[index])
+    choose(others, others, tolerance) is :too_slight(_)
+  })
 }
 
 // Whether the true samples may all be whole half turns from the first of them, which leaves a

@@ -246,3 +246,22 @@ test "a long recording's nearest miss blames just its glitches" {
   expect answer.finding is :no_joint(miss) and miss.joint.kind() == :hinged
   expect answer.strays == [0, 300, 301] and is_at(answer, 1, 0.0)
 }
+
+// A screw runs through the rest and the glitches, and its strays are the two true samples that
+// move.
+test "glitches on either side of a true sample don't add up to motion that lasts" {
+  set_time_limit(120s)
+  rest = List.filled(12, door_at(0.0))
+  glitch = shifted(z_axis * 0.3).times(turned(origin, xyz(0.0, 0.6, 0.8), 2.0))
+  (one, other) = (door_at(0.5), turned(origin, x_axis, 0.06).times(door_at(1.0)))
+  expect identify(on_still_base(rest + [one, other]), usual) is :too_slight(_)
+  answer = with_limits(rest + [glitch, one, glitch, other], 2, 1)
+  expect answer.finding is :too_slight(_)
+}
+
+test "true samples on either side of a glitch do" {
+  set_time_limit(120s)
+  rest = List.filled(12, door_at(0.0))
+  answer = with_limits(rest + [door_at(0.8), lifted(door_at(0.0)), door_at(0.7)] + rest, 1, 1)
+  expect summary(answer) == "found hinged [13]"
+}
