@@ -138,7 +138,7 @@ fn may_be_two_bursts(
 
   resting = thinned(kept.filter(index => not has_moved[index]), long_recording)
   [between, unmarked(split.is_kept)].any(strays => {
-    others = (resting + thinned(strays, long_recording)).sorted().map(index => poses[index])
+    others = (copy resting + thinned(strays, long_recording)).sorted().map(index => poses[index])
     choose(others, others, tolerance) is :too_slight(_)
   })
 }
