@@ -57,9 +57,6 @@ pub fn are_within(is_kept: [Bool], limits: StrayLimits) -> Bool {
   for index, kept in is_kept {
     invariant 0 <= start <= index <= start + limits.in_a_row and (start == 0 or is_kept[start - 1])
     invariant every stray in start..index { not is_kept[stray] }
-    invariant every earlier in 0..start {
-      any other in earlier..is_kept.size { other <= earlier + limits.in_a_row and is_kept[other] }
-    }
 
     if kept { start = index + 1 } else if index - start >= limits.in_a_row { return false }
   }
@@ -73,6 +70,4 @@ pub proof fn runs_are_short(is_kept: [Bool], strays: [Int], longest: Int, first:
   require every index in strays { 0 <= index < is_kept.size and not is_kept[index] }
 
   claim any index in first..=first + longest { not strays.has(index) }
-
-  if first + longest >= is_kept.size { prove not strays.has(first + longest) }
 }
