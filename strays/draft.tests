@@ -12,10 +12,10 @@ fn screwed(pitch: F64, angle: F64) -> Pose {
   shifted(z_axis * (pitch * angle)).times(turned(origin, z_axis, angle)).times(home)
 }
 
-// Starts from a draft that keeps just the samples that are marked with a dot.
-fn finish(geometry: Geometry, angles: [F64], marks: Str, poses: [Pose]) -> Split? {
+// Starts from a draft that keeps just these samples.
+fn finish(geometry: Geometry, angles: [F64], kept: [Int], poses: [Pose]) -> Split? {
   positions: List<Position?> = List.filled_by(angles.size, index => {
-    if marks.bytes[index] == '.' { some(Position.angle(angles[index])) } else { none }
+    if kept.has(index) { some(Position.angle(angles[index])) } else { none }
   })
 
   finished(Draft { joint: Joint { home, geometry }, positions }, poses, poses, usual)
@@ -31,7 +31,7 @@ test "every sample that fits is kept, and the first of them is at home" {
   angles = [0.0, 0.1, 0.2, 0.3, 3.9, 0.4]
   var poses = angles.map(angle => screwed(0.0, angle))
   for index in [0, 4] { poses[index].at.z += 0.3 }
-  split = finish(:hinged(post), angles, "xx..xx", poses) else panic("there's no joint")
+  split = finish(:hinged(post), angles, [2, 3], poses) else panic("there's no joint")
   expect split.is_kept == [false, true, true, true, false, true]
   expect has_angles(split, [-0.1, 0.0, 0.1, 0.2, 3.8 - tau, 0.3])
 }
@@ -39,7 +39,7 @@ test "every sample that fits is kept, and the first of them is at home" {
 test "a screw keeps a sample at another turn only if that's within a step along its axis" {
   angles = [-4.0, -2.0, 0.0, 2.0, 4.0, 6.0, -1.0, 9.5]
   poses = angles.map(angle => screwed(0.01, angle))
-  split = finish(:screw(post, 0.01), angles, "xx...xxx", poses) else panic("there's no joint")
+  split = finish(:screw(post, 0.01), angles, [2, 3, 4], poses) else panic("there's no joint")
   expect split.is_kept == [true, true, true, true, true, true, true, false]
   expect has_angles(split, [0.0, 2.0, 4.0, 6.0, 8.0, 10.0, 3.0])
 }
@@ -48,7 +48,7 @@ test "a screw isn't given if its kept samples are over half a turn apart" {
   angles = [0.0, 1.0, 3.0, 5.0, 6.0]
   poses = angles.map(angle => screwed(0.01, angle))
   poses_with_gap = poses[..2] + [shifted(y_axis)] + poses[3..]
-  expect finish(:screw(post, 0.01), angles, "..x..", poses_with_gap) is none
+  expect finish(:screw(post, 0.01), angles, [0, 1, 3, 4], poses_with_gap) is none
 }
 
 test "a distant ball isn't given for kept samples that fit a plane" {
