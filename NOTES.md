@@ -1,10 +1,9 @@
 # Notes
 
 ## Open questions
-The ticket's words on flags would let glitches clear a flag in three ways, which rule 9 forbids. Rule 9 is kept, so `identify_with_strays` flags these too. Is that what you want?
-- One glitch that lands on a thread between its half turns would settle its hand. So a screw is also flagged if the samples between its half turns could all be glitches within the limits.
-- One glitch that fits a ball could be the first sample, which tilt is measured from, or could tip the main axis. So the tilt is also measured from the samples that are left without the brief ones, and the lesser counts.
-- Two bursts of glitches would count as successive if the true sample between them became a stray. So the motion also has to last when the strays that are within ten tolerances of the joint are counted. And a slide, a hinge or a screw is flagged if its samples that moved could all be glitches, and `identify` flags the rest along with the strays between them, or with all of the strays.
+An axis can be within a degree of the base's own, and still not be square enough for the samples. Are these what you want?
+- If no joint with the exact direction fits, as for a long drawer that's half a degree off, you get the joint that you'd have got without asking, with no notice but its direction. Straightening it would break rule 1. The same goes if the straightened joint would be flagged, which would break rule 10.
+- With limits on strays, the exact direction is preferred even if that makes strays of samples that were kept, as long as they're within both limits. The other choice is to straighten only if it costs no sample.
 
 ## Rules that must always hold
 1. A joint that I'm given explains every one of my samples that isn't listed as a stray, within both of my tolerances. Its strays never exceed either of my limits.
@@ -15,14 +14,16 @@ The ticket's words on flags would let glitches clear a flag in three ways, which
 6. A motion's screw form is that same motion.
 7. Input that makes no sense is refused, and never turned into an answer. The exceptions are that `motion` checks nothing, and that `pose_at` takes directions as given. It's never taken for a stray.
 8. A sample is a stray only if the joint can't explain it at any position that the rule on a screw's steps allows. Strays don't pull the joint.
-9. Glitches within my limits never clear the flag of motion that's too slight without them.
+9. Glitches within my limits never clear the flag of motion that's too slight without them. The exception is a flag that's only just set, since a glitch that fits can shift an arm or a ball's main axis. README.md says how often.
+10. Asking for a straightened answer never changes the kind of joint or the verdict, and never turns a direction by more than a degree.
+11. If I don't ask for a straightened answer, nothing is straightened, and a program that doesn't ask needs no change.
 
 ## Other rules
 - Samples that fit a plane get a ball only if one fits with the measured rotations taken as exact, or the body is seen to tilt by more than three angle tolerances. A plane that's out by a hundred-thousandth of the tolerances still fits.
 - A screw's neighboring samples are taken to be at most half a turn apart, either in the order given or in their measured order along the axis. Otherwise a fine enough thread would explain every mix of turning and sliding. To allow for errors, their positions may be further apart by four angle tolerances, or a quarter turn if that's less.
 - A thread is fine if errors can put its samples out of order along the axis.
 - A screw's step of about half a turn is taken to go the way that the body's slide shows. If that slide is lost in the errors, all such steps have to go the same way.
-- A direction points the way of the body's first sizable movement, so a drawer that starts shut has positive positions.
+- A direction points the way of the body's first sizable movement, so a drawer that starts shut has positive positions. A straightened one points the way that it did before, whatever the first movement then is.
 - An axis is given by its point that's nearest to the base's origin. A pure slide's screw has its axis through that origin.
 - A hinge's angle counts whole turns, by taking the shorter way from each sample to the next.
 - A screw form's turn is from 0 to pi, and is flagged by README.md's rule for a turn. With no turn at all, it's flagged if its slide is less than ten distance tolerances. So a slide that was measured with errors has a flagged screw form, since the errors decide its axis. `identify` is the call for that.
@@ -36,7 +37,12 @@ The ticket's words on flags would let glitches clear a flag in three ways, which
 - Among joints of one kind that are within the limits, the search looks for the one with the fewest strays. So a sample that's barely out is kept if shifting the joint makes room for it.
 - A stray's position is the least-squares one, with errors measured in tolerances. On a hinge or a screw, it's within half a turn of the kept sample before it, or of zero if there's none.
 - With a limit of R strays in a row, motion only counts toward clearing a flag as far as R + 1 successive kept samples all reach.
+- With strays, a screw is also flagged if the samples between its half turns could all be glitches within the limits, since one glitch there would settle its hand.
+- With strays, a ball's tilt is also measured from the samples that are left without the brief ones, and the lesser counts. One glitch could otherwise be the first sample, or tip the main axis.
+- Two bursts of glitches would count as successive if the true sample between them became a stray. So the motion also has to last when the strays that are within ten tolerances of the joint are counted. And a slide, a hinge or a screw is flagged if its samples that moved could all be glitches, and `identify` flags the rest along with the strays between them, or with all of the strays.
 - A limit on strays is refused if it's negative, or if the limit in all is half of the samples or more. A fault in the samples or the tolerances is named first. A limit in a row that's over the limit in all counts as that.
+- A straightened answer is for an unflagged slide, hinge or screw whose direction is at most a degree from the base's x, y or z axis, in either sense. A millionth of a degree over counts as rounding. The direction then has one part that's 1 or -1 and two that are 0, with no minus sign.
+- The rest of a straightened joint is fitted to its kept samples like any other joint, and isn't rounded. The positions, residuals and strays are that joint's own.
 - `pose_at` gives none if the numbers are too large for the pose to be finite.
 - A quaternion that's given to `identify`, `identify_with_strays`, `to_screws`, `to_screw` or `pose_at` may have either sign and any length, as long as its parts are finite and not all zero.
 - Input far from the origin is answered. Where several joints fit equally well, or one fits exactly on a tolerance, the rounding of the given places may decide, and rule 4 allows that.
