@@ -1,6 +1,7 @@
 // Restates a solved model as a joint and its samples' positions, with the first sample at home.
 import ../joints/joint { Geometry, Joint, Position, amount_in }
 import ../motion/geometry { Line, Pose, Vector, preferred_sense, vector }
+import ../motion/heading { Heading }
 import ../motion/input { Tolerance }
 import ./ball { Ball }
 import ./solver { Estimate }
@@ -26,18 +27,20 @@ pub fn describe_track(estimate: Estimate<Track>) -> Proposal? {
   (geometry, positions): (Geometry, List<Position>) = match track.kind {
     :fixed => (:fixed, offsets.map(_ => Position.still))
     :sliding => {
-      along = try rate.shift.normalize()
-      (direction, distances) = forward(along, offsets.map(offset => offset * rate.shift.length()))
+      along = try direction_of(rate.shift, track.heading)
+      amounts = offsets.map(offset => offset * rate.shift.length())
+      (direction, distances) = forward(along, amounts, track.heading)
       (:sliding(direction), distances.map(distance => Position.distance(distance)))
     }
     :hinged | :screw => {
-      along = preferred_sense(try rate.turn.normalize())
+      along = preferred_sense(try direction_of(rate.turn, track.heading))
       speed = rate.turn.dot(along)
       on_axis = home.at + along.cross(rate.shift) / speed
       point = on_axis - along * on_axis.dot(along)
       turns = offsets.map(offset => offset * speed)
       is_hinge = track.kind == :hinged
-      (direction, angles) = forward(along, if is_hinge { unwrapped(turns) } else { turns })
+      amounts = if is_hinge { unwrapped(turns) } else { turns }
+      (direction, angles) = forward(along, amounts, track.heading)
       axis = Line { point, direction }
       (
         if is_hinge { :hinged(axis) } else { :screw(axis, rate.shift.dot(along) / speed) },
@@ -49,8 +52,20 @@ pub fn describe_track(estimate: Estimate<Track>) -> Proposal? {
   Proposal { joint: Joint { home, geometry }, positions }
 }
 
-// Reverses a direction and the amounts along it, if that makes the first movement positive.
-fn forward(direction: Vector, amounts: [F64]) -> (Vector, List<F64>) {
+// Returns none if the rate is zero. Takes a rate that's parallel to any heading, and then keeps the
+// rounding of its length out of the direction.
+fn direction_of(rate: Vector, heading: Heading?) -> Vector? {
+  direction = try rate.normalize()
+  if heading is none { direction } else { direction.map(part => part.round()) }
+}
+
+// Reverses a direction and the amounts along it, if that makes it the heading's. With no heading,
+// it does so if that makes the first movement positive.
+fn forward(direction: Vector, amounts: [F64], heading: Heading?) -> (Vector, List<F64>) {
+  if heading is some(way) {
+    return (way.direction, amounts.map(amount => amount * direction.dot(way.direction) + 0.0))
+  }
+
   largest = amounts.map(amount => amount.abs()).max() else panic("there is a sample")
   first = amounts.first_where(amount => amount.abs() > largest * first_movement)
   sense = if first is some(amount) and amount < 0.0 { -1.0 } else { 1.0 }
@@ -70,8 +85,13 @@ pub fn describe_ball(estimate: Estimate<Ball>, poses: [Pose]) -> Proposal {
   Proposal { joint: Joint { home, geometry: :ball(ball.center) }, positions }
 }
 
-// The reverse of `describe_track`. Returns none for a ball.
-pub fn as_track(proposal: Proposal, tolerance: Tolerance) -> Estimate<Track>? {
+// The reverse of `describe_track`. Returns none for a ball. If there's a heading, it has to be near
+// the joint's direction, and the track is turned to it.
+pub fn as_track(
+  proposal: Proposal,
+  tolerance: Tolerance,
+  heading: Heading? = none,
+) -> Estimate<Track>? {
   home = proposal.joint.home
   (kind, rate): (TrackKind, Twist) = match proposal.joint.geometry {
     :fixed => (:fixed, Twist {})
@@ -82,7 +102,7 @@ pub fn as_track(proposal: Proposal, tolerance: Tolerance) -> Estimate<Track>? {
   }
 
   Estimate {
-    model: Track(kind, home, rate, tolerance),
+    model: Track(kind, home, rate, tolerance, heading),
     coordinates: proposal.positions.map(position => vector(amount_in(position), 0.0, 0.0)),
   }
 }

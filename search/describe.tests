@@ -33,3 +33,12 @@ test "a hinge that doesn't turn has no axis" {
   expect described(Track(:hinged, shifted(x_axis), Twist { shift: y_axis }, usual), [0.0, 1.0])
     is none
 }
+
+test "an axis with a heading points that way, whatever the first movement is" {
+  rate = Twist { turn: z_axis, shift: y_axis }
+  (heading, angle) = each((Heading.plus_z, -1.0), (Heading.minus_z, 1.0))
+  track = Track(:hinged, shifted(xyz(2.0, 0.0, 5.0)), rate, usual, heading)
+  proposal = described(track, [0.0, -1.0]) else panic("it turns")
+  expect proposal.joint.geometry == :hinged(Line { point: x_axis, direction: heading.direction })
+  expect proposal.positions == [:angle(0.0), :angle(angle)]
+}

@@ -3,9 +3,10 @@ import math { pi }
 import ../joints/fit { Fit, is_measured, measure, worst_residual }
 import ../joints/joint { Kind }
 import ../motion/geometry { Pose }
+import ../motion/heading { Heading }
 import ../motion/input { Tolerance, allowance }
 import ./ball { Ball, guess_ball }
-import ./describe { describe_ball, describe_track }
+import ./describe { Proposal, as_track, describe_ball, describe_track }
 import ./faint { blind_guesses, is_faint, outermost }
 import ./gentle { find_gentle_ball }
 import ./guesses { guesses, second_guesses }
@@ -29,6 +30,19 @@ pub fn best_fit(kind: Kind, targets: [Pose], poses: [Pose], tolerance: Tolerance
     :screw => best_track(:screw, targets, poses, tolerance)
     :ball => best_ball(targets, poses, tolerance)
   }
+}
+
+// Like `best_fit`, but starts from a slide, a hinge or a screw whose direction is near the heading,
+// and gives one that's exactly along it. Returns none if that has no axis, or skips turns.
+pub fn fit_along(
+  heading: Heading,
+  start: Proposal,
+  targets: [Pose],
+  poses: [Pose],
+  tolerance: Tolerance,
+) -> Fit? {
+  guess = try as_track(start, tolerance, heading)
+  measure_solved(guess.model.kind, refine(guess, targets, tolerance), poses, tolerance)
 }
 
 fn best_track(kind: TrackKind, targets: [Pose], poses: [Pose], tolerance: Tolerance) -> Fit {

@@ -3,7 +3,8 @@
 // The body follows a steady twist from a starting pose. Unlike an axis and a point on it, a twist
 // stays well behaved as the axis moves far away, which is where slight motion tends to put it.
 import ../joints/joint { Kind }
-import ../motion/geometry { Pose, Rotation, Vector, unit_axes }
+import ../motion/geometry { Pose, Rotation, Vector, square_directions, unit_axes }
+import ../motion/heading { Heading }
 import ../motion/input { Tolerance }
 import ./solver { Model, Slopes }
 import ./twist { Sweep, Twist, difference, nudged }
@@ -20,6 +21,8 @@ pub type Track {
   pub readonly start: Pose,
   // The velocity at the start, for each unit of the coordinate.
   pub readonly rate: Twist,
+  // If there's a heading, the slide or the axis is held parallel to it.
+  pub readonly heading: Heading?,
   tolerance: Tolerance,
   // The parameters, as directions in which the start and the rate can change. They leave out what
   // the kind forbids, and changes that would only renumber the coordinates.
@@ -30,12 +33,20 @@ pub type Track {
 const turns: List<Twist> = unit_axes.map(turn => Twist { turn })
 const all_ways: List<Twist> = turns + unit_axes.map(shift => Twist { shift })
 
-// Returns a track of this kind, with the nearest rate that the kind allows. Unless the kind is
-// fixed, that rate mustn't be zero.
-pub fn Track.new(kind: TrackKind, start: Pose, wanted_rate: Twist, tolerance: Tolerance) -> Track {
-  rate = allowed_rate(kind, wanted_rate.in_tolerances(tolerance))
+// Returns a track of this kind, with the nearest rate that the kind and any heading allow. Unless
+// the kind is fixed, that rate mustn't be zero.
+pub fn Track.new(
+  kind: TrackKind,
+  start: Pose,
+  wanted_rate: Twist,
+  tolerance: Tolerance,
+  heading: Heading? = none,
+) -> Track {
+  held: List<Twist> = if heading is some(way) { ways_off(kind, way.direction) } else { [] }
+  rate = allowed_rate(kind, remainder(wanted_rate.in_tolerances(tolerance), held))
   forbidden: List<Twist> = match kind {
     :fixed => all_ways
+    _ if heading is not none => held + [rate]
     :sliding => turns + [rate]
     :hinged => [rate, Twist { turn: rate.shift, shift: rate.turn }]
     :screw => [rate]
@@ -46,11 +57,23 @@ pub fn Track.new(kind: TrackKind, start: Pose, wanted_rate: Twist, tolerance: To
     kind,
     start,
     rate: rate.from_tolerances(tolerance),
+    heading,
     tolerance,
     start_changes: complement(along).map(change => change.from_tolerances(tolerance)),
     // These are in proportion to the rate, so that the coordinate's unit makes no difference.
     rate_changes: complement(forbidden)
       .map(change => change.from_tolerances(tolerance) * rate.length()),
+  }
+}
+
+// Returns an orthonormal basis of what a rate can't have if it's to keep to this direction.
+fn ways_off(kind: TrackKind, direction: Vector) -> List<Twist> {
+  across = square_directions(direction)
+  match kind {
+    :fixed => all_ways
+    :sliding => turns + across.map(shift => Twist { shift })
+    :hinged => across.map(turn => Twist { turn }) + [Twist { shift: direction }]
+    :screw => across.map(turn => Twist { turn })
   }
 }
 
@@ -135,7 +158,8 @@ pub Track is Model {
 
   fn stepped(self, steps: [F64]) -> Track {
     start = nudged(@start, combined(@start_changes, steps))
-    Track(@kind, start, @rate + combined(@rate_changes, steps[@start_changes.size..]), @tolerance)
+    rate = @rate + combined(@rate_changes, steps[@start_changes.size..])
+    Track(@kind, start, rate, @tolerance, @heading)
   }
 }
 

@@ -65,3 +65,19 @@ test "the solver finds its way back from a rough guess" (kind: TrackKind, seed: 
     expect is_same_pose(refined.model.pose_at(refined.coordinates[index].x), pose)
   }
 }
+
+test "a heading takes two parameters away, and no step turns the track off it" (
+  heading: Heading,
+  seed: u32,
+) {
+  var rng = random.new(seed)
+  (kind, count) = each((TrackKind.sliding, 5), (TrackKind.hinged, 7), (TrackKind.screw, 8))
+  free = random_track(kind, edit rng)
+  held = Track(kind, free.start, free.rate, usual, heading)
+  expect held.parameter_count() == count
+
+  rate = held.stepped(List.filled_by(count, _ => rng.normal())).rate
+  along = if kind == :sliding { rate.shift } else { rate.turn }
+  expect along.cross(heading.direction).length() == 0.0 and along.length() > 0.0
+  expect (rate.shift.dot(heading.direction) == 0.0) == (kind == :hinged)
+}
