@@ -1,11 +1,12 @@
 // Chooses among the kinds of joint, and says how far the choice can be trusted.
 import math { pi }
 import ./joints/fit { Fit, closest, is_measured, is_nearest_miss }
-import ./joints/joint { Kind, Position, amount_in }
+import ./joints/joint { Kind, Position, amount_in, heading_of }
 import ./motion/geometry { Pose }
 import ./motion/input { Tolerance, allowance }
 import ./motion/screw_form { fixes_axis, fixes_turning_axis, has_turned_enough, is_ten_tolerances }
-import ./search/search { best_fit }
+import ./search/describe { Proposal }
+import ./search/search { best_fit, fit_along }
 import ./search/turning { least_tilt }
 
 pub type Finding =
@@ -124,6 +125,29 @@ pub fn choose(targets: [Pose], poses: [Pose], tolerance: Tolerance) -> Finding {
   }
 
   :no_joint(closest(misses, tolerance))
+}
+
+// Swaps an unflagged joint for one that's exactly along a nearby axis of the base, if that one fits
+// and isn't flagged either.
+pub fn straighten(
+  finding: Finding,
+  targets: [Pose],
+  poses: [Pose],
+  tolerance: Tolerance,
+) -> Finding {
+  :found(fit) = finding else return finding
+  heading = heading_of(fit.joint) else return finding
+  start = Proposal {
+    joint: fit.joint,
+    positions: fit.placements.map(placement => placement.position),
+  }
+
+  straight = fit_along(heading, start, targets, poses, tolerance) else return finding
+  if straight.is_within(tolerance) and is_clear(straight, poses, tolerance) {
+    :found(straight)
+  } else {
+    finding
+  }
 }
 
 // Whether there was enough motion to fix the joint's geometry.

@@ -44,7 +44,11 @@ pub data FindingWithStrays { finding: Finding, strays: List<Int> }
 
 // Finds the first joint that explains every sample within the tolerances, in the order fixed,
 // sliding, hinged, screw, ball. The first sample is at position zero.
-pub fn identify(samples: [Sample], tolerance: Tolerance) -> Finding fails InputError {
+//
+// If `straightened` is true, an unflagged joint's direction that's at most a degree from the base's
+// x, y or z axis is made exactly that, as long as the joint then still fits and isn't flagged.
+pub fn identify(samples: [Sample], tolerance: Tolerance, straightened: Bool = false) -> Finding
+    fails InputError {
   claim succeeds == is_valid_input(samples, tolerance)
   claim if fails error { has_fault(samples, tolerance, error) }
   claim if succeeds { result.fit().placements.size == samples.size }
@@ -71,7 +75,9 @@ pub fn identify(samples: [Sample], tolerance: Tolerance) -> Finding fails InputE
   // No two rotations are over half a turn apart, so a wider tolerance would let nothing more fit.
   // It would only change how the searches weigh the angles, and can lead them astray.
   limits = Tolerance { ..tolerance, angle: min(tolerance.angle, pi) }
-  finding = choice.choose(snapped(poses, input.place_rounding(samples), limits), poses, limits)
+  targets = snapped(poses, input.place_rounding(samples), limits)
+  var finding = choice.choose(targets, poses, limits)
+  if straightened { finding = choice.straighten(finding, targets, poses, limits) }
   proof choice.no_turn_is_enough(finding.fit(), poses, tolerance)
   proof choice.no_turn_is_enough(finding.fit(), poses, limits)
   finding

@@ -1,5 +1,6 @@
 // The kinds of joint, and the poses that each allows.
 import ../motion/geometry { Line, Pose, Rotation, Vector, rotation_about }
+import ../motion/heading { Heading, heading_near }
 import ../motion/input { normalized }
 import ../motion/screw_form { Screw }
 import ../motion/valid { is_rotation }
@@ -45,6 +46,15 @@ pub fn Joint.kind(self) -> Kind {
     :hinged(_) => :hinged
     :screw(_, _) => :screw
     :ball(_) => :ball
+  }
+}
+
+// Returns the heading that's at most a degree from a slide's direction or an axis's.
+pub fn heading_of(joint: Joint) -> Heading? {
+  match joint.geometry {
+    :fixed | :ball(_) => none
+    :sliding(direction) => heading_near(direction)
+    :hinged(axis) | :screw(axis, _) => heading_near(axis.direction)
   }
 }
 
