@@ -94,11 +94,13 @@ pub proof fn half_a_turn_is_enough(samples: [Sample], distance: F64, angle: F64)
 }
 
 // Like `identify`, but the joint may leave some samples unexplained, up to both of the limits. The
-// first of the others is at position zero.
+// first of the others is at position zero. A straightened joint has its own strays, within the same
+// limits.
 pub fn identify_with_strays(
   samples: [Sample],
   tolerance: Tolerance,
   limits: StrayLimits,
+  straightened: Bool = false,
 ) -> FindingWithStrays fails InputError | LimitError {
   claim succeeds
     == (is_valid_input(samples, tolerance) and stray_limits.are_valid_limits(limits, samples.size))
@@ -134,7 +136,12 @@ pub fn identify_with_strays(
   counted = stray_limits.checked_limits(limits, samples.size)
   capped = Tolerance { ..tolerance, angle: min(tolerance.angle, pi) }
   targets = snapped(poses, input.place_rounding(samples), capped)
-  (finding, is_kept) = verdict.choose(targets, poses, capped, counted)
+  var answer = verdict.choose(targets, poses, capped, counted)
+  if straightened {
+    answer = verdict.straighten(answer, targets, poses, capped, counted)
+  }
+
+  (finding, is_kept) = answer
   strays = unmarked(is_kept)
   prove if finding is not :no_joint(_) {
     every first in strays {

@@ -113,8 +113,9 @@ fn rate_about(axis: Line, pitch: F64, home: Pose) -> Twist {
 }
 
 // Returns the same joint and poses as a search would have described them, with the first at home.
-pub fn restated(proposal: Proposal, tolerance: Tolerance) -> Proposal? {
-  if as_track(proposal, tolerance) is some(track) { return describe_track(track) }
+// Any heading is as in `as_track`.
+pub fn restated(proposal: Proposal, tolerance: Tolerance, heading: Heading? = none) -> Proposal? {
+  if as_track(proposal, tolerance, heading) is some(track) { return describe_track(track) }
 
   home = try proposal.joint.pose_at(proposal.positions[0])
   positions = proposal.positions.map(position => {

@@ -3,11 +3,12 @@
 import ../joints/fit { is_measured, measure }
 import ../joints/joint { Joint, Kind, Position, amount_in }
 import ../motion/geometry { Pose, Vector }
+import ../motion/heading { Heading }
 import ../motion/input { Tolerance, allowance }
 import ../search/ball { is_seen_to_tilt }
 import ../search/describe { Proposal, restated }
 import ../search/plane { fits_plane }
-import ../search/search { best_fit, longest_step }
+import ../search/search { best_fit, fit_along, longest_step }
 import ./passing { Window }
 import ./placing { least_squares_position, nearest_placing }
 import ./split { Split, explains_kept }
@@ -16,8 +17,9 @@ import ./subsets { marked, only }
 // Each new fit may explain a few more samples, which would call for another.
 const max_fits = 2
 
-// A joint, and the position of each sample that's kept so far. At least one is.
-pub data Draft { joint: Joint, positions: List<Position?> }
+// A joint, and the position of each sample that's kept so far. At least one is. If there's a
+// heading, every new fit is held to it.
+pub data Draft { joint: Joint, positions: List<Position?>, heading: Heading? = none }
 
 // Returns the plain search's joint of this kind for the kept samples, if it finds one that fits.
 pub fn fitted(
@@ -30,6 +32,34 @@ pub fn fitted(
   fit = best_fit(kind, only(targets, is_kept), only(poses, is_kept), tolerance)
   if not fit.is_within(tolerance) { return none }
   draft_of(fit.joint, fit.placements.map(placement => placement.position), is_kept)
+}
+
+// Like `fitted`, for the draft's own kind, kept samples and heading.
+fn Draft.refitted(self, targets: [Pose], poses: [Pose], tolerance: Tolerance) -> Draft? {
+  is_kept = @is_kept()
+  heading = @heading else return fitted(@joint.kind(), is_kept, targets, poses, tolerance)
+  fit = try fit_along(heading, @kept(), only(targets, is_kept), only(poses, is_kept), tolerance)
+  if not fit.is_within(tolerance) { return none }
+  Draft {
+    ..draft_of(fit.joint, fit.placements.map(placement => placement.position), is_kept),
+    heading,
+  }
+}
+
+// Returns none unless a joint along the heading explains every sample that the split keeps. It may
+// keep others too.
+pub fn finished_along(
+  heading: Heading,
+  split: Split,
+  targets: [Pose],
+  poses: [Pose],
+  tolerance: Tolerance,
+) -> Split? {
+  positions = split.kept().placements.map(placement => placement.position)
+  leaning = Draft { ..draft_of(split.fit.joint, positions, split.is_kept), heading }
+  var draft = try leaning.refitted(targets, poses, tolerance)
+  if draft.keep_more(poses, tolerance) { return finished(draft, targets, poses, tolerance) }
+  draft.split(targets, poses, tolerance)
 }
 
 // Takes a position for each kept sample.
@@ -48,7 +78,7 @@ pub fn finished(take rough: Draft, targets: [Pose], poses: [Pose], tolerance: To
 
   var draft = rough
   for _ in 0..max_fits {
-    draft = fitted(draft.joint.kind(), draft.is_kept(), targets, poses, tolerance) else break
+    draft = draft.refitted(targets, poses, tolerance) else break
     if not draft.keep_more(poses, tolerance) { return draft.split(targets, poses, tolerance) }
   }
 
@@ -70,12 +100,15 @@ pub fn finished_as_is(
   var draft = rough
   _ = draft.keep_more(poses, tolerance)
   if not draft.is_allowed(targets, tolerance) { return none }
-  positions = draft.positions.filter_map(position => position)
-  proposal = try restated(Proposal { joint: draft.joint, positions }, tolerance)
+  proposal = try restated(draft.kept(), tolerance, draft.heading)
   draft_of(proposal.joint, proposal.positions, draft.is_kept()).split(targets, poses, tolerance)
 }
 
 fn Draft.is_kept(self) -> List<Bool> { @positions.map(position => position is not none) }
+
+fn Draft.kept(self) -> Proposal {
+  Proposal { joint: @joint, positions: @positions.filter_map(position => position) }
+}
 
 fn Draft.is_allowed(self, targets: [Pose], tolerance: Tolerance) -> Bool {
   match @joint.geometry {

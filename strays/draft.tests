@@ -84,3 +84,14 @@ test "a restated joint reaches the same poses, with the first at home and the fi
       and is_same_pose(reached, wanted)
   }
 }
+
+test "a stray that only the straightened joint explains is kept, and fitted too" {
+  poses = [xyz(2.0, 0.0002, 0.0), origin, xyz(0.1, 0.001, 0.0), y_axis].map(at => shifted(at))
+  leaning = Joint { home: Pose.identity(), geometry: :sliding(poses[2].at / poses[2].at.length()) }
+  positions = poses.map(pose => least_squares_position(leaning, pose, 0.0, usual))
+  before = Split { fit: measure(leaning, positions, poses), is_kept: [false, true, true, false] }
+  after = finished_along(:plus_x, before, poses, poses, usual) else panic("there's no joint")
+  expect after.is_kept == [true, true, true, false] and after.fit.joint.geometry == :sliding(x_axis)
+  expect is_same_pose(after.fit.joint.home, shifted(xyz(2.0, 0.0004, 0.0)))
+  expect has_angles(after, [0.0, -2.0, -1.9, -2.0])
+}

@@ -1,12 +1,12 @@
 // Chooses among the kinds of joint when some of the samples may be strays.
 import ../choice { Finding }
 import ../joints/fit { is_measured }
-import ../joints/joint { Kind }
+import ../joints/joint { Kind, heading_of }
 import ../motion/geometry { Pose }
 import ../motion/input { Tolerance }
 import ../search/search { best_fit }
 import ./consensus { best_survey }
-import ./draft { finished, finished_as_is, fitted }
+import ./draft { finished, finished_along, finished_as_is, fitted }
 import ./flags { is_clear }
 import ./limits { StrayLimits, are_within, stray_count }
 import ./screening { must_have_strays }
@@ -56,6 +56,26 @@ pub fn choose(
 
   miss = nearest_miss(misses)
   (:no_joint(miss.fit), miss.is_kept)
+}
+
+// Takes what `choose` returned. Swaps an unflagged joint for one that's exactly along a nearby axis
+// of the base, if that one's strays are within the limits and it isn't flagged either.
+pub fn straighten(
+  answer: (Finding, List<Bool>),
+  targets: [Pose],
+  poses: [Pose],
+  tolerance: Tolerance,
+  limits: StrayLimits,
+) -> (Finding, List<Bool>) {
+  (:found(fit), is_kept) = answer else return answer
+  heading = heading_of(fit.joint) else return answer
+  straight =
+    finished_along(heading, Split { fit, is_kept }, targets, poses, tolerance) else return answer
+  if are_within(straight.is_kept, limits) and is_clear(straight, targets, tolerance, limits) {
+    (:found(straight.fit), straight.is_kept)
+  } else {
+    answer
+  }
 }
 
 // Returns a joint of this kind whose strays are within the limits if it finds one, and otherwise
