@@ -6,11 +6,14 @@
 import random
 import ../joints/joint { Kind }
 import ../motion/geometry { Pose }
+import ../motion/heading { Heading }
 import ../motion/input { Tolerance, allowance }
+import ../search/describe { Proposal, restated }
 import ../search/search { best_fit }
 import ./climb { climbed, fewest_needed, is_better, is_hopeless }
 import ./draft { step_orders }
 import ./limits { StrayLimits, are_within }
+import ./split { Split }
 import ./subsets { marked, thinned, unmarked }
 import ./survey { Survey, Trial, core_size, far_error, hopeful_error, near_error }
 
@@ -25,6 +28,9 @@ const rounds = [
 ]
 
 const climbs_per_round = 3
+
+// How many of its kept samples a joint is turned about, to get trials along a heading.
+const pivot_count = 8
 
 // The fewest samples that fix a joint, and how many handfuls a round draws. Most of a screw's are
 // spoiled by its whole turns.
@@ -64,6 +70,35 @@ pub fn best_survey(
 
   miss = try best
   from_scratch(miss, poses, tolerance, limits) else miss
+}
+
+// Looks for a joint along the heading whose strays are within the limits. The split's joint has to
+// be near the heading, so it takes the place of the draws.
+pub fn survey_along(
+  heading: Heading,
+  split: Split,
+  poses: [Pose],
+  tolerance: Tolerance,
+  limits: StrayLimits,
+) -> Survey? {
+  probe = thinned(List.filled_by(poses.size, index => index), core_size)
+  ratings = thinned(marked(split.is_kept), pivot_count)
+    .filter_map(first => trial_along(heading, split, first, tolerance))
+    .map(trial => rated(trial, probe, poses, tolerance))
+
+  for trial in most_promising(ratings) {
+    survey = climbed(trial, poses, tolerance, limits) else continue
+    if are_within(survey.within(1.0), limits) { return survey }
+  }
+
+  none
+}
+
+// Turns the split's joint to the heading, and leaves its pose for one sample as it was.
+fn trial_along(heading: Heading, split: Split, first: Int, tolerance: Tolerance) -> Trial? {
+  pivot = Proposal { joint: split.fit.joint, positions: [split.fit.placements[first].position] }
+  straight = try restated(try restated(pivot, tolerance), tolerance, heading)
+  Trial { joint: straight.joint, first, heading }
 }
 
 // Glitches that agree can lend one wrong joint all of the best ratings, so these have to differ.

@@ -2,6 +2,7 @@
 import ../joints/fit { measure }
 import ../joints/joint { Joint, amount_in }
 import ../motion/geometry { Pose }
+import ../motion/heading { Heading }
 import ../motion/input { Tolerance, allowance }
 import ../search/ball { Ball }
 import ../search/describe { Proposal, as_track, describe_ball, describe_track }
@@ -30,17 +31,18 @@ pub const core_size = 96
 const batch_size = 16
 const max_batches = 8
 
-// A joint, and the index of a pose that's about at its home.
-pub data Trial { joint: Joint, first: Int }
+// A joint, and the index of a pose that's about at its home. If there's a heading, the joint is
+// along it, and every new fit is held to it.
+pub data Trial { joint: Joint, first: Int, heading: Heading? = none }
 
-pub data Survey { joint: Joint, placings: List<Placing> }
+pub data Survey { joint: Joint, placings: List<Placing>, heading: Heading? = none }
 
 pub fn Survey.new(trial: Trial, poses: [Pose], tolerance: Tolerance) -> Survey {
   joint = trial.joint
   :screw(axis, _) = joint.geometry else {
     window = Window.around(0.0)
     placings = poses.map(pose => nearest_placing(joint, pose, window, tolerance))
-    return Survey { joint, placings }
+    return Survey { joint, placings, heading: trial.heading }
   }
 
   [given, by_height] = step_orders(axis.direction, poses)
@@ -62,7 +64,7 @@ fn followed(trial: Trial, order: [Int], poses: [Pose], tolerance: Tolerance) -> 
     }
   }
 
-  Survey { joint: trial.joint, placings }
+  Survey { joint: trial.joint, placings, heading: trial.heading }
 }
 
 // Marks the samples whose errors are at most this many tolerances.
@@ -90,7 +92,7 @@ pub fn Survey.draft(self) -> Draft {
     if placing.error <= allowance { some(placing.position) } else { none }
   })
 
-  Draft { joint: @joint, positions }
+  Draft { joint: @joint, positions, heading: @heading }
 }
 
 // Looks for a joint that explains all of the members, and otherwise surveys the one that it ended
@@ -105,7 +107,7 @@ pub fn Survey.refitted(self, is_member: [Bool], poses: [Pose], tolerance: Tolera
   for _ in 0..max_batches {
     (joint, fits) = @joint_for(is_core, poses, tolerance) else break
     first = is_core.find(true) else panic("there is a member")
-    survey = Survey(Trial { joint, first }, poses, tolerance)
+    survey = Survey(Trial { joint, first, heading: @heading }, poses, tolerance)
     missed =
       members.filter(index => not is_core[index] and survey.placings[index].error > allowance)
     if not fits or missed.is_empty() { break }
@@ -125,7 +127,7 @@ fn Survey.joint_for(self, is_core: [Bool], poses: [Pose], tolerance: Tolerance) 
   } else {
     // Starting from here also keeps a screw's whole turns, which a few samples don't show.
     positions = only(@placings, is_core).map(placing => placing.position)
-    track = try as_track(Proposal { joint: @joint, positions }, tolerance)
+    track = try as_track(Proposal { joint: @joint, positions }, tolerance, @heading)
     try describe_track(refine_briefly(track, few, tolerance))
   }
 

@@ -3,9 +3,10 @@ import ../choice { Finding }
 import ../joints/fit { is_measured }
 import ../joints/joint { Kind, heading_of }
 import ../motion/geometry { Pose }
+import ../motion/heading { Heading }
 import ../motion/input { Tolerance }
 import ../search/search { best_fit }
-import ./consensus { best_survey }
+import ./consensus { best_survey, survey_along }
 import ./draft { finished, finished_along, finished_as_is, fitted }
 import ./flags { is_clear }
 import ./limits { StrayLimits, are_within, stray_count }
@@ -69,13 +70,27 @@ pub fn straighten(
 ) -> (Finding, List<Bool>) {
   (:found(fit), is_kept) = answer else return answer
   heading = heading_of(fit.joint) else return answer
-  straight =
-    finished_along(heading, Split { fit, is_kept }, targets, poses, tolerance) else return answer
+  straight = split_along(heading, Split { fit, is_kept }, targets, poses, tolerance, limits)
+    else return answer
   if are_within(straight.is_kept, limits) and is_clear(straight, targets, tolerance, limits) {
     (:found(straight.fit), straight.is_kept)
   } else {
     answer
   }
+}
+
+// A kept sample only becomes a stray if no joint along the heading is found that explains them all.
+fn split_along(
+  heading: Heading,
+  split: Split,
+  targets: [Pose],
+  poses: [Pose],
+  tolerance: Tolerance,
+  limits: StrayLimits,
+) -> Split? {
+  if finished_along(heading, split, targets, poses, tolerance) is some(straight) { return straight }
+  survey = try survey_along(heading, split, targets, tolerance, limits)
+  finished(survey.draft(), targets, poses, tolerance)
 }
 
 // Returns a joint of this kind whose strays are within the limits if it finds one, and otherwise

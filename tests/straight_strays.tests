@@ -1,7 +1,7 @@
 // Plain cases of a straightened answer with strays.
 import hinges { Fit, Pose, StrayLimits, identify, identify_with_strays }
-import ./helpers { on_still_base, usual, xyz }
-import ./straight { bolt, door, expect_upright_door, is_at, slide }
+import ./helpers { on_still_base, usual, x_axis, xyz }
+import ./straight { bolt, door, expect_upright_door, is_along, is_at, slide }
 
 fn straight_fit(poses: [Pose], in_all: Int, in_a_row: Int) -> (Fit, List<Int>) {
   limits = StrayLimits { in_all, in_a_row }
@@ -50,4 +50,20 @@ test "a joint is left as it is if a straight one would have too many strays" {
 test "a joint is left as it is if its motion doesn't last, or wouldn't once it was straight" {
   expect unchanged(slide(xyz(0.0012, 0.00001, 0.0)), 1, 1) == "too_slight []"
   expect unchanged(slide(xyz(0.00124985, 0.00002, 0.0)), 1, 1) == "found []"
+}
+
+// The drawer drifts by 0.0021 from end to end, and a straight line can take up 0.002.
+test "a kept sample becomes a stray for a straight joint, but only within the limits" {
+  poses = slide(xyz(0.02, 0.00021, 0.0))
+  expect unchanged(poses, 0, 0) == "found []" and unchanged(poses, 1, 0) == "found []"
+
+  (fit, strays) = straight_fit(poses, each(1, 3), 1)
+  expect is_along(fit.joint, x_axis) and strays is [0 | 10]
+  expect fit.placements[strays[0]].residual.distance.is_near(0.001155, 1e-9)
+}
+
+test "a straight joint's strays keep to the limit in a row" {
+  poses = slide(xyz(0.02, 0.00024, 0.0))
+  expect straight_fit(poses, 2, 1).1 == [0, 10]
+  expect unchanged(lifted(lifted(poses, 1), 9), 4, 1) == "found [1, 9]"
 }
