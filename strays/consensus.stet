@@ -81,12 +81,8 @@ pub fn survey_along(
   tolerance: Tolerance,
   limits: StrayLimits,
 ) -> Survey? {
-  probe = thinned(List.filled_by(poses.size, index => index), core_size)
-  ratings = thinned(marked(split.is_kept), pivot_count)
-    .filter_map(first => trial_along(heading, split, first, tolerance))
-    .map(trial => rated(trial, probe, poses, tolerance))
-
-  for trial in most_promising(ratings) {
+  for first in thinned(marked(split.is_kept), pivot_count) {
+    trial = trial_along(heading, split, first, tolerance) else continue
     survey = climbed(trial, poses, tolerance, limits) else continue
     if are_within(survey.within(1.0), limits) { return survey }
   }
