@@ -15,7 +15,7 @@ import ./draft { step_orders }
 import ./limits { StrayLimits, are_within }
 import ./split { Split }
 import ./subsets { marked, thinned, unmarked }
-import ./survey { Survey, Trial, core_size, far_error, hopeful_error, near_error }
+import ./survey { Survey, Trial, core_size, far_error, hopeful_error, long_recording, near_error }
 
 // Each round compares its trial joints on samples from all over, and on some that are still
 // unexplained. If the body mostly rests, only those show how it moves.
@@ -29,7 +29,8 @@ const rounds = [
 
 const climbs_per_round = 3
 
-// How many of its kept samples a joint is turned about, to get trials along a heading.
+// How many of its kept samples a joint is turned about, to get trials along a heading. A long
+// recording gets just one, since each climb can take seconds.
 const pivot_count = 8
 
 // The fewest samples that fix a joint, and how many handfuls a round draws. Most of a screw's are
@@ -81,8 +82,14 @@ pub fn survey_along(
   tolerance: Tolerance,
   limits: StrayLimits,
 ) -> Survey? {
-  for first in thinned(marked(split.is_kept), pivot_count) {
-    trial = trial_along(heading, split, first, tolerance) else continue
+  count = if poses.size > long_recording { 1 } else { pivot_count }
+  for pivot in thinned(marked(split.is_kept), count) {
+    start = Survey(trial_along(heading, split, pivot, tolerance) else continue, poses, tolerance)
+
+    // A fit to all of the nearby samples would draw every pivot to the same miss.
+    is_member = fewest_needed(start, limits)
+    joint = start.refitted(is_member, poses, tolerance).joint
+    trial = Trial { joint, first: marked(is_member)[0], heading }
     survey = climbed(trial, poses, tolerance, limits) else continue
     if are_within(survey.within(1.0), limits) { return survey }
   }

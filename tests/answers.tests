@@ -7,7 +7,7 @@ import ./helpers {
 }
 import ./scenes { random_scene }
 
-fn plain_pose_at(joint: Joint, position: Position) -> Pose {
+pub fn plain_pose_at(joint: Joint, position: Position) -> Pose {
   motion = match (joint.geometry, position) {
     (:fixed, :still) => Pose.identity()
     (:sliding(direction), :distance(distance)) => shifted(direction * distance)
@@ -22,7 +22,7 @@ fn plain_pose_at(joint: Joint, position: Position) -> Pose {
 }
 
 // The chord between two unit quaternions is twice the sine of a quarter of the angle.
-fn plain_angle(a: Pose, b: Pose) -> F64 {
+pub fn plain_angle(a: Pose, b: Pose) -> F64 {
   var apart = 0.0, opposite = 0.0
   for index, part in a.turn.parts {
     apart += (part - b.turn.parts[index]).powi(2)

@@ -219,3 +219,16 @@ pub fn with_rest(
 
   poses[..at] + rest + poses[at + 1..]
 }
+
+// Turns the base's frame, so that the scene's direction is this many degrees from one of its axes.
+pub fn nearly_square(scene: Scene, degrees: F64, edit rng: random.Rng) -> Scene {
+  axis = [x_axis, y_axis, z_axis][rng.below(3)] * rng.normal().sign()
+  across = axis.cross(random_direction(edit rng))
+  direction = turned(origin, across / across.length(), degrees.to_radians()).turn.rotate(axis)
+
+  // Half a turn about the bisector swaps two directions.
+  bisector = scene.direction + direction
+  frame = turned(origin, bisector / bisector.length(), tau / 2.0)
+  samples = on_still_base(scene.samples.map(sample => frame.times(sample.moving)))
+  Scene { ..scene, direction, samples }
+}

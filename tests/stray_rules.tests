@@ -11,7 +11,7 @@ import ./helpers {
 }
 import ./scenes { Scene, random_scene }
 
-fn fit_of(finding: Finding) -> Fit {
+pub fn fit_of(finding: Finding) -> Fit {
   :found(fit) | :too_slight(fit) | :no_joint(fit) = finding
   fit
 }
@@ -21,14 +21,14 @@ fn rank_of(finding: Finding) -> Int {
   if finding is :no_joint(_) { Kind.all.size } else { Int(fit_of(finding).joint.kind()) }
 }
 
-fn without(samples: [Sample], strays: [Int]) -> List<Sample> {
+pub fn without(samples: [Sample], strays: [Int]) -> List<Sample> {
   List
     .filled_by(samples.size, index => index)
     .filter(index => not strays.has(index))
     .map(index => samples[index])
 }
 
-fn keep_to(strays: [Int], limits: StrayLimits) -> Bool {
+pub fn keep_to(strays: [Int], limits: StrayLimits) -> Bool {
   strays.size <= limits.in_all and strays.all(first => {
     strays.count(other => first <= other <= first + limits.in_a_row) <= limits.in_a_row
   })
@@ -71,7 +71,7 @@ test "the plain call's joint is given with no strays, unless a simpler kind has 
 }
 
 // Returns how far a pose is from the joint at a position, as the larger error in tolerances.
-fn error_at(fit: Fit, position: Position, pose: Pose, tolerance: Tolerance) -> F64 {
+pub fn error_at(fit: Fit, position: Position, pose: Pose, tolerance: Tolerance) -> F64 {
   reached = fit.joint.pose_at(position) else panic("the position suits the joint")
   angle = reached.turn.times(pose.turn.inverse()).to_rotation_vector().length()
   max((reached.at - pose.at).length() / tolerance.distance, angle / tolerance.angle)

@@ -61,7 +61,7 @@ fn expect_same_fit(a: Fit, b: Fit, limit: F64) {
   }
 }
 
-fn expect_same_finding(a: Finding, b: Finding, limit: F64) {
+pub fn expect_same_finding(a: Finding, b: Finding, limit: F64) {
   match (a, b) {
     (:found(one), :found(other)) | (:too_slight(one), :too_slight(other)) =>
       expect_same_fit(one, other, limit)
