@@ -5,15 +5,15 @@ import hinges { Kind, Pose, Rotation, Sample, StrayLimits, Tolerance, Vector }
 import random
 
 const count = 100_000
-const time_limit = 60s
-const tolerance = Tolerance { distance: 0.001, angle: 0.01 }
+pub const time_limit = 60s
+pub const tolerance = Tolerance { distance: 0.001, angle: 0.01 }
 
 fn within_cube(edit rng: random.Rng, side: F64) -> Vector {
   Vector { x: rng.float() - 0.5, y: rng.float() - 0.5, z: rng.float() - 0.5 } * side
 }
 
 // The body rests until sample `start`.
-fn recording(kind: Kind, start: Int) -> List<Sample> {
+pub fn recording(kind: Kind, start: Int) -> List<Sample> {
   var rng = random.new(1)
   home = Pose { turn: Rotation.identity(), at: Vector { x: 0.5, y: 0.0, z: 0.2 } }
   List.filled_by(count, step => {
@@ -37,7 +37,7 @@ fn recording(kind: Kind, start: Int) -> List<Sample> {
 }
 
 // Spoils one sample in a hundred, in pairs. Half of the pairs are far off, and turned at random.
-fn with_glitches(take samples: List<Sample>) -> (List<Sample>, List<Int>) {
+pub fn with_glitches(take samples: List<Sample>) -> (List<Sample>, List<Int>) {
   var rng = random.new(2), spoiled = samples
   glitches = List.filled_by(count / 100, rank => 200 * (rank / 2) + rank % 2)
   for rank, index in glitches {
