@@ -1,7 +1,7 @@
 // Chooses among the kinds of joint, and says how far the choice can be trusted.
 import math { pi }
 import ./joints/fit { Fit, closest, is_measured, is_nearest_miss }
-import ./joints/joint { Kind, Position, amount_in, heading_of }
+import ./joints/joint { Kind, Position, amount_in, heading_of, is_straightened }
 import ./motion/geometry { Pose }
 import ./motion/input { Tolerance, allowance }
 import ./motion/screw_form { fixes_axis, fixes_turning_axis, has_turned_enough, is_ten_tolerances }
@@ -23,6 +23,14 @@ pub spec fn Finding.fit(self) -> Fit {
   match self {
     :found(fit) | :too_slight(fit) | :no_joint(fit) => fit
   }
+}
+
+// All that asking for a straightened answer may do to a finding.
+pub spec fn is_same_or_straightened(before: Finding, after: Finding) -> Bool {
+  identical(before, after)
+    or (before is :found(leaning)
+      and after is :found(straight)
+      and is_straightened(leaning.joint, straight.joint))
 }
 
 // README.md's table of flags. The numbers are written out, and aren't shared with the code.
@@ -135,6 +143,13 @@ pub fn straighten(
   poses: [Pose],
   tolerance: Tolerance,
 ) -> Finding {
+  claim is_same_or_straightened(finding, result)
+  claim identical(result, finding)
+    or (result is :found(straight)
+      and is_measured(straight, poses)
+      and straight.is_within(tolerance)
+      and has_moved_enough(straight, poses, tolerance))
+
   :found(fit) = finding else return finding
   heading = heading_of(fit.joint) else return finding
   start = Proposal {

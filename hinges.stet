@@ -78,17 +78,32 @@ pub fn identify(samples: [Sample], tolerance: Tolerance, straightened: Bool = fa
   targets = snapped(poses, input.place_rounding(samples), limits)
   var finding = choice.choose(targets, poses, limits)
   if straightened { finding = choice.straighten(finding, targets, poses, limits) }
+  prove if finding is not :no_joint(_) { finding.fit().is_within(limits) }
+  prove if finding is not :no_joint(_) {
+    (finding is :found(_)) == choice.has_moved_enough(finding.fit(), poses, limits)
+  }
+
+  proof fit.wider_angle_fits(finding.fit(), limits, tolerance)
   proof choice.no_turn_is_enough(finding.fit(), poses, tolerance)
   proof choice.no_turn_is_enough(finding.fit(), poses, limits)
   finding
 }
 
 // Every angle tolerance of half a turn or more gives the same answer, to the last bit.
-pub proof fn half_a_turn_is_enough(samples: [Sample], distance: F64, angle: F64) {
+pub proof fn half_a_turn_is_enough(
+  samples: [Sample],
+  distance: F64,
+  angle: F64,
+  straightened: Bool,
+) {
   require angle >= 3.141592653589793
 
-  claim if identify(samples, Tolerance { distance, angle }) returns wide
-      and identify(samples, Tolerance { distance, angle: 3.141592653589793 }) returns half {
+  claim if identify(samples, Tolerance { distance, angle }, straightened) returns wide
+      and identify(
+        samples,
+        Tolerance { distance, angle: 3.141592653589793 },
+        straightened,
+      ) returns half {
     identical(wide, half)
   }
 }
@@ -142,6 +157,11 @@ pub fn identify_with_strays(
   }
 
   (finding, is_kept) = answer
+  prove is_kept.size == finding.fit().placements.size
+    and every index, placement in finding.fit().placements {
+      not is_kept[index] or placement.residual.is_within(capped)
+    }
+
   strays = unmarked(is_kept)
   prove if finding is not :no_joint(_) {
     every first in strays {
@@ -156,6 +176,28 @@ pub fn identify_with_strays(
   }
 
   FindingWithStrays { finding, strays }
+}
+
+// Asking for a straightened answer changes nothing, or else gives an unflagged joint of the same
+// kind an exact direction that's at most a degree from its own.
+pub proof fn straightening_is_slight(samples: [Sample], tolerance: Tolerance) {
+  claim if identify(samples, tolerance) returns plain
+      and identify(samples, tolerance, straightened: true) returns asked {
+    choice.is_same_or_straightened(plain, asked)
+  }
+}
+
+// The same with strays, which only change for an unflagged joint.
+pub proof fn straightening_with_strays_is_slight(
+  samples: [Sample],
+  tolerance: Tolerance,
+  limits: StrayLimits,
+) {
+  claim if identify_with_strays(samples, tolerance, limits) returns plain
+      and identify_with_strays(samples, tolerance, limits, straightened: true) returns asked {
+    choice.is_same_or_straightened(plain.finding, asked.finding)
+      and (plain.strays == asked.strays or asked.finding is :found(_))
+  }
 }
 
 // Returns the screw form of one rigid motion. It's flagged as if the body's origin started at the

@@ -23,6 +23,18 @@ pub fn Fit.is_within(self, tolerance: Tolerance) -> Bool {
   @placements.all(placement => placement.residual.is_within(tolerance))
 }
 
+// A fit that's within one angle tolerance is within any that's wider.
+pub proof fn wider_angle_fits(fit: Fit, narrow: Tolerance, wide: Tolerance) {
+  require identical(narrow.distance, wide.distance) and narrow.angle <= wide.angle
+
+  claim if fit.is_within(narrow) {
+    every placement in fit.placements {
+      placement.residual.distance <= wide.distance * 1.000001
+        and placement.residual.angle <= wide.angle * 1.000001
+    }
+  }
+}
+
 // Each pose has one placement, in order, whose residual is the gap between that pose and where the
 // joint puts the body at the placement's position.
 pub spec fn is_measured(fit: Fit, poses: [Pose]) -> Bool {

@@ -1,6 +1,6 @@
 // The kinds of joint, and the poses that each allows.
 import ../motion/geometry { Line, Pose, Rotation, Vector, rotation_about }
-import ../motion/heading { Heading, heading_near }
+import ../motion/heading { Heading, heading_near, is_exact, is_within_a_degree }
 import ../motion/input { normalized }
 import ../motion/screw_form { Screw }
 import ../motion/valid { is_rotation }
@@ -49,13 +49,35 @@ pub fn Joint.kind(self) -> Kind {
   }
 }
 
-// Returns the heading that's at most a degree from a slide's direction or an axis's.
-pub fn heading_of(joint: Joint) -> Heading? {
+// Returns a slide's direction, or that of a hinge's or a screw's axis.
+fn direction_of(joint: Joint) -> Vector? {
   match joint.geometry {
     :fixed | :ball(_) => none
-    :sliding(direction) => heading_near(direction)
-    :hinged(axis) | :screw(axis, _) => heading_near(axis.direction)
+    :sliding(direction) => direction
+    :hinged(axis) | :screw(axis, _) => axis.direction
   }
+}
+
+// Returns the heading that's at most a degree from the joint's direction.
+pub fn heading_of(joint: Joint) -> Heading? { heading_near(try direction_of(joint)) }
+
+// Whether the joint's direction, if it has one, is the heading's to the last bit.
+pub spec fn keeps_to(joint: Joint, heading: Heading) -> Bool {
+  if direction_of(joint) is some(direction) {
+    identical(direction, heading.direction)
+  } else {
+    true
+  }
+}
+
+// Whether two joints are of one kind, and the second has an exact direction that's at most a degree
+// from the first's.
+pub spec fn is_straightened(before: Joint, after: Joint) -> Bool {
+  before.kind() == after.kind()
+    and direction_of(before) is some(leaning)
+    and direction_of(after) is some(straight)
+    and is_exact(straight)
+    and is_within_a_degree(leaning, straight)
 }
 
 // Whether the position is for this kind of joint, every number in both is finite, and no quaternion

@@ -1,5 +1,5 @@
 // Restates a solved model as a joint and its samples' positions, with the first sample at home.
-import ../joints/joint { Geometry, Joint, Position, amount_in }
+import ../joints/joint { Geometry, Joint, Position, amount_in, keeps_to }
 import ../motion/geometry { Line, Pose, Vector, preferred_sense, vector }
 import ../motion/heading { Heading }
 import ../motion/input { Tolerance }
@@ -18,6 +18,9 @@ pub data Proposal { joint: Joint, positions: List<Position> }
 // Returns none for a hinge or a screw that doesn't turn at all, as its axis is infinitely far off.
 pub fn describe_track(estimate: Estimate<Track>) -> Proposal? {
   claim if result is some(proposal) { proposal.joint.kind() == estimate.model.kind.joint }
+  claim if result is some(proposal) and estimate.model.heading is some(heading) {
+    keeps_to(proposal.joint, heading)
+  }
 
   track = estimate.model
   first = estimate.coordinates[0].x
@@ -27,13 +30,13 @@ pub fn describe_track(estimate: Estimate<Track>) -> Proposal? {
   (geometry, positions): (Geometry, List<Position>) = match track.kind {
     :fixed => (:fixed, offsets.map(_ => Position.still))
     :sliding => {
-      along = try direction_of(rate.shift, track.heading)
+      along = try unit_along(rate.shift, track.heading)
       amounts = offsets.map(offset => offset * rate.shift.length())
       (direction, distances) = forward(along, amounts, track.heading)
       (:sliding(direction), distances.map(distance => Position.distance(distance)))
     }
     :hinged | :screw => {
-      along = preferred_sense(try direction_of(rate.turn, track.heading))
+      along = preferred_sense(try unit_along(rate.turn, track.heading))
       speed = rate.turn.dot(along)
       on_axis = home.at + along.cross(rate.shift) / speed
       point = on_axis - along * on_axis.dot(along)
@@ -54,7 +57,7 @@ pub fn describe_track(estimate: Estimate<Track>) -> Proposal? {
 
 // Returns none if the rate is zero. Takes a rate that's parallel to any heading, and then keeps the
 // rounding of its length out of the direction.
-fn direction_of(rate: Vector, heading: Heading?) -> Vector? {
+fn unit_along(rate: Vector, heading: Heading?) -> Vector? {
   direction = try rate.normalize()
   if heading is none { direction } else { direction.map(part => part.round()) }
 }
@@ -115,6 +118,8 @@ fn rate_about(axis: Line, pitch: F64, home: Pose) -> Twist {
 // Returns the same joint and poses as a search would have described them, with the first at home.
 // Any heading is as in `as_track`.
 pub fn restated(proposal: Proposal, tolerance: Tolerance, heading: Heading? = none) -> Proposal? {
+  claim if result is some(after) and heading is some(way) { keeps_to(after.joint, way) }
+
   if as_track(proposal, tolerance, heading) is some(track) { return describe_track(track) }
 
   home = try proposal.joint.pose_at(proposal.positions[0])

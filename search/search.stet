@@ -1,7 +1,7 @@
 // Searches for the joint of one kind that explains the poses.
 import math { pi }
 import ../joints/fit { Fit, is_measured, measure, worst_residual }
-import ../joints/joint { Kind }
+import ../joints/joint { Kind, keeps_to }
 import ../motion/geometry { Pose }
 import ../motion/heading { Heading }
 import ../motion/input { Tolerance, allowance }
@@ -41,8 +41,16 @@ pub fn fit_along(
   poses: [Pose],
   tolerance: Tolerance,
 ) -> Fit? {
+  claim if result is some(fit) {
+    is_measured(fit, poses)
+      and fit.joint.kind() == start.joint.kind()
+      and keeps_to(fit.joint, heading)
+  }
+
   guess = try as_track(start, tolerance, heading)
-  measure_solved(guess.model.kind, refine(guess, targets, tolerance), poses, tolerance)
+  estimate = refine(guess, targets, tolerance)
+  if estimate.model.heading != some(heading) { panic("the solver left its heading") }
+  measure_solved(guess.model.kind, estimate, poses, tolerance)
 }
 
 fn best_track(kind: TrackKind, targets: [Pose], poses: [Pose], tolerance: Tolerance) -> Fit {
@@ -107,6 +115,9 @@ fn measure_solved(
   require estimate.model.kind == kind
 
   claim if result is some(fit) { is_measured(fit, poses) and fit.joint.kind() == kind.joint }
+  claim if result is some(fit) and estimate.model.heading is some(heading) {
+    keeps_to(fit.joint, heading)
+  }
 
   fit = try measure_track(kind, estimate, poses)
   if kind == :screw and fit.is_within(tolerance) and skips_turns(fit, tolerance) { return none }
@@ -139,6 +150,9 @@ fn measure_track(kind: TrackKind, estimate: Estimate<Track>, poses: [Pose]) -> F
   require estimate.model.kind == kind
 
   claim if result is some(fit) { is_measured(fit, poses) and fit.joint.kind() == kind.joint }
+  claim if result is some(fit) and estimate.model.heading is some(heading) {
+    keeps_to(fit.joint, heading)
+  }
 
   proposal = try describe_track(estimate)
   measure(proposal.joint, proposal.positions, poses)

@@ -1,7 +1,7 @@
 // Turns a joint that explains some of the samples into an answer. The joint is fitted to the kept
 // samples alone, it keeps every sample that it can explain, and the others are given positions.
 import ../joints/fit { is_measured, measure }
-import ../joints/joint { Joint, Kind, Position, amount_in }
+import ../joints/joint { Joint, Kind, Position, amount_in, keeps_to }
 import ../motion/geometry { Pose, Vector }
 import ../motion/heading { Heading }
 import ../motion/input { Tolerance, allowance }
@@ -36,6 +36,10 @@ pub fn fitted(
 
 // Like `fitted`, for the draft's own kind, kept samples and heading.
 fn Draft.refitted(self, targets: [Pose], poses: [Pose], tolerance: Tolerance) -> Draft? {
+  claim if result is some(draft) and @heading is some(way) {
+    draft.heading == @heading and keeps_to(draft.joint, way)
+  }
+
   is_kept = @is_kept()
   heading = @heading else return fitted(@joint.kind(), is_kept, targets, poses, tolerance)
   fit = try fit_along(heading, @kept(), only(targets, is_kept), only(poses, is_kept), tolerance)
@@ -55,6 +59,12 @@ pub fn finished_along(
   poses: [Pose],
   tolerance: Tolerance,
 ) -> Split? {
+  claim if result is some(straight) {
+    is_measured(straight.fit, poses)
+      and explains_kept(straight, tolerance)
+      and keeps_to(straight.fit.joint, heading)
+  }
+
   positions = split.kept().placements.map(placement => placement.position)
   leaning = Draft { ..draft_of(split.fit.joint, positions, split.is_kept), heading }
   var draft = try leaning.refitted(targets, poses, tolerance)
@@ -76,6 +86,10 @@ pub fn finished(take rough: Draft, targets: [Pose], poses: [Pose], tolerance: To
     is_measured(split.fit, poses) and explains_kept(split, tolerance)
   }
 
+  claim if result is some(split) and rough.heading is some(heading) {
+    keeps_to(split.fit.joint, heading)
+  }
+
   var draft = rough
   for _ in 0..max_fits {
     draft = draft.refitted(targets, poses, tolerance) else break
@@ -95,6 +109,10 @@ pub fn finished_as_is(
 ) -> Split? {
   claim if result is some(split) {
     is_measured(split.fit, poses) and explains_kept(split, tolerance)
+  }
+
+  claim if result is some(split) and rough.heading is some(heading) {
+    keeps_to(split.fit.joint, heading)
   }
 
   var draft = rough
@@ -190,6 +208,7 @@ fn Draft.try_keeping(edit self, index: Int, pose: Pose, window: Window, toleranc
 
 fn Draft.split(self, targets: [Pose], poses: [Pose], tolerance: Tolerance) -> Split {
   claim is_measured(result.fit, poses) and explains_kept(result, tolerance)
+  claim identical(result.fit.joint, @joint)
 
   var positions = List<Position>(), near = 0.0
   for index, known in @positions {

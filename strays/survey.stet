@@ -92,7 +92,7 @@ pub fn Survey.draft(self) -> Draft {
     if placing.error <= allowance { some(placing.position) } else { none }
   })
 
-  Draft { joint: @joint, positions, heading: @heading }
+  Draft { joint: @joint, positions }
 }
 
 // Looks for a joint that explains all of the members, and otherwise surveys the one that it ended

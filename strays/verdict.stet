@@ -1,13 +1,13 @@
 // Chooses among the kinds of joint when some of the samples may be strays.
-import ../choice { Finding }
+import ../choice { Finding, is_same_or_straightened }
 import ../joints/fit { is_measured }
-import ../joints/joint { Kind, heading_of }
+import ../joints/joint { Kind, heading_of, keeps_to }
 import ../motion/geometry { Pose }
 import ../motion/heading { Heading }
 import ../motion/input { Tolerance }
 import ../search/search { best_fit }
 import ./consensus { best_survey, survey_along }
-import ./draft { finished, finished_along, finished_as_is, fitted }
+import ./draft { Draft, finished, finished_along, finished_as_is, fitted }
 import ./flags { is_clear }
 import ./limits { StrayLimits, are_within, stray_count }
 import ./screening { must_have_strays }
@@ -68,10 +68,26 @@ pub fn straighten(
   tolerance: Tolerance,
   limits: StrayLimits,
 ) -> (Finding, List<Bool>) {
+  claim is_same_or_straightened(answer.0, result.0)
+  claim identical(result, answer)
+    or (result.0 is :found(straight)
+      and is_measured(straight, poses)
+      and result.1.size == poses.size
+      and explains_kept(Split { fit: straight, is_kept: result.1 }, tolerance)
+      and are_within(result.1, limits)
+      and is_clear(Split { fit: straight, is_kept: result.1 }, targets, tolerance, limits))
+
   (:found(fit), is_kept) = answer else return answer
   heading = heading_of(fit.joint) else return answer
-  straight = split_along(heading, Split { fit, is_kept }, targets, poses, tolerance, limits)
-    else return answer
+  along = split_along(
+    heading,
+    Split { fit: copy fit, is_kept: copy is_kept },
+    targets,
+    poses,
+    tolerance,
+    limits,
+  )
+  straight = of_kind(fit.joint.kind(), along else return answer)
   if are_within(straight.is_kept, limits) and is_clear(straight, targets, tolerance, limits) {
     (:found(straight.fit), straight.is_kept)
   } else {
@@ -88,9 +104,15 @@ fn split_along(
   tolerance: Tolerance,
   limits: StrayLimits,
 ) -> Split? {
+  claim if result is some(straight) {
+    is_measured(straight.fit, poses)
+      and explains_kept(straight, tolerance)
+      and keeps_to(straight.fit.joint, heading)
+  }
+
   if finished_along(heading, split, targets, poses, tolerance) is some(straight) { return straight }
   survey = try survey_along(heading, split, targets, tolerance, limits)
-  finished(survey.draft(), targets, poses, tolerance)
+  finished(Draft { ..survey.draft(), heading }, targets, poses, tolerance)
 }
 
 // Returns a joint of this kind whose strays are within the limits if it finds one, and otherwise
