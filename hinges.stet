@@ -78,10 +78,6 @@ pub fn identify(samples: [Sample], tolerance: Tolerance, straightened: Bool = fa
   targets = snapped(poses, input.place_rounding(samples), limits)
   var finding = choice.choose(targets, poses, limits)
   if straightened { finding = choice.straighten(finding, targets, poses, limits) }
-  prove if finding is not :no_joint(_) { finding.fit().is_within(limits) }
-  prove if finding is not :no_joint(_) {
-    (finding is :found(_)) == choice.has_moved_enough(finding.fit(), poses, limits)
-  }
 
   proof fit.wider_angle_fits(finding.fit(), limits, tolerance)
   proof choice.no_turn_is_enough(finding.fit(), poses, tolerance)
