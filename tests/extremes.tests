@@ -131,3 +131,37 @@ test "a symmetric drawing of any proportions is answered" {
     expect_finite_or_refused(on_still_base(poses), tolerance)
   }
 }
+
+// Returns a slide, a hinge or a screw that's at most about a degree from upright.
+fn upright_of_any_proportions(edit rng: random.Rng) -> (List<Sample>, Tolerance) {
+  tolerance = Tolerance {
+    distance: 10.0.powi([-59, -9, 0, 45][rng.below(4)]),
+    angle: 10.0.powi([-13, -7, -2, 59][rng.below(4)]),
+  }
+
+  lengths = [0.0, 1.0, 30.0, 1e6, 1e12].map(length => length * tolerance.distance)
+  (arm, slide) = (lengths[rng.below(5)], lengths[rng.below(5)])
+  turn = [0.0, 1e-11, 1e-5, 0.3, 3.0][rng.below(5)]
+  direction = turned(origin, y_axis, [0.0, 1e-12, 1e-6, 0.017][rng.below(4)]).turn.rotate(z_axis)
+  samples = on_still_base(List.filled_by(2 + rng.below(6), step => {
+    shifted(direction * (slide * F64(step)))
+      .times(turned(origin, direction, turn * F64(step)))
+      .times(shifted(x_axis * arm))
+  }))
+
+  (samples, tolerance)
+}
+
+test "a joint of any proportions keeps its verdict when it's straightened" {
+  set_time_limit(300s)
+  var rng = random.new(1)
+  for _ in 0..100 {
+    (samples, tolerance) = upright_of_any_proportions(edit rng)
+    expect identify(samples, tolerance, straightened: true).name
+      == identify(samples, tolerance).name
+
+    limits = StrayLimits { in_all: (samples.size - 1) / 2, in_a_row: 1 }
+    expect identify_with_strays(samples, tolerance, limits, straightened: true).finding.name
+      == identify_with_strays(samples, tolerance, limits).finding.name
+  }
+}
