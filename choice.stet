@@ -25,12 +25,11 @@ pub spec fn Finding.fit(self) -> Fit {
   }
 }
 
-// All that asking for a straightened answer may do to a finding.
-pub spec fn is_same_or_straightened(before: Finding, after: Finding) -> Bool {
-  identical(before, after)
-    or (before is :found(leaning)
-      and after is :found(straight)
-      and is_straightened(leaning.joint, straight.joint))
+// The only change that asking for a straightened answer may make to a finding.
+pub spec fn is_straightening(before: Finding, after: Finding) -> Bool {
+  before is :found(leaning)
+    and after is :found(straight)
+    and is_straightened(leaning.joint, straight.joint)
 }
 
 // README.md's table of flags. The numbers are written out, and aren't shared with the code.
@@ -143,7 +142,7 @@ pub fn straighten(
   poses: [Pose],
   tolerance: Tolerance,
 ) -> Finding {
-  claim is_same_or_straightened(finding, result)
+  claim identical(result, finding) or is_straightening(finding, result)
   claim identical(result, finding)
     or (result is :found(straight)
       and is_measured(straight, poses)

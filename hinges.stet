@@ -86,20 +86,17 @@ pub fn identify(samples: [Sample], tolerance: Tolerance, straightened: Bool = fa
 }
 
 // Every angle tolerance of half a turn or more gives the same answer, to the last bit.
-pub proof fn half_a_turn_is_enough(
-  samples: [Sample],
-  distance: F64,
-  angle: F64,
-  straightened: Bool,
-) {
+pub proof fn half_a_turn_is_enough(samples: [Sample], distance: F64, angle: F64) {
   require angle >= 3.141592653589793
 
-  claim if identify(samples, Tolerance { distance, angle }, straightened) returns wide
-      and identify(
-        samples,
-        Tolerance { distance, angle: 3.141592653589793 },
-        straightened,
-      ) returns half {
+  claim if identify(samples, Tolerance { distance, angle }) returns wide
+      and identify(samples, Tolerance { distance, angle: 3.141592653589793 }) returns half {
+    identical(wide, half)
+  }
+
+  // That goes for a straightened answer too.
+  claim if identify(samples, Tolerance { distance, angle }, true) returns wide
+      and identify(samples, Tolerance { distance, angle: 3.141592653589793 }, true) returns half {
     identical(wide, half)
   }
 }
@@ -179,11 +176,11 @@ pub fn identify_with_strays(
 pub proof fn straightening_is_slight(samples: [Sample], tolerance: Tolerance) {
   claim if identify(samples, tolerance) returns plain
       and identify(samples, tolerance, straightened: true) returns asked {
-    choice.is_same_or_straightened(plain, asked)
+    identical(plain, asked) or choice.is_straightening(plain, asked)
   }
 }
 
-// The same with strays, which only change for an unflagged joint.
+// The same with strays, which only change if the joint is straightened.
 pub proof fn straightening_with_strays_is_slight(
   samples: [Sample],
   tolerance: Tolerance,
@@ -191,8 +188,8 @@ pub proof fn straightening_with_strays_is_slight(
 ) {
   claim if identify_with_strays(samples, tolerance, limits) returns plain
       and identify_with_strays(samples, tolerance, limits, straightened: true) returns asked {
-    choice.is_same_or_straightened(plain.finding, asked.finding)
-      and (plain.strays == asked.strays or asked.finding is :found(_))
+    (identical(plain.finding, asked.finding) and plain.strays == asked.strays)
+      or choice.is_straightening(plain.finding, asked.finding)
   }
 }
 

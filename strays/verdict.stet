@@ -1,5 +1,5 @@
 // Chooses among the kinds of joint when some of the samples may be strays.
-import ../choice { Finding, is_same_or_straightened }
+import ../choice { Finding, is_straightening }
 import ../joints/fit { is_measured }
 import ../joints/joint { Kind, heading_of, keeps_to }
 import ../motion/geometry { Pose }
@@ -68,7 +68,7 @@ pub fn straighten(
   tolerance: Tolerance,
   limits: StrayLimits,
 ) -> (Finding, List<Bool>) {
-  claim is_same_or_straightened(answer.0, result.0)
+  claim identical(result, answer) or is_straightening(answer.0, result.0)
   claim identical(result, answer)
     or (result.0 is :found(straight)
       and is_measured(straight, poses)
