@@ -1,9 +1,7 @@
 # Notes
 
 ## Open questions
-An axis can be within a degree of the base's own, and still not be square enough for the samples. Are these what you want?
-- If no joint with the exact direction fits, as for a long drawer that's half a degree off, you get the joint that you'd have got without asking, with no notice but its direction. Straightening it would break rule 1. The same goes if the straightened joint would be flagged, which would break rule 10.
-- With limits on strays, the exact direction is preferred even if that makes strays of samples that were kept, as long as they're within both limits. The other choice is to straighten only if it costs no sample.
+None.
 
 ## Rules that must always hold
 1. A joint that I'm given explains every one of my samples that isn't listed as a stray, within both of my tolerances. Its strays never exceed either of my limits.
