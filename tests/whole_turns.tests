@@ -1,8 +1,12 @@
 // Checks that turning which glitches added or hid never clears a flag.
-import hinges { FindingWithStrays, Pose, StrayLimits, identify_with_strays }
-import math { pi }
+import hinges {
+  FindingWithStrays, Pose, StrayLimits, Tolerance, Vector, identify, identify_with_strays,
+}
+import math { pi, tau }
+import random
 import ./helpers { on_still_base, origin, shifted, turned, usual, x_axis, xyz, z_axis }
-import ./stray_rules { fit_of }
+import ./scenes { seen }
+import ./stray_rules { fit_of, without }
 
 fn with_limits(poses: [Pose], in_all: Int, in_a_row: Int) -> FindingWithStrays {
   identify_with_strays(on_still_base(poses), usual, StrayLimits { in_all, in_a_row })
@@ -46,4 +50,76 @@ test "a knob that turned enough isn't flagged for a flipped marker" {
   var poses = List.filled_by(11, step => turned(origin, z_axis, 0.1 * F64(step)))
   poses[5] = flipped(poses[5])
   expect summary(with_limits(poses, 1, 1)) == "found hinged []"
+}
+
+fn bolt_at(angle: F64, arm: F64, pitch: F64) -> Pose {
+  shifted(z_axis * (pitch * angle))
+    .times(turned(origin, z_axis, angle))
+    .times(shifted(x_axis * arm))
+}
+
+// Returns the poses of a burst that leaves `from` and turns about a line through the origin. Most
+// bursts go all the way round in even steps, and a burst of one is then a flipped marker.
+fn burst_from(from: Pose, size: Int, direction: Vector, edit rng: random.Rng) -> List<Pose> {
+  step = if rng.chance(0.7) { tau / F64(size + 1) } else { tau * rng.float() }
+  List.filled_by(size, rank => turned(origin, direction, step * F64(rank + 1)).times(from))
+}
+
+// The glitches turn about the true axis or one that's near it, so that a hinge tends to keep them.
+test "however far glitches turn the body, a turn that's too slight stays flagged" {
+  set_time_limit(300s)
+  var rng = random.new(each(0..60))
+  tolerance = Tolerance { ..usual, angle: [0.01, 0.01, 0.1, 0.25][rng.below(4)] }
+  (arm, noise) = ([0.0, 0.0, 0.02, 0.5][rng.below(4)], [0.0, 0.5][rng.below(2)])
+  direction = turned(origin, x_axis, [0.0, 0.2][rng.below(2)]).turn.rotate(z_axis)
+  range = (5.0 + 2.0 * rng.float()) * tolerance.angle
+  (size, burst_count) = (1 + rng.below(3), 1 + rng.below(3))
+  starts = rng.sample(List.filled_by(24, step => step), burst_count)
+
+  var poses = List<Pose>(), glitches = List<Int>()
+  for step in 0..24 {
+    pose = bolt_at(range * F64(step) / 23.0, arm, 0.0)
+    if starts.has(step) {
+      glitches.append(List.filled_by(size, rank => poses.size + rank))
+      poses.append(burst_from(pose, size, direction, edit rng))
+    }
+
+    poses.push(pose)
+  }
+
+  samples = seen(poses, noise, tolerance, edit rng)
+  expect identify(without(samples, glitches), tolerance) is :too_slight(_)
+  limits = StrayLimits { in_all: glitches.size, in_a_row: size }
+  expect identify_with_strays(samples, tolerance, limits).finding is :too_slight(_)
+}
+
+// A thread that advances as far in a whole turn and a bit would explain every sample.
+test "glitches don't lend a slight screw a whole turn" {
+  set_time_limit(300s)
+  var rng = random.new(each(0..8))
+  (size, turn) = (1 + rng.below(3), 0.05 + 0.04 * rng.float())
+  pitch = 0.01 / (tau + turn) * rng.normal().sign()
+  (before, after) = (bolt_at(0.0, 0.0, pitch), bolt_at(tau + turn, 0.0, pitch))
+  burst = List.filled_by(size, rank => {
+    bolt_at((tau + turn) * F64(rank + 1) / F64(size + 1), 0.0, pitch)
+  })
+
+  (first, last) = (List.filled(6, before), List.filled(6, after))
+  expect identify(on_still_base(first + last), usual) is :too_slight(_)
+  expect summary(with_limits(first + burst + last, size, size)) == "too_slight screw []"
+}
+
+// Some of these are back where they started after every few samples, and some mostly rest.
+test "a wheel that spins for longer than glitches could is never flagged" {
+  set_time_limit(300s)
+  step = each(0.4, 1.7, tau / 4.0, tau / 3.0, 3.0)
+  var rng = random.new(each(0..4))
+  rest = [0, 60][rng.below(2)]
+  var poses =
+    List.filled_by(rest + 30, index => bolt_at(step * F64(max(index - rest, 0)), 0.5, 0.0))
+  poses[rng.below(poses.size)].at.z += 0.3
+  limits = StrayLimits { in_all: 14, in_a_row: 1 + rng.below(3) }
+  expect identify_with_strays(seen(poses, 0.5, usual, edit rng), usual, limits).finding
+      is :found(fit)
+    and fit.joint.kind() == :hinged
 }
