@@ -12,7 +12,7 @@ None.
 6. A motion's screw form is that same motion.
 7. Input that makes no sense is refused, and never turned into an answer. The exceptions are that `motion` checks nothing, and that `pose_at` takes directions as given. It's never taken for a stray.
 8. A sample is a stray only if the joint can't explain it at any position that the rule on a screw's steps allows. Strays don't pull the joint.
-9. Glitches within my limits never clear the flag of motion that's too slight without them. The exception is a flag that's only just set, since a glitch that fits can shift an arm or a ball's main axis. README.md says how often.
+9. Glitches within my limits never clear the flag of motion that's too slight without them, however far they turn the body. The exception is a flag that's only just set, since a glitch that fits can shift an arm or a ball's main axis. README.md says how often.
 10. Asking for a straightened answer never changes the kind of joint or the verdict, and never turns a direction by more than a degree.
 11. If I don't ask for a straightened answer, nothing is straightened, and a program that doesn't ask needs no change.
 
@@ -36,6 +36,7 @@ None.
 - A stray's position is the least-squares one, with errors measured in tolerances. On a hinge or a screw, it's within half a turn of the kept sample before it, or of zero if there's none.
 - With a limit of R strays in a row, motion only counts toward clearing a flag as far as R + 1 successive kept samples all reach.
 - With strays, a screw is also flagged if the samples between its half turns could all be glitches within the limits, since one glitch there would settle its hand.
+- With strays, a hinge or a screw whose kept positions span over half a turn is also flagged if some arc is too slight a turn, and the samples outside it could all be glitches within both limits. Whole turns are ignored for that, and a stray counts by its measured rotation.
 - With strays, a ball's tilt is also measured from the samples that are left without the brief ones, and the lesser counts. One glitch could otherwise be the first sample, or tip the main axis.
 - Two bursts of glitches would count as successive if the true sample between them became a stray. So the motion also has to last when the strays that are within ten tolerances of the joint are counted. And a slide, a hinge or a screw is flagged if its samples that moved could all be glitches, and `identify` flags the rest along with the strays between them, or with all of the strays.
 - A limit on strays is refused if it's negative, or if the limit in all is half of the samples or more. A fault in the samples or the tolerances is named first. A limit in a row that's over the limit in all counts as that.

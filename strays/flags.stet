@@ -1,11 +1,13 @@
 // Says whether a joint that has strays moved enough, counting only the motion that lasts.
+import math { pi }
 import ../choice { amounts_in, choose, fits_either_hand, is_all_half_turns, is_half_turns }
 import ../joints/fit { Fit }
 import ../joints/joint { Joint }
 import ../motion/geometry { Pose }
 import ../motion/input { Tolerance }
 import ../motion/screw_form { fixes_axis, fixes_turning_axis, has_turned_enough, is_ten_tolerances }
-import ./lasting { lasting_range }
+import ../search/turning { angles_about }
+import ./lasting { keeps_to_slight_arc, lasting_range }
 import ./limits { StrayLimits, are_within }
 import ./split { Split }
 import ./subsets { marked, only, thinned, unmarked }
@@ -52,6 +54,7 @@ pub fn is_clear(split: Split, poses: [Pose], tolerance: Tolerance, limits: Stray
   claim if not result and has_lasted(split.fit, poses, split.is_kept, tolerance, limits) {
     not has_lasted(split.fit, poses, maybe_true(split, tolerance), tolerance, limits)
       or may_be_two_bursts(split, poses, tolerance, limits)
+      or may_be_false_turns(split, poses, tolerance, limits)
       or (split.fit.joint.kind() == :screw and may_be_half_turns(split, tolerance, limits))
   }
 
@@ -62,6 +65,7 @@ pub fn is_clear(split: Split, poses: [Pose], tolerance: Tolerance, limits: Stray
   is_near = maybe_true(split, tolerance)
   (is_near == split.is_kept or lasts(split.fit, poses, is_near, tolerance, limits))
     and not may_be_two_bursts(split, poses, tolerance, limits)
+    and not may_be_false_turns(split, poses, tolerance, limits)
     and not (split.fit.joint.kind() == :screw and may_be_half_turns(split, tolerance, limits))
 }
 
@@ -141,6 +145,28 @@ fn may_be_two_bursts(
     others = (copy resting + thinned(strays, long_recording)).sorted().map(index => poses[index])
     choose(others, others, tolerance) is :too_slight(_)
   })
+}
+
+// Whether the true samples may have hardly turned, and only be whole turns apart because glitches
+// went round between them.
+fn may_be_false_turns(
+  split: Split,
+  poses: [Pose],
+  tolerance: Tolerance,
+  limits: StrayLimits,
+) -> Bool {
+  joint = split.fit.joint
+  :hinged(axis) | :screw(axis, _) = joint.geometry else return false
+  positions = amounts_in(split.fit)
+  if limits.in_a_row == 0 or lasting_range(only(positions, split.is_kept), 0) <= pi { return false }
+
+  // A stray may be a true sample of some other joint, so it counts by its measured rotation.
+  measured = angles_about(axis.direction, [joint.home] + poses)
+  angles = List.filled_by(poses.size, index => {
+    if split.is_kept[index] { positions[index] } else { measured[index + 1] }
+  })
+
+  keeps_to_slight_arc(angles, limits, width => is_enough(width, joint, tolerance))
 }
 
 // Whether the true samples may all be whole half turns from the first of them, which leaves a

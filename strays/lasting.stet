@@ -1,4 +1,5 @@
 // How far a series of values goes, if a value only counts when it outlasts a burst of glitches.
+import math { tau }
 import ./limits { StrayLimits, has_short_gaps }
 
 // Whether `top` is the highest value that `burst + 1` successive values all reach or pass.
@@ -59,4 +60,20 @@ pub proof fn glitches_never_raise_the_top(values: [F64], is_true: [Bool], burst:
 // Returns the least bound for which the values that are over it could all be strays.
 pub fn least_bound(values: [F64], limits: StrayLimits) -> F64 {
   max(values.sorted()[values.size - 1 - limits.in_all], lasting_top(values, limits.in_a_row))
+}
+
+// Whether some arc of a circle is too slight, and the angles that are outside it could all be
+// strays. Whole turns are ignored. `is_enough` judges an arc's width.
+pub fn keeps_to_slight_arc(angles: [F64], limits: StrayLimits, is_enough: fn(F64) -> Bool) -> Bool {
+  // An arc that starts later has to end at least as late, which rules out most of the starts.
+  var end = 0.0
+  on_circle = angles.map(angle => angle.floor_mod(tau))
+  for start in on_circle.sorted() {
+    if is_enough(end - start) { continue }
+    width = least_bound(on_circle.map(angle => (angle - start).floor_mod(tau)), limits)
+    if not is_enough(width) { return true }
+    end = start + width
+  }
+
+  false
 }

@@ -25,3 +25,22 @@ test "the least bound is the first that keeps to the limits" (first: u8, rest: L
   expect are_within(values.map(value => value <= bound), limits)
   expect not are_within(values.map(value => value < bound), limits)
 }
+
+// The angles are a clock's hours, and an arc is too slight if it's up to `span` hours wide.
+test "a slight arc is found just if a plain look at every arc finds one" (
+  first: i8,
+  rest: List<i8>,
+  pick: u8,
+) {
+  hours = [Int(first)] + rest.map(hour => Int(hour))
+  in_all = Int(pick) % hours.size
+  limits = StrayLimits { in_all, in_a_row: min(in_all, each(0, 1, 3)) }
+  span = each(0, 2, 5)
+  has_arc = List.filled_by(12, start => start).any(start => {
+    are_within(hours.map(hour => (hour - start).floor_mod(12) <= span), limits)
+  })
+
+  angles = hours.map(hour => F64(hour) * tau / 12.0)
+  expect keeps_to_slight_arc(angles, limits, width => width > (F64(span) + 0.5) * tau / 12.0)
+    == has_arc
+}
