@@ -123,3 +123,25 @@ test "a wheel that spins for longer than glitches could is never flagged" {
       is :found(fit)
     and fit.joint.kind() == :hinged
 }
+
+fn has_pitch(answer: FindingWithStrays, wanted: F64) -> Bool {
+  fit_of(answer.finding).joint.geometry is :screw(_, pitch) and pitch.is_near(wanted, 1e-9)
+}
+
+test "a bolt is flagged if its marker was hidden just while it turned" {
+  angles = List.filled(5, 0.0) + [2.0] + List.filled(5, 4.0)
+  var poses = angles.map(angle => bolt_at(angle, 0.02, 0.002))
+  plain = with_limits(poses, 1, 1)
+  expect summary(plain) == "found screw []" and has_pitch(plain, 0.002)
+
+  poses[5].at.x += 0.3
+  hidden = with_limits(poses, 1, 1)
+  expect summary(hidden) == "too_slight screw [5]" and ends_at(hidden, tau - 4.0)
+}
+
+test "a bolt that's seen to turn isn't flagged for a stray" {
+  var poses = List.filled_by(20, step => bolt_at(0.5 * F64(step), 0.02, 0.002))
+  poses[10].at.x += 0.3
+  answer = with_limits(poses, 1, 1)
+  expect summary(answer) == "found screw [10]" and has_pitch(answer, 0.002)
+}
