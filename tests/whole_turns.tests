@@ -4,7 +4,7 @@ import hinges {
 }
 import math { pi, tau }
 import random
-import ./helpers { on_still_base, origin, shifted, turned, usual, x_axis, xyz, z_axis }
+import ./helpers { on_still_base, origin, random_pose, shifted, turned, usual, x_axis, xyz, z_axis }
 import ./scenes { seen }
 import ./stray_rules { fit_of, without }
 
@@ -144,4 +144,33 @@ test "a bolt that's seen to turn isn't flagged for a stray" {
   poses[10].at.x += 0.3
   answer = with_limits(poses, 1, 1)
   expect summary(answer) == "found screw [10]" and has_pitch(answer, 0.002)
+}
+
+// The bolt rests and is hidden by turns. It turns by up to a whole turn each time that it's hidden,
+// and then by `seen_turn` in plain sight.
+fn hidden_bolt(seen_turn: F64, edit rng: random.Rng) -> FindingWithStrays {
+  pitch = [0.002, 0.02][rng.below(2)] * rng.normal().sign()
+  (size, burst_count, hidden_turn) = (1 + rng.below(3), 1 + rng.below(3), 1.5 + 3.5 * rng.float())
+  var poses = List<Pose>(), angle = 0.0
+  for _ in 0..burst_count {
+    poses.append(List.filled(6, bolt_at(angle, 0.02, pitch)))
+    poses.append(List.filled_by(size, _ => random_pose(edit rng)))
+    angle += hidden_turn
+  }
+
+  // It goes on the way that the hidden steps seem to, so that the thread fits either way.
+  seeming_turn = if hidden_turn > pi { hidden_turn - tau } else { hidden_turn }
+  last = bolt_at(angle, 0.02, pitch)
+  further = bolt_at(seen_turn * seeming_turn.sign(), 0.0, pitch * hidden_turn / seeming_turn)
+  poses.append(List.filled(6, last) + List.filled(6, further.times(last)))
+  limits = StrayLimits { in_all: size * burst_count, in_a_row: size }
+  identify_with_strays(seen(poses, 0.3, usual, edit rng), usual, limits)
+}
+
+test "a screw is unflagged just if it's seen to turn enough, whatever it does while it's hidden" {
+  set_time_limit(300s)
+  (seen_turn, verdict) = each((0.0, "too_slight"), (0.07, "too_slight"), (0.13, "found"))
+  var rng = random.new(each(0..12))
+  finding = hidden_bolt(seen_turn, edit rng).finding
+  expect finding.name == verdict and fit_of(finding).joint.kind() == :screw
 }
