@@ -15,6 +15,7 @@ None.
 9. Glitches within my limits never clear the flag of motion that's too slight without them, however far they turn the body. The exception is a flag that's only just set, since a glitch that fits can shift an arm or a ball's main axis. README.md says how often.
 10. Asking for a straightened answer never changes the kind of joint or the verdict, and never turns a direction by more than a degree.
 11. If I don't ask for a straightened answer, nothing is straightened, and a program that doesn't ask needs no change.
+12. A screw is never unflagged on the strength of turning that was hidden by strays.
 
 ## Other rules
 - Samples that fit a plane get a ball only if one fits with the measured rotations taken as exact, or the body is seen to tilt by more than three angle tolerances. A plane that's out by a hundred-thousandth of the tolerances still fits.

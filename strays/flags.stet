@@ -50,12 +50,18 @@ pub fn is_clear(split: Split, poses: [Pose], tolerance: Tolerance, limits: Stray
     not is_all_half_turns(split.kept(), tolerance)
   }
 
+  // Turning that strays hid never clears a screw's flag.
+  claim if result and split.fit.joint.geometry is :screw(axis, pitch) {
+    arm = axis.distance_to(split.fit.joint.home.at)
+    has_turned_enough(seen_turn(split, limits), arm, pitch, tolerance)
+  }
+
   // Nothing else is flagged, but for the doubts that NOTES.md gives.
   claim if not result and has_lasted(split.fit, poses, split.is_kept, tolerance, limits) {
     not has_lasted(split.fit, poses, maybe_true(split, tolerance), tolerance, limits)
       or may_be_two_bursts(split, poses, tolerance, limits)
       or may_be_false_turns(split, poses, tolerance, limits)
-      or (split.fit.joint.kind() == :screw and may_be_half_turns(split, tolerance, limits))
+      or (split.fit.joint.kind() == :screw and may_be_other_thread(split, tolerance, limits))
   }
 
   if not lasts(split.fit, poses, split.is_kept, tolerance, limits) { return false }
@@ -66,7 +72,7 @@ pub fn is_clear(split: Split, poses: [Pose], tolerance: Tolerance, limits: Stray
   (is_near == split.is_kept or lasts(split.fit, poses, is_near, tolerance, limits))
     and not may_be_two_bursts(split, poses, tolerance, limits)
     and not may_be_false_turns(split, poses, tolerance, limits)
-    and not (split.fit.joint.kind() == :screw and may_be_half_turns(split, tolerance, limits))
+    and not (split.fit.joint.kind() == :screw and may_be_other_thread(split, tolerance, limits))
 }
 
 fn lasts(
@@ -167,6 +173,39 @@ fn may_be_false_turns(
   })
 
   keeps_to_slight_arc(angles, limits, width => is_enough(width, joint, tolerance))
+}
+
+fn may_be_other_thread(screw: Split, tolerance: Tolerance, limits: StrayLimits) -> Bool {
+  not is_enough(seen_turn(screw, limits), screw.fit.joint, tolerance)
+    or may_be_half_turns(screw, tolerance, limits)
+}
+
+// Returns the turn that lasts, if each step across strays counts as no turn.
+fn seen_turn(screw: Split, limits: StrayLimits) -> F64 {
+  lasting_range(seen_angles(amounts_in(screw.fit), marked(screw.is_kept)), limits.in_a_row)
+}
+
+// Takes every sample's angle and the kept samples' indexes, and returns an angle for each of those.
+fn seen_angles(angles: [F64], kept: [Int]) -> List<F64> {
+  require kept.all(index => 0 <= index < angles.size)
+
+  claim result.size == kept.size
+  claim every rank in 1..kept.size {
+    (from, to) = (kept[rank - 1], kept[rank])
+    if to == from + 1 {
+      identical(result[rank], result[rank - 1] + (angles[to] - angles[from]))
+    } else {
+      identical(result[rank], result[rank - 1])
+    }
+  }
+
+  var seen = List<F64>(), total = 0.0
+  for rank, index in kept {
+    if rank > 0 and kept[rank - 1] == index - 1 { total += angles[index] - angles[index - 1] }
+    seen.push(total)
+  }
+
+  seen
 }
 
 // Whether the true samples may all be whole half turns from the first of them, which leaves a
