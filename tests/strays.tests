@@ -265,3 +265,16 @@ test "true samples on either side of a glitch do" {
   answer = with_limits(rest + [door_at(0.8), lifted(door_at(0.0)), door_at(0.7)] + rest, 1, 1)
   expect summary(answer) == "found hinged [13]"
 }
+
+// The cost has a peak at 5, where the rotation is out by half a turn, and a dip on each side of it.
+test "a screw's flipped stray gets the better of two positions that are close together" {
+  var poses = List.filled_by(20, index => {
+    shifted(z_axis * (0.0025 * F64(index))).times(door_at(0.5 * F64(index)))
+  })
+
+  flip = turned(origin, xyz(1.0, 0.0, 0.1) / 1.01.sqrt(), tau / 2.0).turn
+  poses[10] = Pose { ..lifted(poses[10]), turn: flip.times(poses[10].turn) }
+  answer = with_limits(poses, 1, 1)
+  expect summary(answer) == "found screw [10]"
+  expect fit_of(answer).placements[10].position is :angle(angle) and angle.is_near(5.0185, 0.001)
+}
