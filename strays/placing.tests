@@ -61,14 +61,37 @@ fn Case.rivals(self, position: Position, edit rng: random.Rng) -> List<Position>
   })
 }
 
+fn Case.expect_least_cost(self, pose: Pose, edit rng: random.Rng) {
+  position = least_squares_position(@joint, pose, @near, @tolerance)
+  if position is :angle(angle) { expect (angle - @near).abs() <= pi * 1.000001 }
+  cost = @cost(position, pose)
+  expect @rivals(position, edit rng).all(rival => @cost(rival, pose) >= cost * (1.0 - 1e-9))
+}
+
 test "no position costs less than the least-squares one" (kind: Kind, seed: u32) {
   var rng = random.new(seed)
   case = random_case(kind, edit rng)
   pose = if rng.chance(0.5) { random_pose(edit rng) } else { case.seen(5.0, edit rng) }
-  position = least_squares_position(case.joint, pose, case.near, case.tolerance)
-  if position is :angle(angle) { expect (angle - case.near).abs() <= pi * 1.000001 }
-  cost = case.cost(position, pose)
-  expect case.rivals(position, edit rng).all(rival => case.cost(rival, pose) >= cost * (1.0 - 1e-9))
+  case.expect_least_cost(pose, edit rng)
+}
+
+// A marker that's flipped or turned keeps about its place, so that its rotation and its place call
+// for different angles. The cost can then have two dips that are very close together.
+test "nor does one for a marker that's turned in place" {
+  set_time_limit(120s)
+  kind = each(Kind.hinged, Kind.screw, Kind.ball)
+  turn = each(pi, pi - 0.02, pi / 2.0)
+  var rng = random.new(1)
+  for _ in 0..60 {
+    case = random_case(kind, edit rng)
+    exact = case.seen(0.0, edit rng)
+    pose = Pose {
+      turn: Rotation.from_rotation_vector(random_direction(edit rng) * turn).times(exact.turn),
+      at: exact.at + random_direction(edit rng) * [0.001, 0.03, 0.3][rng.below(3)],
+    }
+
+    case.expect_least_cost(pose, edit rng)
+  }
 }
 
 test "a pose is explained if both of its errors are on their tolerances" (kind: Kind, seed: u32) {
