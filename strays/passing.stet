@@ -7,7 +7,8 @@ import ../motion/geometry { Line, Pose, real_part, square_directions, vector_par
 import ../motion/input { Tolerance, allowance }
 import ../search/turning { nearest_equivalent }
 
-// Errors rise and fall once a turn, so a step of this many radians hides no dip that matters.
+// Errors rise and fall once a turn, so where they're smooth, a step of this many radians hides no
+// dip that matters.
 const scan_step = 0.1
 const max_bisections = 100
 
@@ -96,10 +97,7 @@ fn Passing.fitting(self, window: Window) -> F64? {
   if room < 0.0 or @gap.abs() > allowance { return none }
 
   play = 2.0 * room.sqrt().atan2(half_limit.cos())
-  for turns in [0.0, 1.0, -1.0] {
-    turn = nearest_equivalent(@turn, window.middle()) + turns * tau
-    allowed = Window { low: max(window.low, turn - play), high: min(window.high, turn + play) }
-    if allowed.low > allowed.high { continue }
+  for (allowed, _) in @stretches(window, play) {
     angle = @least(allowed, 0.0)
     if @error(angle) <= allowance { return angle }
   }
@@ -123,21 +121,21 @@ fn Passing.rotation_error(self, angle: F64) -> F64 {
   2.0 * sine.atan2(@on_axis * half.cos().abs())
 }
 
+// Returns the parts of the window that are within `reach` of matching the pose's rotation, each
+// with the angle that matches it best.
+fn Passing.stretches(self, window: Window, reach: F64) -> List<(Window, F64)> {
+  [0.0, 1.0, -1.0].filter_map(turns => {
+    turn = nearest_equivalent(@turn, window.middle()) + turns * tau
+    part = Window { low: max(window.low, turn - reach), high: min(window.high, turn + reach) }
+    if part.low <= part.high { some((part, turn)) } else { none }
+  })
+}
+
 // Returns the angle at which the distance's square, plus `weight` times the rotation's, is least.
 fn Passing.least(self, window: Window, weight: F64) -> F64 {
-  width = window.high - window.low
-  steps = (width / scan_step).ceil().to_int() else panic("a window is about a turn wide at most")
-  var dips = List<F64>(), before = window.low, was_falling = @is_falling(before, weight)
-  if not was_falling { dips.push(window.low) }
-  for step in 1..=steps {
-    after = window.low + width * (F64(step) / F64(steps))
-    is_falling = @is_falling(after, weight)
-    if was_falling and not is_falling { dips.push(@bottom(before, after, weight)) }
-    before = after
-    was_falling = is_falling
-  }
-
-  if was_falling { dips.push(window.high) }
+  // The cost has a sharp peak where the rotation is out by half a turn, and the dips on its two
+  // sides can be any distance apart. So no scan crosses one.
+  dips = @stretches(window, pi).flat_map(((stretch, turn)) => @dips_in(stretch, turn, weight))
 
   // This leaves out what every angle costs alike, which could drown the rest.
   dips.min_by(angle => {
@@ -148,23 +146,47 @@ fn Passing.least(self, window: Window, weight: F64) -> F64 {
   }) else panic("the cost stops falling, or else falls to the end")
 }
 
-fn Passing.bottom(self, falling: F64, rising: F64, weight: F64) -> F64 {
+// Takes one of the `stretches`. Its ends count as dips if the cost falls toward them.
+fn Passing.dips_in(self, window: Window, turn: F64, weight: F64) -> List<F64> {
+  width = window.high - window.low
+  steps = (width / scan_step).ceil().to_int() else panic("a window is about a turn wide at most")
+  var dips = List<F64>(), before = window.low, was_falling = @is_falling(before, turn, weight)
+  if not was_falling { dips.push(window.low) }
+  for step in 1..=steps {
+    after = window.low + width * (F64(step) / F64(steps))
+    is_falling = @is_falling(after, turn, weight)
+    if was_falling and not is_falling { dips.push(@bottom(before, after, turn, weight)) }
+    before = after
+    was_falling = is_falling
+  }
+
+  if was_falling { dips.push(window.high) }
+  dips
+}
+
+fn Passing.bottom(self, falling: F64, rising: F64, turn: F64, weight: F64) -> F64 {
   var low = falling, high = rising
   for _ in 0..max_bisections {
     middle = (low + high) / 2.0
     if not (low < middle < high) { break }
-    if @is_falling(middle, weight) { low = middle } else { high = middle }
+    if @is_falling(middle, turn, weight) { low = middle } else { high = middle }
   }
 
   high
 }
 
-// Whether the cost in `least` falls as the angle grows.
-fn Passing.is_falling(self, angle: F64, weight: F64) -> Bool {
+// Whether the cost in `least` falls as the angle grows. The angle is at most half a turn from
+// `turn`, so on a peak, this gives the slope on that side.
+fn Passing.is_falling(self, angle: F64, turn: F64, weight: F64) -> Bool {
   error = @rotation_error(angle)
-  turning = if error == 0.0 { 0.0 } else { error / error.sin() * (angle - @turn).sin() }
+  turning = if error == 0.0 {
+    0.0
+  } else {
+    error / (error / 2.0).sin() * ((angle - turn) / 2.0).sin()
+  }
+
   @radii * (angle - @swing).sin()
       + @pitch * (@pitch * angle - @height)
-      + weight * @on_axis.powi(2) * turning
+      + weight * @on_axis * turning
     < 0.0
 }
