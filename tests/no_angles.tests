@@ -1,8 +1,8 @@
 // Checks recordings that only have places, whose angle tolerance is set to let any rotation pass.
 import hinges { Finding, Kind, Pose, Rotation, Tolerance, identify }
-import math { pi }
+import math { pi, tau }
 import random
-import ./helpers { is_near, on_still_base, origin, random_pose, shifted, xyz }
+import ./helpers { is_near, on_still_base, origin, random_pose, shifted, usual, xyz, z_axis }
 import ./scenes { random_scene }
 
 test "places on a sphere are a flagged ball, however large the angle tolerance is" {
@@ -46,4 +46,29 @@ test "every angle tolerance of half a turn or more gives the same verdict and ki
       expect verdict(identify(samples, Tolerance { ..scene.tolerance, angle })) == at_half_turn
     }
   }
+}
+
+// Returns what's found for unturned samples that go round the z axis in even steps.
+fn going_round(count: Int, steps_per_turn: Int, radius: F64, rise_per_turn: F64) -> Finding {
+  poses = List.filled_by(count, step => {
+    turns = F64(step) / F64(steps_per_turn)
+    shifted(xyz(radius * (tau * turns).cos(), radius * (tau * turns).sin(), rise_per_turn * turns))
+  })
+
+  identify(on_still_base(poses), Tolerance { ..usual, angle: pi })
+}
+
+test "places all the way round a circle are a flagged hinge" {
+  (count, radius) = each((4, 1.0), (12, 0.5))
+  expect going_round(count, count, radius, 0.0) is :too_slight(fit)
+    and fit.joint.geometry is :hinged(axis)
+    and is_near(axis.direction, z_axis, 0.001)
+    and is_near(axis.point, origin, 0.001)
+}
+
+test "places along one or two turns of a thread are a flagged screw" {
+  expect going_round(each(13, 25), 12, 0.05, 0.02) is :too_slight(fit)
+    and fit.joint.geometry is :screw(axis, pitch)
+    and is_near(axis.direction, z_axis, 0.001)
+    and pitch.is_near(0.00318, 0.0003)
 }
