@@ -15,7 +15,7 @@ pub type Shape = flat | curved
 
 // Every line is within 28 degrees of one of these. They're askew, so that symmetric samples don't
 // leave a guess balanced between two answers.
-const trial_directions: List<Vector> = [
+pub const trial_directions: List<Vector> = [
   vector(0.0, 0.0, 1.0),
   vector(0.0, 1.0, 0.0),
   vector(1.0, 0.0, 0.0),

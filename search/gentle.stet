@@ -3,6 +3,7 @@ import ../motion/geometry { Pose, Vector }
 import ../motion/input { Tolerance }
 import ./ball { Ball }
 import ./bowl { guess_bowls }
+import ./coarse { ball_by_places, is_coarse }
 import ./linear { mean }
 import ./solver { Estimate, first_to_fit, improve }
 import ./swing { swing_in }
@@ -26,6 +27,7 @@ pub fn find_gentle_ball(miss: Ball, poses: [Pose], tolerance: Tolerance) -> Esti
   var balls = swings.first_items(1).map(swing => swing.ball())
   balls.push(Ball(miss.center, miss.pivot, tolerance))
   balls.push(Ball(mean(poses.map(pose => pose.at)), Vector.zero(), tolerance))
+  if is_coarse(tolerance) { balls.push(ball_by_places(poses, tolerance)) }
   found = try first_to_fit(balls, poses, tolerance, (ball, index) => {
     ball.nearest_correction(poses[index], tolerance)
   })

@@ -1,7 +1,10 @@
 // First guesses at a track, for the solver to improve. Each is exact if the poses are.
 import ../motion/geometry { Pose, Vector, square_directions, vector }
 import ../motion/input { Tolerance }
-import ./linear { LeastSquares, longest, max_unknowns, mean, scatter, widest_direction }
+import ./cylinder { Cylinder, cylinders_through }
+import ./linear {
+  LeastSquares, longest, max_unknowns, mean, narrowest_direction, scatter, widest_direction,
+}
 import ./solver { Estimate }
 import ./track { Track, TrackKind }
 import ./turning {
@@ -66,6 +69,33 @@ pub fn second_guesses(
   }
 
   found
+}
+
+// These take the axis and the angles from the places, for when the rotations can't show them.
+pub fn place_guesses(
+  kind: TrackKind,
+  poses: [Pose],
+  tolerance: Tolerance,
+) -> List<Estimate<Track>> {
+  cylinders: List<Cylinder> = match kind {
+    :fixed | :sliding => []
+    :hinged => [
+      Cylinder(narrowest_direction(scatter(poses.map(pose => pose.at))), poses, tolerance),
+    ]
+    :screw => cylinders_through(poses, tolerance)
+  }
+
+  cylinders.flat_map(cylinder => {
+    (direction, angles) = (cylinder.axis.direction, cylinder.angles_of(poses))
+    var ways: List<List<F64>> = [unwrapped(angles)]
+    if kind == :screw {
+      heights = poses.map(pose => pose.at.dot(direction))
+      error = tolerance.distance / max(cylinder.radius, tolerance.distance)
+      for way in windings(angles, heights, error) { ways.push_unique(way) }
+    }
+
+    ways.map(way => from_angles(kind, direction, way, poses, tolerance))
+  })
 }
 
 // Follows a straight line through the body's origins. That suits a hinge or a screw too, when

@@ -96,6 +96,26 @@ pub fn mean(vectors: [Vector]) -> Vector {
   sum / F64(vectors.size)
 }
 
+// Returns the center of about the best circle or sphere through the points. It's their mean, moved
+// along two or three directions that are square to each other. `blur` is the size of their errors.
+pub fn round_center(points: [Vector], directions: [Vector], blur: F64) -> Vector {
+  // The unknowns are the center's coordinates, and then a term that holds the radius.
+  var center = mean(points), problem = LeastSquares(directions.size + 1)
+  for point in points {
+    var row = [0.0; max_unknowns]
+    for index, direction in directions { row[index] = (point - center).dot(direction) / blur }
+    square = row.sum(part => part * part)
+    row[directions.size] = 1.0
+    problem.add(row, square / 2.0)
+  }
+
+  // Along a direction that the points don't spread in, the center isn't left to rounding.
+  for unknown in 0..directions.size { problem.damp(unknown, 1e-6) }
+  solution = problem.solve()
+  for index, direction in directions { center += direction * (solution[index] * blur) }
+  center
+}
+
 // Takes at least one vector. Among those that tie, the order chooses and rounding doesn't.
 pub fn longest(vectors: [Vector]) -> Vector {
   most = vectors.map(one => one.length()).max() else panic("there is a vector")

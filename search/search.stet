@@ -6,10 +6,11 @@ import ../motion/geometry { Pose }
 import ../motion/heading { Heading }
 import ../motion/input { Tolerance, allowance }
 import ./ball { Ball, guess_ball }
+import ./coarse { fit_by_places, is_coarse }
 import ./describe { Proposal, as_track, describe_ball, describe_track }
 import ./faint { blind_guesses, is_faint, outermost }
 import ./gentle { find_gentle_ball }
-import ./guesses { guesses, second_guesses }
+import ./guesses { guesses, place_guesses, second_guesses }
 import ./plane { fits_plane }
 import ./solver { Estimate, fit_near, improve, refine, refine_stiffly }
 import ./track { Track, TrackKind }
@@ -92,6 +93,15 @@ fn search_tracks(kind: TrackKind, targets: [Pose], poses: [Pose], tolerance: Tol
     fit = measure_solved(kind, improve(estimate, targets, tolerance), poses, tolerance)
       else continue
     if fit.is_within(tolerance) { return fit }
+  }
+
+  if is_coarse(tolerance) {
+    for guess in place_guesses(kind, targets, tolerance) + guesses(kind, targets, tolerance) {
+      estimate = fit_by_places(guess, targets, tolerance) else continue
+      fit = measure_solved(kind, improve(estimate, targets, tolerance), poses, tolerance)
+        else continue
+      if fit.is_within(tolerance) { return fit }
+    }
   }
 
   // There's no miss if the solver took every guess out of its kind, such as to a slide with no

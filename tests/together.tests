@@ -5,6 +5,7 @@ import hinges {
 }
 import math { pi }
 import random
+import ./coarse_angles { wide_scene }
 import ./glitches { Recording, with_glitches }
 import ./helpers {
   carried_around, carried_far, coarse, is_near, is_same_pose, on_still_base, origin, shifted,
@@ -104,6 +105,15 @@ test "a gentle ball is the same wherever the pair is carried" {
     scene = gentle_ball(count, [0.5, 0.99][rng.below(2)], edit rng)
     expect_unchanged_when_carried(scene.samples, scene.tolerance, edit rng)
   }
+}
+
+test "a joint with coarse rotations is the same wherever the pair is carried" {
+  set_time_limit(300s)
+  kind = each(Kind.all)
+  angle = each(1.0, 2.5, pi)
+  var rng = random.new(each(0..2))
+  scene = wide_scene(kind, angle, edit rng)
+  expect_unchanged_when_carried(scene.samples, scene.tolerance, edit rng)
 }
 
 test "rounding doesn't break ties, or tip a value that's on a limit" {
