@@ -44,6 +44,17 @@ pub fn swing_in(bowl: Bowl, poses: [Pose], tolerance: Tolerance) -> Swing? {
   }
 }
 
+// Returns none unless the arm is longer than the origins spread, with room to spare for errors.
+pub fn as_swing(ball: Ball, poses: [Pose], tolerance: Tolerance) -> Swing? {
+  (middle, arm) = (poses[0].at, ball.pivot.length())
+  room = 10.0 * tolerance.distance
+  if poses.any(pose => (pose.at - middle).length() + room >= arm) { return none }
+
+  normal = try (ball.center - middle).normalize()
+  curvature = 1.0 / (ball.center - middle).length()
+  swing_in(Bowl { middle, normal, curvature, upright: ball.pivot / arm }, poses, tolerance)
+}
+
 pub fn Swing.ball(self) -> Ball { Ball(@point + @normal * @arm, @upright * @arm, @tolerance) }
 
 pub Swing is Model {

@@ -31,3 +31,11 @@ test "a bowl bends through flat to the other side, and never stops exactly there
   expect is_near(hanging().stepped(step_of(5, 2.0)).ball().center, z_axis * -4.0, 1e-4)
   expect hanging().stepped(step_of(5, 1.0)).ball().center.is_finite()
 }
+
+test "a ball on a long arm is the same as a swing, and one on a short arm isn't made one" {
+  ball = hanging().ball()
+  expect as_swing(ball, poses, coarse) is some(swing)
+    and is_near(swing.ball().center, ball.center, 1e-4)
+    and is_near(swing.ball().pivot, ball.pivot, 1e-4)
+  expect as_swing(Ball(poses[0].at + z_axis * 0.1, z_axis * 0.1, coarse), poses, coarse) is none
+}

@@ -1,7 +1,7 @@
 // Improves a trial joint, by fitting it to the samples that it nearly explains.
 import ../motion/geometry { Pose }
 import ../motion/input { Tolerance }
-import ./limits { StrayLimits, are_within, stray_count }
+import ./limits { StrayLimits, are_within, excess, stray_count }
 import ./subsets { unmarked }
 import ./survey { Survey, Trial, hopeful_error, near_error }
 
@@ -15,8 +15,17 @@ const single_count = 3
 // Among this few samples, those that are near can be too few to say where the others should be.
 const few_samples = 32
 
+// Where a search's climbs have ended, by the sets of samples that they began their moves with.
+pub type Trails = Map<List<List<Bool>>, Survey>
+
 // Returns none if it ends with a joint that explains nothing.
-pub fn climbed(trial: Trial, poses: [Pose], tolerance: Tolerance, limits: StrayLimits) -> Survey? {
+pub fn climbed(
+  trial: Trial,
+  edit trails: Trails,
+  poses: [Pose],
+  tolerance: Tolerance,
+  limits: StrayLimits,
+) -> Survey? {
   start = Survey(trial, poses, tolerance)
   var best = spread(start, poses, tolerance)
 
@@ -25,11 +34,16 @@ pub fn climbed(trial: Trial, poses: [Pose], tolerance: Tolerance, limits: StrayL
   if best.count_within(1.0) == 0 { return none }
   if is_hopeless(best, limits) { return best }
 
+  // Many trials spread to the same joint, and would make the same moves from there.
+  trail = member_sets(best, limits)
+  if poses.size > few_samples and trails.get(trail) is some(end) { return copy end }
+
   var tried = Set<List<Bool>>()
   for _ in 0..max_moves {
     best = next_move(best, edit tried, poses, tolerance, limits) else break
   }
 
+  trails[trail] = best
   best
 }
 
@@ -90,10 +104,16 @@ fn next_move(
     if tried.has(is_member) or not is_member.has(true) { continue }
     tried.add(is_member)
     next = survey.refitted(is_member, poses, tolerance)
-    if is_better(next, survey, limits) { return next }
+    if is_better(next, survey, limits) and not is_creeping(next, survey, limits) { return next }
   }
 
   none
+}
+
+// Whether a move gained too little, for how far it is from the limits.
+fn is_creeping(next: Survey, before: Survey, limits: StrayLimits) -> Bool {
+  next.is_out_of_reach(limits)
+    and 20 * stray_count(next.within(1.0)) > 19 * stray_count(before.within(1.0))
 }
 
 // Returns sets of samples that a nearby joint might explain, with the boldest first.
@@ -103,6 +123,10 @@ fn member_sets(survey: Survey, limits: StrayLimits) -> List<List<Bool>> {
 
   var sets = [near_error, 2.0, 1.5, 1.2, 1.0].map(limit => survey.within(limit))
   if not are_within(is_kept, limits) { sets.push(fewest_needed(survey, limits)) }
+
+  // A single sample a move wouldn't get there.
+  if excess(is_kept, limits) > max_moves { return sets }
+
   for index in survey.nearest_first(unmarked(is_kept)).first_items(single_count) {
     var is_member = copy is_kept
     is_member[index] = true

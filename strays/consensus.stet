@@ -10,9 +10,9 @@ import ../motion/heading { Heading }
 import ../motion/input { Tolerance, allowance }
 import ../search/describe { Proposal, restated }
 import ../search/search { best_fit }
-import ./climb { climbed, fewest_needed, is_better, is_hopeless }
+import ./climb { Trails, climbed, fewest_needed, is_better, is_hopeless }
 import ./draft { step_orders }
-import ./limits { StrayLimits, are_within }
+import ./limits { StrayLimits, are_within, stray_count }
 import ./split { Split }
 import ./subsets { marked, thinned, unmarked }
 import ./survey { Survey, Trial, core_size, far_error, hopeful_error, long_recording, near_error }
@@ -53,6 +53,19 @@ pub fn best_survey(
   tolerance: Tolerance,
   limits: StrayLimits,
 ) -> Survey? {
+  var trails = Trails()
+  best = try from_draws(kind, edit trails, poses, tolerance, limits)
+  if are_within(best.within(1.0), limits) { return best }
+  from_scratch(best, edit trails, poses, tolerance, limits) else best
+}
+
+fn from_draws(
+  kind: Kind,
+  edit trails: Trails,
+  poses: [Pose],
+  tolerance: Tolerance,
+  limits: StrayLimits,
+) -> Survey? {
   indexes = List.filled_by(poses.size, index => index)
   var rng = random.new(1), best: Survey? = none
   for round in rounds {
@@ -62,15 +75,28 @@ pub fn best_survey(
       .map(trial => rated(trial, probe, poses, tolerance))
 
     for trial in most_promising(ratings) {
-      survey = climbed(trial, poses, tolerance, limits) else continue
+      survey = climbed(trial, edit trails, poses, tolerance, limits) else continue
       if are_within(survey.within(1.0), limits) { return survey }
+      if best is some(other) and errors_are_to_blame(survey, other, limits) {
+        return if is_better(survey, other, limits) { survey } else { other }
+      }
+
       if best is some(other) and not is_better(survey, other, limits) { continue }
       best = survey
     }
   }
 
-  miss = try best
-  from_scratch(miss, poses, tolerance, limits) else miss
+  best
+}
+
+// Whether two climbs passed near enough of the samples, and missed the limits about alike. Further
+// climbs would only meet the same errors. A short recording that nearly fits still gets those.
+fn errors_are_to_blame(one: Survey, other: Survey, limits: StrayLimits) -> Bool {
+  (count, other_count) = (stray_count(one.within(1.0)), stray_count(other.within(1.0)))
+  8 * (count - other_count).abs() <= count and [one, other].all(miss => {
+    are_within(miss.within(hopeful_error), limits)
+      and (miss.placings.size > long_recording or miss.is_out_of_reach(limits))
+  })
 }
 
 // Looks for a joint along the heading whose strays are within the limits. The split's joint has to
@@ -83,6 +109,7 @@ pub fn survey_along(
   limits: StrayLimits,
 ) -> Survey? {
   count = if poses.size > long_recording { 1 } else { pivot_count }
+  var trails = Trails()
   for pivot in thinned(marked(split.is_kept), count) {
     start = Survey(trial_along(heading, split, pivot, tolerance) else continue, poses, tolerance)
 
@@ -90,7 +117,7 @@ pub fn survey_along(
     is_member = fewest_needed(start, limits)
     joint = start.refitted(is_member, poses, tolerance).joint
     trial = Trial { joint, first: marked(is_member)[0], heading }
-    survey = climbed(trial, poses, tolerance, limits) else continue
+    survey = climbed(trial, edit trails, poses, tolerance, limits) else continue
     if are_within(survey.within(1.0), limits) { return survey }
   }
 
@@ -116,7 +143,13 @@ fn most_promising(ratings: [Rating]) -> List<Trial> {
 
 // A climb only moves downhill. If the motion is faint, the plain search may still find a joint for
 // the samples that a miss came near.
-fn from_scratch(miss: Survey, poses: [Pose], tolerance: Tolerance, limits: StrayLimits) -> Survey? {
+fn from_scratch(
+  miss: Survey,
+  edit trails: Trails,
+  poses: [Pose],
+  tolerance: Tolerance,
+  limits: StrayLimits,
+) -> Survey? {
   if is_hopeless(miss, limits) { return none }
 
   var sets: List<List<Bool>> = [miss.within(near_error)]
@@ -125,7 +158,7 @@ fn from_scratch(miss: Survey, poses: [Pose], tolerance: Tolerance, limits: Stray
     if not are_within(is_member, limits) { continue }
     trial = trial_for(miss.joint.kind(), thinned(marked(is_member), core_size), poses, tolerance)
       else continue
-    survey = climbed(trial, poses, tolerance, limits) else continue
+    survey = climbed(trial, edit trails, poses, tolerance, limits) else continue
     if are_within(survey.within(1.0), limits) { return survey }
   }
 

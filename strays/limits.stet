@@ -64,6 +64,20 @@ pub fn are_within(is_kept: [Bool], limits: StrayLimits) -> Bool {
   stray_count(is_kept) <= limits.in_all
 }
 
+// Returns the fewest strays that would have to be kept, for the others to be within both limits.
+pub fn excess(is_kept: [Bool], limits: StrayLimits) -> Int {
+  var run = 0, breaks = 0
+  for kept in is_kept {
+    run = if kept { 0 } else { run + 1 }
+    if run > limits.in_a_row {
+      breaks += 1
+      run = 0
+    }
+  }
+
+  max(breaks, stray_count(is_kept) - limits.in_all)
+}
+
 // Restates the limit in a row for a list of the strays' indexes.
 pub proof fn runs_are_short(is_kept: [Bool], strays: [Int], longest: Int, first: Int) {
   require 0 <= longest and has_short_gaps(is_kept, longest) and strays.has(first)

@@ -8,8 +8,9 @@ import ../search/ball { Ball }
 import ../search/describe { Proposal, as_track, describe_ball, describe_track }
 import ../search/search { longest_step }
 import ../search/solver { Estimate, refine_briefly }
+import ../search/swing { as_swing }
 import ./draft { Draft, step_orders }
-import ./limits { StrayLimits, are_within }
+import ./limits { StrayLimits, are_within, excess }
 import ./passing { Window }
 import ./placing { Placing, nearest_placing }
 import ./subsets { marked, only, thinned }
@@ -25,6 +26,9 @@ pub const far_error = 100.0
 
 // Over this many samples, the searches skip slow steps that are very unlikely to help.
 pub const long_recording = 600
+
+// Small shifts of a joint may explain this many more samples, and an eighth of the limit in all.
+const reach = 8
 
 // `refitted` starts with this many of its samples, and then adds a batch of the worst at a time.
 pub const core_size = 96
@@ -82,6 +86,17 @@ pub fn Survey.is_long_miss(self, limits: StrayLimits) -> Bool {
   @placings.size > long_recording and not are_within(@within(hopeful_error), limits)
 }
 
+// Whether there are so many strays that small shifts of the joint can't bring them within the
+// limits.
+pub fn Survey.is_out_of_reach(self, limits: StrayLimits) -> Bool {
+  excess(@within(1.0), StrayLimits { ..limits, in_all: limits.in_all + limits.in_all / 8 }) > reach
+}
+
+// Whether a fit to all of the kept samples would be slow, and would still be a miss.
+pub fn Survey.is_past_refitting(self, limits: StrayLimits) -> Bool {
+  @is_long_miss(limits) or (@placings.size > long_recording and @is_out_of_reach(limits))
+}
+
 // Orders samples from the nearest to the furthest. Errors are rounded, so that ties stay ties.
 pub fn Survey.nearest_first(self, indexes: [Int]) -> List<Int> {
   indexes.sorted_by(index => (@placings[index].error.ln() * 1000.0).round())
@@ -123,7 +138,15 @@ fn Survey.joint_for(self, is_core: [Bool], poses: [Pose], tolerance: Tolerance) 
   proposal = if @joint.geometry is :ball(center) {
     ball = Ball(center, @joint.home.turn.inverse().rotate(center - @joint.home.at), tolerance)
     coordinates = few.map(pose => ball.nearest_correction(pose, tolerance))
-    describe_ball(refine_briefly(Estimate { model: ball, coordinates }, few, tolerance), few)
+
+    // Steps of the center and the pivot would only crawl on a long arm, as on one that imitates a
+    // slide.
+    if as_swing(ball, few, tolerance) is some(swing) {
+      refined = refine_briefly(Estimate { model: swing, coordinates }, few, tolerance)
+      describe_ball(Estimate { model: refined.model.ball(), coordinates: refined.coordinates }, few)
+    } else {
+      describe_ball(refine_briefly(Estimate { model: ball, coordinates }, few, tolerance), few)
+    }
   } else {
     // Starting from here also keeps a screw's whole turns, which a few samples don't show.
     positions = only(@placings, is_core).map(placing => placing.position)

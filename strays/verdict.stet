@@ -145,7 +145,7 @@ fn best_split(
   }
 
   rough = try survey
-  split = if rough.is_long_miss(limits) {
+  split = if rough.is_past_refitting(limits) {
     finished_as_is(rough.draft(), targets, poses, tolerance)
   } else {
     finished(rough.draft(), targets, poses, tolerance)
