@@ -6,7 +6,7 @@ import ../motion/geometry { Pose, Rotation, real_part, tie_breaker, unit_axes, v
 import ../motion/input { Tolerance, allowance }
 import ./ball { Ball }
 import ./linear { round_center }
-import ./solver { Estimate, fit_near }
+import ./solver { Estimate, explains, refine, refine_stiffly }
 import ./track { Track }
 
 // Finer rotations than this show a joint's axis and its whole turns well enough.
@@ -26,8 +26,13 @@ pub fn fit_by_places(
   poses: [Pose],
   tolerance: Tolerance,
 ) -> Estimate<Track>? {
-  Estimate { model, coordinates } =
-    try fit_near(guess, poses, Tolerance { ..tolerance, angle: tau })
+  // No rotation comes anywhere near this tolerance.
+  loose = Tolerance { ..tolerance, angle: tau }
+  placed = refine(guess, poses, loose)
+  if not explains(placed, poses, loose) { return none }
+  if explains(placed, poses, tolerance) { return placed }
+
+  Estimate { model, coordinates } = placed
   starts = List.filled_by(poses.size, index => {
     Rotation.from_rotation_vector(model.rate.turn * -coordinates[index].x).times(poses[index].turn)
   })
@@ -35,7 +40,7 @@ pub fn fit_by_places(
   // Each of those is the start's rotation as one sample has it.
   turn = best_on_grid(starts, (rotation, start) => real_part(rotation.times(start.inverse())).abs())
   turned = Track(model.kind, Pose { ..model.start, turn }, model.rate, tolerance)
-  fit_near(Estimate { model: turned, coordinates }, poses, tolerance)
+  refine_stiffly(Estimate { model: turned, coordinates }, poses, tolerance)
 }
 
 // Returns a ball on the sphere that the places are nearest to, with its pivot turned to suit the

@@ -1,7 +1,7 @@
 // The model for the cylinder that a hinge or a screw keeps the body's origin on. It shows the axis
 // without the rotations, and without knowing how many whole turns lie between the samples.
 import ../motion/geometry { Line, Pose, Vector, square_directions, tipped }
-import ../motion/input { Tolerance }
+import ../motion/input { Tolerance, allowance }
 import ./bowl { trial_directions }
 import ./linear { narrowest_direction, round_center, scatter, widest_direction }
 import ./solver { Model, Slopes, first_to_fit }
@@ -15,6 +15,9 @@ const same_direction = 0.01
 // if they hardly spread one way, and it then matters little.
 const few_places = 8
 const enough_cylinders = 2
+
+// How many places the search looks at.
+const apart_count = 64
 
 // The nearest place on a cylinder is known outright, so the samples need no coordinates.
 pub type Cylinder {
@@ -32,23 +35,37 @@ pub fn Cylinder.new(direction: Vector, poses: [Pose], tolerance: Tolerance) -> C
   Cylinder { axis, radius, step_length: tolerance.distance }
 }
 
-// Returns the different cylinders that were found to pass within the tolerance of every origin.
+// Returns cylinders along the different directions that the origins were found to go round.
 pub fn cylinders_through(poses: [Pose], tolerance: Tolerance) -> List<Cylinder> {
-  // A short screw's axis is about the first of these, and a long one's is about the second.
-  spread = scatter(poses.map(pose => pose.at))
-  var found = List<Cylinder>()
-  for direction in [narrowest_direction(spread), widest_direction(spread)] + trial_directions {
-    guess = Cylinder(direction, poses, tolerance)
-    estimate = first_to_fit([guess], poses, tolerance, (_, _) => Vector.zero()) else continue
-    along = estimate.model.axis.direction
-    if found.all(other => other.axis.direction.cross(along).length() > same_direction) {
-      found.push(estimate.model)
-    }
+  apart = far_apart(poses)
 
+  // A short screw's axis is about the first of these, and a long one's is about the second.
+  spread = scatter(apart.map(pose => pose.at))
+  var found = List<Vector>()
+  for direction in [narrowest_direction(spread), widest_direction(spread)] + trial_directions {
+    guess = Cylinder(direction, apart, tolerance)
+    estimate = first_to_fit([guess], apart, tolerance, (_, _) => Vector.zero()) else continue
+    along = estimate.model.axis.direction
+    if found.all(other => other.cross(along).length() > same_direction) { found.push(along) }
     if poses.size > few_places and found.size == enough_cylinders { break }
   }
 
-  found
+  found.map(direction => Cylinder(direction, poses, tolerance))
+}
+
+// Returns some of the poses, each as far as can be from those before it. A long rest would
+// otherwise outweigh the movement.
+fn far_apart(poses: [Pose]) -> List<Pose> {
+  if poses.size <= apart_count { return copy poses }
+
+  var gaps = poses.map(pose => (pose.at - poses[0].at).length())
+  List.filled_by(apart_count, _ => {
+    // Among those that tie, the order chooses and rounding doesn't.
+    widest = gaps.max() else panic("there is a pose")
+    next = poses[gaps.find_where(gap => gap * allowance >= widest) else panic("a gap is NaN")]
+    for index, pose in poses { gaps[index] = min(gaps[index], (pose.at - next.at).length()) }
+    next
+  })
 }
 
 // Returns how far each origin is round the axis from the first, the shorter way.

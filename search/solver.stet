@@ -143,7 +143,11 @@ pub fn refine_briefly<M: Model>(
 // it as it was if the refined one doesn't fit.
 pub fn improve<M: Model>(fitting: Estimate<M>, poses: [Pose], tolerance: Tolerance) -> Estimate<M> {
   refined = refine(fitting, poses, tolerance)
-  if worst_strays(refined, poses, tolerance).is_empty() { refined } else { fitting }
+  if explains(refined, poses, tolerance) { refined } else { fitting }
+}
+
+pub fn explains<M: Model>(estimate: Estimate<M>, poses: [Pose], tolerance: Tolerance) -> Bool {
+  worst_strays(estimate, poses, tolerance).is_empty()
 }
 
 // Returns the indexes of up to a batch of the poses that are furthest out of tolerance.

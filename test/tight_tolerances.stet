@@ -7,7 +7,7 @@ import ./long_recordings { tolerance }
 const ahead = Vector { x: 1.0, y: 0.0, z: 0.0 }
 const up = Vector { x: 0.0, y: 0.0, z: 1.0 }
 
-fn normal_error(edit rng: random.Rng, deviation: F64) -> Vector {
+pub fn normal_error(edit rng: random.Rng, deviation: F64) -> Vector {
   Vector { x: rng.normal(), y: rng.normal(), z: rng.normal() } * deviation
 }
 

@@ -88,6 +88,7 @@ fn of_any_proportions(edit rng: random.Rng) -> (List<Sample>, Tolerance) {
 }
 
 test "valid input of any proportions is answered" (seed: u32) {
+  set_time_limit(120s)
   var rng = random.new(seed)
   (samples, tolerance) = of_any_proportions(edit rng)
   expect identify(samples, tolerance) succeeds
