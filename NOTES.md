@@ -5,7 +5,7 @@ None.
 
 ## Rules that must always hold
 1. A joint that I'm given explains every one of my samples that isn't listed as a stray, within both of my tolerances. Its strays never exceed either of my limits.
-2. I'm never given a joint when a simpler one fits, and never told that none fits when one does. With limits on strays, a joint fits if its strays are within them. There are two exceptions: a ball whose samples also fit a plane, as README.md defines that, and a fine thread whose samples are shuffled.
+2. At any angle tolerance, I'm never given a joint when a simpler one fits, and never told that none fits when one does. With limits on strays, a joint fits if its strays are within them. There are two exceptions: a ball whose samples also fit a plane, as README.md defines that, and a fine thread whose samples are shuffled.
 3. Each of my samples gets exactly one position and one residual, in the order that I gave them.
 4. Moving both bodies together never changes the joint, its flag or its strays beyond rounding.
 5. If the motion was too slight to fix an axis, I'm told so. An axis or a center that isn't flagged is near the true one, in its place as well as its direction.
@@ -31,7 +31,8 @@ None.
 - A joint is the least-squares one, with errors measured in tolerances, if that fits. Otherwise it's shifted until the outlying samples fit too.
 - The nearest miss of `identify` is the simplest joint whose worst residual is at most twice that of the best that was found. That of `identify_with_strays` is the simplest that has at most twice as many strays as the fewest found. A miss isn't a joint, so rule 4 isn't promised for it.
 - Over 600 samples, a nearest miss with strays may be fitted to just some of its kept samples, although it explains them all.
-- A nearest miss that's well beyond the limits isn't shifted for small gains, so somewhat lower limits than it suggests may do.
+- With strays, a nearest miss that's well beyond the limits isn't shifted for small gains, so somewhat lower limits than it suggests may do.
+- If a tolerance is a little tight, `identify_with_strays` takes at most about ten times as long as `identify` to say that there's no joint.
 - With strays, the rules above on whole turns, steps, directions and planes apply to the kept samples alone. So a burst that hides over half a turn loses a hinge a whole turn, and can rule a screw out.
 - A sample that's on a screw's thread is kept only if the kept samples then still have steps of at most half a turn, all in the order given or all in their order along the axis. So a stray on a fine thread can have a small residual.
 - Among joints of one kind that are within the limits, the search looks for the one with the fewest strays. So a sample that's barely out is kept if shifting the joint makes room for it.

@@ -1,4 +1,5 @@
 # Reviews
+Each review describes the commit that it names. README.md gives the limits that still stand.
 
 ## 2027-01-09, at d45960e
 Tried through a caller that isn't committed, with the residuals worked out again independently:
