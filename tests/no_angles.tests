@@ -1,9 +1,12 @@
 // Checks recordings that only have places, whose angle tolerance is set to let any rotation pass.
-import hinges { Finding, Kind, Pose, Rotation, Tolerance, identify }
+import hinges {
+  Finding, Kind, Pose, Rotation, StrayLimits, Tolerance, identify, identify_with_strays,
+}
 import math { pi, tau }
 import random
 import ./helpers { is_near, on_still_base, origin, random_pose, shifted, usual, xyz, z_axis }
 import ./scenes { random_scene }
+import ./straight { is_along, is_at, slide }
 
 test "places on a sphere are a flagged ball, however large the angle tolerance is" {
   places = [
@@ -71,4 +74,32 @@ test "places along one or two turns of a thread are a flagged screw" {
     and fit.joint.geometry is :screw(axis, pitch)
     and is_near(axis.direction, z_axis, 0.001)
     and pitch.is_near(0.00318, 0.0003)
+}
+
+const only_places = Tolerance { ..usual, angle: pi }
+const one_stray = StrayLimits { in_all: 1, in_a_row: 1 }
+
+test "places round a circle, with one lifted, are a flagged hinge with a stray or else a ball" {
+  var poses = List.filled_by(12, step => {
+    angle = tau * F64(step) / 12.0
+    shifted(xyz(0.5 * angle.cos(), 0.5 * angle.sin(), 0.0))
+  })
+
+  poses[4].at.z += 0.3
+  expect verdict(identify(on_still_base(poses), only_places)) == some((Kind.ball, true))
+  answer = identify_with_strays(on_still_base(poses), only_places, one_stray)
+  :too_slight(fit) = answer.finding else panic("it isn't flagged")
+  expect fit.joint.geometry is :hinged(axis) and is_near(axis.direction, z_axis, 1e-6)
+  expect answer.strays == [4] and fit.placements[4].residual.distance.is_near(0.3, 1e-6)
+}
+
+test "places along a leaning line are straightened by both calls" {
+  samples = on_still_base(slide(xyz(0.02, 0.00004, 0.0)))
+  answer = identify_with_strays(samples, only_places, one_stray, straightened: true)
+  expect answer.strays.is_empty()
+  for finding in [identify(samples, only_places, straightened: true), answer.finding] {
+    :found(fit) = finding else panic("it isn't found")
+    expect fit.joint.kind() == :sliding and is_along(fit.joint, xyz(1.0, 0.0, 0.0))
+    expect is_near(fit.joint.home.at, xyz(0.0, 0.0002, 0.0), 1e-6) and is_at(fit, 10, 0.2, 1e-6)
+  }
 }

@@ -1,10 +1,11 @@
-import hinges { Pose, Screw, Tolerance, to_screw, to_screws }
+import hinges { Pose, Screw, Tolerance, identify, to_screw, to_screws }
 import math { pi }
 import random
 import ./helpers {
   carried_around, is_near, is_same_pose, on_still_base, origin, random_direction, random_pose,
   shifted, turned, usual, x_axis, xyz, y_axis, z_axis,
 }
+import ./straight { is_at }
 
 fn is_same_screw(a: Screw, b: Screw) -> Bool {
   is_near(a.axis.point, b.axis.point)
@@ -102,3 +103,16 @@ test "screws are from the first sample, in the base's frame, wherever the pair g
 
 expect to_screws([], usual) fails :no_samples
 expect to_screw(shifted(x_axis * F64.nan()), usual) fails :bad_position(0)
+
+test "two poses get the same screw as a joint and as a screw form" {
+  second = Pose { ..turned(origin, z_axis, pi / 2.0), at: xyz(0.0, 1.0, 0.5) }
+  samples = on_still_base([shifted(x_axis), second])
+  :found(fit) = identify(samples, usual) else panic("it's flagged, or there's no joint")
+  :screw(axis, pitch) = fit.joint.geometry else panic("it's another joint")
+  expect is_near(axis.point, origin, 1e-6) and is_near(axis.direction, z_axis, 1e-6)
+  expect pitch.is_near(1.0 / pi, 1e-6) and is_at(fit, 0, 0.0) and is_at(fit, 1, pi / 2.0, 1e-6)
+
+  line = hinges.Line { point: origin, direction: z_axis }
+  expect to_screws(samples, usual)[1] is :clear(screw)
+    and is_same_screw(screw, Screw { axis: line, turn: pi / 2.0, slide: 0.5 })
+}

@@ -278,3 +278,44 @@ test "a screw's flipped stray gets the better of two positions that are close to
   expect summary(answer) == "found screw [10]"
   expect fit_of(answer).placements[10].position is :angle(angle) and angle.is_near(5.0185, 0.001)
 }
+
+test "a refusal's text says what's wrong, and names a bad sample before a bad limit" {
+  var poses = List.filled_by(4, index => shifted(x_axis * (0.1 * F64(index))))
+  expect refusal(poses, 2, 1) == "the limit on strays in all must be under half of the samples"
+  expect refusal(poses, -1, 0) == "a limit on strays is negative"
+
+  poses[2].turn = Rotation { parts: [0.0; 4] }
+  expect refusal(poses, -1, 0) == "sample 2 has a quaternion that's zero or isn't finite"
+  expect refusal(poses, 2, 1) == "sample 2 has a quaternion that's zero or isn't finite"
+  expect (identify([], usual).name catch error { "{error}" }) == "there are no samples"
+}
+
+fn refusal(poses: [Pose], in_all: Int, in_a_row: Int) -> Text {
+  _ = with_limits(poses, in_all, in_a_row) catch error { return "{error}" }
+  panic("it isn't refused")
+}
+
+test "a glitch in the base's marker is a stray too" {
+  var samples = on_still_base(opening(20, 0.05))
+  samples[7].base = shifted(z_axis * 0.3)
+  answer = identify_with_strays(samples, usual, StrayLimits { in_all: 1, in_a_row: 1 })
+  expect summary(answer) == "found hinged [7]"
+    and is_at(answer, 7, 0.35)
+    and is_at(answer, 19, 0.95)
+  expect fit_of(answer).placements[7].residual.distance.is_near(0.3, 1e-6)
+}
+
+test "a screw with strays is found on both sides of 600 samples" {
+  set_time_limit(120s)
+  (count, last) = each((600, 29.9), (601, 29.95))
+  var poses = List.filled_by(count, index => {
+    shifted(z_axis * (0.0001 * F64(index)))
+      .times(turned(origin, z_axis, 0.05 * F64(index)))
+      .times(shifted(x_axis * 0.02))
+  })
+
+  for index in [0, 300, 301] { poses[index].at.x += 0.3 }
+  answer = with_limits(poses, 3, 2)
+  expect summary(answer) == "found screw [0, 300, 301]" and is_at(answer, count - 1, last)
+  expect fit_of(answer).joint.geometry is :screw(_, pitch) and pitch.is_near(0.002, 1e-9)
+}

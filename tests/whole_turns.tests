@@ -4,7 +4,9 @@ import hinges {
 }
 import math { pi, tau }
 import random
-import ./helpers { on_still_base, origin, random_pose, shifted, turned, usual, x_axis, xyz, z_axis }
+import ./helpers {
+  is_near, on_still_base, origin, random_pose, shifted, turned, usual, x_axis, xyz, z_axis,
+}
 import ./scenes { seen }
 import ./stray_rules { fit_of, without }
 
@@ -173,4 +175,22 @@ test "a screw is unflagged just if it's seen to turn enough, whatever it does wh
   var rng = random.new(each(0..12))
   finding = hidden_bolt(seen_turn, edit rng).finding
   expect finding.name == verdict and fit_of(finding).joint.kind() == :screw
+}
+
+test "a hidden turn flags a screw, but not a hinge" {
+  (pitch, wanted) = each((0.0, "found hinged [5]"), (0.002, "too_slight screw [5]"))
+  angles = List.filled(5, 0.0) + [1.0] + List.filled(5, 2.0)
+  var poses = angles.map(angle => bolt_at(angle, 0.02, pitch))
+  poses[5].at.x += 0.3
+  answer = with_limits(poses, 1, 1)
+  expect summary(answer) == wanted and ends_at(answer, 2.0)
+  expect pitch == 0.0 or has_pitch(answer, pitch)
+}
+
+test "a flipped marker reverses a knob's axis, and shifts its later positions by a whole turn" {
+  var poses = List.filled_by(11, step => turned(origin, z_axis, 0.1 * F64(step)))
+  poses[5] = flipped(poses[5])
+  answer = with_limits(poses, 1, 1)
+  expect summary(answer) == "found hinged []" and ends_at(answer, tau - 1.0)
+  expect fit_of(answer.finding).joint.geometry is :hinged(axis) and is_near(axis.direction, -z_axis)
 }
