@@ -1,7 +1,7 @@
 // Chooses among the kinds of joint, and says how far the choice can be trusted.
 import math { pi }
 import ./joints/fit { Fit, closest, is_measured, is_nearest_miss }
-import ./joints/joint { Kind, Position, amount_in, heading_of, is_straightened }
+import ./joints/joint { Joint, Kind, Position, amount_in, heading_of, is_straightened }
 import ./motion/geometry { Pose }
 import ./motion/input { Tolerance, allowance }
 import ./motion/screw_form { fixes_axis, fixes_turning_axis, has_turned_enough, is_ten_tolerances }
@@ -168,15 +168,27 @@ pub fn straighten(
 fn is_clear(fit: Fit, poses: [Pose], tolerance: Tolerance) -> Bool {
   claim result == has_moved_enough(fit, poses, tolerance)
 
-  home = fit.joint.home.at
-  match fit.joint.geometry {
-    :fixed => true
-    :sliding(_) => fixes_axis(travel(fit), tolerance.distance)
-    :hinged(axis) => fixes_turning_axis(travel(fit), axis.distance_to(home), 0.0, tolerance)
-    :screw(axis, pitch) => fixes_turning_axis(travel(fit), axis.distance_to(home), pitch, tolerance)
-      and not fits_either_hand(fit, tolerance)
+  kind = fit.joint.kind()
+  motion = match kind {
+    :fixed => 0.0
+    :sliding | :hinged | :screw => full_range(fit)
     // Turns about one axis would leave the center free to be anywhere along it.
-    :ball(center) => fixes_turning_axis(least_tilt(poses), (home - center).length(), 0.0, tolerance)
+    :ball => least_tilt(poses)
+  }
+
+  is_enough(motion, fit.joint, tolerance)
+    and not (kind == :screw and fits_either_hand(fit, tolerance))
+}
+
+// The table of flags, for both calls. Takes a slide, a turn or a tilt, whichever the joint has.
+pub fn is_enough(motion: F64, joint: Joint, tolerance: Tolerance) -> Bool {
+  home = joint.home.at
+  match joint.geometry {
+    :fixed => true
+    :sliding(_) => fixes_axis(motion, tolerance.distance)
+    :hinged(axis) => fixes_turning_axis(motion, axis.distance_to(home), 0.0, tolerance)
+    :screw(axis, pitch) => fixes_turning_axis(motion, axis.distance_to(home), pitch, tolerance)
+    :ball(center) => fixes_turning_axis(motion, (home - center).length(), 0.0, tolerance)
   }
 }
 
@@ -193,8 +205,8 @@ pub fn is_half_turns(angle: F64, tolerance: Tolerance) -> Bool {
   (angle - (angle / pi).round() * pi).abs() <= 4.0 * tolerance.angle * allowance
 }
 
-// Returns the range of the positions' distances or angles.
-fn travel(fit: Fit) -> F64 {
+// Returns the range of the positions' distances or angles, however briefly they were reached.
+pub fn full_range(fit: Fit) -> F64 {
   claim identical(result, range_of(fit))
 
   amounts = amounts_in(fit)

@@ -1,11 +1,12 @@
 // Says whether a joint that has strays moved enough, counting only the motion that lasts.
 import math { pi }
-import ../choice { amounts_in, choose, fits_either_hand, is_all_half_turns, is_half_turns }
+import ../choice {
+  amounts_in, choose, fits_either_hand, full_range, is_all_half_turns, is_enough, is_half_turns,
+}
 import ../joints/fit { Fit }
-import ../joints/joint { Joint }
 import ../motion/geometry { Pose }
 import ../motion/input { Tolerance }
-import ../motion/screw_form { fixes_axis, fixes_turning_axis, has_turned_enough, is_ten_tolerances }
+import ../motion/screw_form { has_turned_enough, is_ten_tolerances }
 import ../search/turning { angles_about }
 import ./lasting { keeps_to_slight_arc, lasting_range }
 import ./limits { StrayLimits, are_within }
@@ -28,11 +29,19 @@ pub spec fn has_lasted(
   home = fit.joint.home.at
   match fit.joint.geometry {
     :fixed => true
-    :sliding(_) => is_ten_tolerances(travel(fit, is_counted, limits), tolerance.distance)
-    :hinged(axis) =>
-      has_turned_enough(travel(fit, is_counted, limits), axis.distance_to(home), 0.0, tolerance)
-    :screw(axis, pitch) =>
-      has_turned_enough(travel(fit, is_counted, limits), axis.distance_to(home), pitch, tolerance)
+    :sliding(_) => is_ten_tolerances(lasting_travel(fit, is_counted, limits), tolerance.distance)
+    :hinged(axis) => has_turned_enough(
+      lasting_travel(fit, is_counted, limits),
+      axis.distance_to(home),
+      0.0,
+      tolerance,
+    )
+    :screw(axis, pitch) => has_turned_enough(
+      lasting_travel(fit, is_counted, limits),
+      axis.distance_to(home),
+      pitch,
+      tolerance,
+    )
     :ball(center) => {
       tilt = lasting_tilt(only(poses, is_counted), limits)
       has_turned_enough(tilt, (home - center).length(), 0.0, tolerance)
@@ -87,25 +96,14 @@ fn lasts(
   motion = if fit.joint.kind() == :ball {
     lasting_tilt(only(poses, is_counted), limits)
   } else {
-    travel(fit, is_counted, limits)
+    lasting_travel(fit, is_counted, limits)
   }
 
   is_enough(motion, fit.joint, tolerance)
 }
 
-// Takes a slide, a turn or a tilt, whichever the joint has.
-fn is_enough(motion: F64, joint: Joint, tolerance: Tolerance) -> Bool {
-  home = joint.home.at
-  match joint.geometry {
-    :fixed => true
-    :sliding(_) => fixes_axis(motion, tolerance.distance)
-    :hinged(axis) => fixes_turning_axis(motion, axis.distance_to(home), 0.0, tolerance)
-    :screw(axis, pitch) => fixes_turning_axis(motion, axis.distance_to(home), pitch, tolerance)
-    :ball(center) => fixes_turning_axis(motion, (home - center).length(), 0.0, tolerance)
-  }
-}
-
-fn travel(fit: Fit, is_counted: [Bool], limits: StrayLimits) -> F64 {
+// Returns the range that lasts among the marked samples' distances or angles.
+fn lasting_travel(fit: Fit, is_counted: [Bool], limits: StrayLimits) -> F64 {
   lasting_range(only(amounts_in(fit), is_counted), limits.in_a_row)
 }
 
@@ -163,10 +161,10 @@ fn may_be_false_turns(
 ) -> Bool {
   joint = split.fit.joint
   :hinged(axis) | :screw(axis, _) = joint.geometry else return false
-  positions = amounts_in(split.fit)
-  if limits.in_a_row == 0 or lasting_range(only(positions, split.is_kept), 0) <= pi { return false }
+  if limits.in_a_row == 0 or full_range(split.kept()) <= pi { return false }
 
   // A stray may be a true sample of some other joint, so it counts by its measured rotation.
+  positions = amounts_in(split.fit)
   measured = angles_about(axis.direction, [joint.home] + poses)
   angles = List.filled_by(poses.size, index => {
     if split.is_kept[index] { positions[index] } else { measured[index + 1] }
