@@ -1,4 +1,5 @@
 // Says whether a joint that has strays moved enough, counting only the motion that lasts.
+// Motion that does last is still flagged by any of five doubts, which NOTES.md lists by name.
 import math { pi }
 import ../choice {
   amounts_in, choose, fits_either_hand, full_range, is_all_half_turns, is_enough, is_half_turns,
@@ -12,11 +13,16 @@ import ./lasting { keeps_to_slight_arc, lasting_range }
 import ./limits { StrayLimits, are_within }
 import ./split { Split }
 import ./subsets { marked, only, thinned, unmarked }
-import ./survey { long_recording }
-import ./tilt { lasting_tilt, trial_count }
+import ./tilt { lasting_tilt }
 
 // A stray that's within this many tolerances of the joint may be a true sample of slight motion.
 const near_stray = 10.0
+
+// `may_be_two_bursts` gives the plain search at most this many resting samples, and as many strays.
+const most_searched = 600
+
+// How many samples `may_be_half_turns` tries as the first true one.
+const most_first_samples = 8
 
 // README.md's table of flags, for the motion that lasts among the marked samples.
 pub spec fn has_lasted(
@@ -27,21 +33,12 @@ pub spec fn has_lasted(
   limits: StrayLimits,
 ) -> Bool {
   home = fit.joint.home.at
+  range = lasting_travel(fit, is_counted, limits)
   match fit.joint.geometry {
     :fixed => true
-    :sliding(_) => is_ten_tolerances(lasting_travel(fit, is_counted, limits), tolerance.distance)
-    :hinged(axis) => has_turned_enough(
-      lasting_travel(fit, is_counted, limits),
-      axis.distance_to(home),
-      0.0,
-      tolerance,
-    )
-    :screw(axis, pitch) => has_turned_enough(
-      lasting_travel(fit, is_counted, limits),
-      axis.distance_to(home),
-      pitch,
-      tolerance,
-    )
+    :sliding(_) => is_ten_tolerances(range, tolerance.distance)
+    :hinged(axis) => has_turned_enough(range, axis.distance_to(home), 0.0, tolerance)
+    :screw(axis, pitch) => has_turned_enough(range, axis.distance_to(home), pitch, tolerance)
     :ball(center) => {
       tilt = lasting_tilt(only(poses, is_counted), limits)
       has_turned_enough(tilt, (home - center).length(), 0.0, tolerance)
@@ -70,18 +67,17 @@ pub fn is_clear(split: Split, poses: [Pose], tolerance: Tolerance, limits: Stray
     not has_lasted(split.fit, poses, maybe_true(split, tolerance), tolerance, limits)
       or may_be_two_bursts(split, poses, tolerance, limits)
       or may_be_false_turns(split, poses, tolerance, limits)
-      or (split.fit.joint.kind() == :screw and may_be_other_thread(split, tolerance, limits))
+      or (split.fit.joint.kind() == :screw
+        and (has_hidden_turn(split, tolerance, limits)
+          or may_be_half_turns(split, tolerance, limits)))
   }
 
-  if not lasts(split.fit, poses, split.is_kept, tolerance, limits) { return false }
-
-  // Two bursts of glitches are successive among the kept samples if the joint that suits them makes
-  // a stray of the true sample between them.
-  is_near = maybe_true(split, tolerance)
-  (is_near == split.is_kept or lasts(split.fit, poses, is_near, tolerance, limits))
+  lasts(split.fit, poses, split.is_kept, tolerance, limits)
+    and not is_brief_with_near_strays(split, poses, tolerance, limits)
     and not may_be_two_bursts(split, poses, tolerance, limits)
     and not may_be_false_turns(split, poses, tolerance, limits)
-    and not (split.fit.joint.kind() == :screw and may_be_other_thread(split, tolerance, limits))
+    and not has_hidden_turn(split, tolerance, limits)
+    and not may_be_half_turns(split, tolerance, limits)
 }
 
 fn lasts(
@@ -117,7 +113,19 @@ fn maybe_true(split: Split, tolerance: Tolerance) -> List<Bool> {
   split.fit.placements.map(placement => placement.residual.is_within(near))
 }
 
-// Whether the kept samples that moved could all be glitches, and the strays between them true
+// Near strays: two bursts of glitches are successive among the kept samples if the joint that suits
+// them makes a stray of the true sample between them. So the motion has to last with those too.
+fn is_brief_with_near_strays(
+  split: Split,
+  poses: [Pose],
+  tolerance: Tolerance,
+  limits: StrayLimits,
+) -> Bool {
+  is_near = maybe_true(split, tolerance)
+  is_near != split.is_kept and not lasts(split.fit, poses, is_near, tolerance, limits)
+}
+
+// Two bursts: the kept samples that moved could all be glitches, and the strays between them true
 // samples of some other joint, which the plain call would flag.
 fn may_be_two_bursts(
   split: Split,
@@ -144,15 +152,15 @@ fn may_be_two_bursts(
     return false
   }
 
-  resting = thinned(kept.filter(index => not has_moved[index]), long_recording)
+  resting = thinned(kept.filter(index => not has_moved[index]), most_searched)
   [between, unmarked(split.is_kept)].any(strays => {
-    others = (copy resting + thinned(strays, long_recording)).sorted().map(index => poses[index])
+    others = (copy resting + thinned(strays, most_searched)).sorted().map(index => poses[index])
     choose(others, others, tolerance) is :too_slight(_)
   })
 }
 
-// Whether the true samples may have hardly turned, and only be whole turns apart because glitches
-// went round between them.
+// False turns: the true samples may have hardly turned, and only be whole turns apart because
+// glitches went round between them.
 fn may_be_false_turns(
   split: Split,
   poses: [Pose],
@@ -173,9 +181,11 @@ fn may_be_false_turns(
   keeps_to_slight_arc(angles, limits, width => is_enough(width, joint, tolerance))
 }
 
-fn may_be_other_thread(screw: Split, tolerance: Tolerance, limits: StrayLimits) -> Bool {
-  not is_enough(seen_turn(screw, limits), screw.fit.joint, tolerance)
-    or may_be_half_turns(screw, tolerance, limits)
+// Hidden turn: a screw's turn is only enough with its steps across strays, which may have gone
+// either way round.
+fn has_hidden_turn(split: Split, tolerance: Tolerance, limits: StrayLimits) -> Bool {
+  joint = split.fit.joint
+  joint.kind() == :screw and not is_enough(seen_turn(split, limits), joint, tolerance)
 }
 
 // Returns the turn that lasts, if each step across strays counts as no turn.
@@ -206,16 +216,19 @@ fn seen_angles(angles: [F64], kept: [Int]) -> List<F64> {
   seen
 }
 
-// Whether the true samples may all be whole half turns from the first of them, which leaves a
-// thread's hand a guess. They may if the others are few enough to be glitches.
-fn may_be_half_turns(screw: Split, tolerance: Tolerance, limits: StrayLimits) -> Bool {
-  claim if is_all_half_turns(screw.kept(), tolerance) { result }
+// Half turns: a screw's true samples may all be whole half turns from the first of them, which
+// leaves its hand a guess. They may if the others are few enough to be glitches.
+fn may_be_half_turns(split: Split, tolerance: Tolerance, limits: StrayLimits) -> Bool {
+  claim if split.fit.joint.kind() == :screw and is_all_half_turns(split.kept(), tolerance) {
+    result
+  }
 
-  if fits_either_hand(screw.kept(), tolerance) { return true }
+  if split.fit.joint.kind() != :screw { return false }
+  if fits_either_hand(split.kept(), tolerance) { return true }
 
   // The first true sample may come after a whole burst.
-  (angles, is_near) = (amounts_in(screw.fit), maybe_true(screw, tolerance))
-  thinned(marked(is_near[..limits.in_a_row + 1]).reversed(), trial_count).any(first => {
+  (angles, is_near) = (amounts_in(split.fit), maybe_true(split, tolerance))
+  thinned(marked(is_near[..limits.in_a_row + 1]).reversed(), most_first_samples).any(first => {
     is_true = List.filled_by(angles.size, index => {
       is_near[index] and is_half_turns(angles[index] - angles[first], tolerance)
     })

@@ -11,7 +11,7 @@ import ./limits { StrayLimits }
 import ./subsets { only, thinned }
 
 // How many samples are tried as the first true one, and as each end of a turn that shows the axis.
-pub const trial_count = 8
+const trial_count = 8
 
 // Each round leaves out the samples that tilt briefly, and finds the main axis again without them.
 const rounds = 3
