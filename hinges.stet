@@ -149,13 +149,14 @@ pub fn identify_with_strays(
     answer = verdict.straighten(answer, targets, poses, capped, counted)
   }
 
-  (finding, is_kept) = answer
+  spec is_kept = answer.split().is_kept
+  strays = unmarked(answer.split().is_kept)
+  finding = answer.finding()
   prove is_kept.size == finding.fit().placements.size
     and every index, placement in finding.fit().placements {
       not is_kept[index] or placement.residual.is_within(capped)
     }
 
-  strays = unmarked(is_kept)
   prove if finding is not :no_joint(_) {
     every first in strays {
       any index in first..=first + counted.in_a_row { not strays.has(index) }

@@ -13,29 +13,42 @@ import ./limits { StrayLimits, are_within, stray_count }
 import ./screening { must_have_strays }
 import ./split { Split, explains_kept }
 
-// Returns the finding, and marks the samples that it keeps. Takes limits that were checked. The
-// targets are the same poses, snapped for the searches to aim at.
+// A `Finding` whose joint comes with its kept samples.
+pub type Verdict = found(Split) | too_slight(Split) | no_joint(Split)
+
+pub fn Verdict.split(self) -> read Split {
+  match self {
+    :found(split) | :too_slight(split) | :no_joint(split) => split
+  }
+}
+
+pub fn Verdict.finding(take self) -> Finding {
+  match take self {
+    :found(split) => :found(split.fit)
+    :too_slight(split) => :too_slight(split.fit)
+    :no_joint(split) => :no_joint(split.fit)
+  }
+}
+
+// Takes limits that were checked. The targets are the same poses, snapped for the searches to aim
+// at.
 pub fn choose(
   targets: [Pose],
   poses: [Pose],
   tolerance: Tolerance,
   limits: StrayLimits,
-) -> (Finding, List<Bool>) {
-  spec finding = result.0
-  spec is_kept = result.1
-  spec kind = finding.fit().joint.kind()
+) -> Verdict {
+  spec chosen = result.split()
 
-  claim is_measured(finding.fit(), poses) and is_kept.size == poses.size
-  claim explains_kept(Split { fit: finding.fit(), is_kept }, tolerance)
-  claim (finding is :no_joint(_)) == not are_within(is_kept, limits)
-  claim if finding is not :no_joint(_) {
-    (finding is :found(_))
-      == is_clear(Split { fit: finding.fit(), is_kept }, targets, tolerance, limits)
+  claim is_measured(chosen.fit, poses) and explains_kept(chosen, tolerance)
+  claim (result is :no_joint(_)) == not are_within(chosen.is_kept, limits)
+  claim if result is not :no_joint(_) {
+    (result is :found(_)) == is_clear(chosen, targets, tolerance, limits)
   }
 
   // Every kind that was passed over had been searched for, and had too many strays.
   claim every other: Kind {
-    if finding is :no_joint(_) or Int(other) < Int(kind) {
+    if result is :no_joint(_) or Int(other) < Int(chosen.fit.joint.kind()) {
       not (best_split(other, targets, poses, tolerance, limits) is some(split)
         and are_within(split.is_kept, limits))
     }
@@ -48,50 +61,41 @@ pub fn choose(
       split = simplified(first, targets, poses, tolerance, limits)
 
       // A ball's lasting tilt comes from a search, which rounding mustn't steer either.
-      if is_clear(split, targets, tolerance, limits) { return (:found(split.fit), split.is_kept) }
-      return (:too_slight(split.fit), split.is_kept)
+      if is_clear(split, targets, tolerance, limits) { return :found(split) }
+      return :too_slight(split)
     }
 
     misses.push(first)
   }
 
-  miss = nearest_miss(misses)
-  (:no_joint(miss.fit), miss.is_kept)
+  :no_joint(nearest_miss(misses))
 }
 
-// Takes what `choose` returned. Swaps an unflagged joint for one that's exactly along a nearby axis
-// of the base, if that one's strays are within the limits and it isn't flagged either.
+// Swaps an unflagged joint for one that's exactly along a nearby axis of the base, if that one's
+// strays are within the limits and it isn't flagged either.
 pub fn straighten(
-  answer: (Finding, List<Bool>),
+  verdict: Verdict,
   targets: [Pose],
   poses: [Pose],
   tolerance: Tolerance,
   limits: StrayLimits,
-) -> (Finding, List<Bool>) {
-  claim identical(result, answer) or is_straightening(answer.0, result.0)
-  claim identical(result, answer)
-    or (result.0 is :found(straight)
-      and is_measured(straight, poses)
-      and result.1.size == poses.size
-      and explains_kept(Split { fit: straight, is_kept: result.1 }, tolerance)
-      and are_within(result.1, limits)
-      and is_clear(Split { fit: straight, is_kept: result.1 }, targets, tolerance, limits))
+) -> Verdict {
+  claim identical(result, verdict) or is_straightening(verdict.finding(), result.finding())
+  claim identical(result, verdict)
+    or (result is :found(straight)
+      and is_measured(straight.fit, poses)
+      and explains_kept(straight, tolerance)
+      and are_within(straight.is_kept, limits)
+      and is_clear(straight, targets, tolerance, limits))
 
-  (:found(fit), is_kept) = answer else return answer
-  heading = heading_of(fit.joint) else return answer
-  along = split_along(
-    heading,
-    Split { fit: copy fit, is_kept: copy is_kept },
-    targets,
-    poses,
-    tolerance,
-    limits,
-  )
-  straight = of_kind(fit.joint.kind(), along else return answer)
+  :found(leaning) = verdict else return verdict
+  heading = heading_of(leaning.fit.joint) else return verdict
+  along = split_along(heading, leaning, targets, poses, tolerance, limits) else return verdict
+  straight = of_kind(leaning.fit.joint.kind(), along)
   if are_within(straight.is_kept, limits) and is_clear(straight, targets, tolerance, limits) {
-    (:found(straight.fit), straight.is_kept)
+    :found(straight)
   } else {
-    answer
+    verdict
   }
 }
 

@@ -36,14 +36,13 @@ test "a straight joint is found if some strays within the limits leave one, and 
     scene = leaning_scene(kind, 5 + rng.below(6), edit rng)
     (poses, tolerance) = (scene.samples.map(sample => sample.moving), scene.tolerance)
     limits = StrayLimits { in_all: 2, in_a_row: 1 + rng.below(2) }
-    (:found(fit), is_kept) = choose(poses, poses, tolerance, limits) else continue
-    heading = heading_of(fit.joint) else continue
-    split = Split { fit, is_kept }
+    :found(split) = choose(poses, poses, tolerance, limits) else continue
+    heading = heading_of(split.fit.joint) else continue
     fewest = fewest_strays_along(heading, split, poses, tolerance, limits) else continue
     expect split_along(heading, split, poses, poses, tolerance, limits) is some(straight)
       and are_within(straight.is_kept, limits)
       and stray_count(straight.is_kept) == fewest
-    if fewest > stray_count(is_kept) { costly_count += 1 }
+    if fewest > stray_count(split.is_kept) { costly_count += 1 }
   }
 
   expect costly_count > 0
