@@ -5,7 +5,7 @@ import ./joints/joint { Joint, Kind, Position, amount_in, heading_of, is_straigh
 import ./motion/geometry { Pose }
 import ./motion/input { Tolerance, allowance }
 import ./motion/screw_form { fixes_axis, fixes_turning_axis, has_turned_enough, is_ten_tolerances }
-import ./search/describe { Proposal }
+import ./search/describe { proposal_of }
 import ./search/search { best_fit, fit_along }
 import ./search/turning { least_tilt }
 
@@ -151,12 +151,7 @@ pub fn straighten(
 
   :found(fit) = finding else return finding
   heading = heading_of(fit.joint) else return finding
-  start = Proposal {
-    joint: fit.joint,
-    positions: fit.placements.map(placement => placement.position),
-  }
-
-  straight = fit_along(heading, start, targets, poses, tolerance) else return finding
+  straight = fit_along(heading, proposal_of(fit), targets, poses, tolerance) else return finding
   if straight.is_within(tolerance) and is_clear(straight, poses, tolerance) {
     :found(straight)
   } else {

@@ -1,4 +1,5 @@
 // Restates a solved model as a joint and its samples' positions, with the first sample at home.
+import ../joints/fit { Fit }
 import ../joints/joint { Geometry, Joint, Position, amount_in, keeps_to }
 import ../motion/geometry { Line, Pose, Vector, preferred_sense, vector }
 import ../motion/heading { Heading }
@@ -14,6 +15,10 @@ import ./twist { Twist }
 const first_movement = 1.0 / 1.0.exp()
 
 pub data Proposal { joint: Joint, positions: List<Position> }
+
+pub fn proposal_of(fit: Fit) -> Proposal {
+  Proposal { joint: fit.joint, positions: fit.placements.map(placement => placement.position) }
+}
 
 // Returns none for a hinge or a screw that doesn't turn at all, as its axis is infinitely far off.
 pub fn describe_track(estimate: Estimate<Track>) -> Proposal? {

@@ -1,12 +1,15 @@
 // Turns a joint that explains some of the samples into an answer. The joint is fitted to the kept
 // samples alone, it keeps every sample that it can explain, and the others are given positions.
-import ../joints/fit { is_measured, measure }
+//
+// A `Survey` says how near a trial joint passes to every sample. A `Draft` has positions for just
+// the kept ones, and can still change. A `Split` is the measured answer.
+import ../joints/fit { Fit, is_measured, measure }
 import ../joints/joint { Joint, Kind, Position, amount_in, keeps_to }
 import ../motion/geometry { Pose, Vector }
 import ../motion/heading { Heading }
 import ../motion/input { Tolerance, allowance }
 import ../search/ball { is_seen_to_tilt }
-import ../search/describe { Proposal, restated }
+import ../search/describe { Proposal, proposal_of, restated }
 import ../search/plane { fits_plane }
 import ../search/search { best_fit, fit_along, longest_step }
 import ./passing { Window }
@@ -19,7 +22,14 @@ const max_fits = 2
 
 // A joint, and the position of each sample that's kept so far. At least one is. If there's a
 // heading, every new fit is held to it.
-pub data Draft { joint: Joint, positions: List<Position?>, heading: Heading? = none }
+pub data Draft { joint: Joint, positions: List<Position?>, heading: Heading? }
+
+// Takes a proposal that has a position for each kept sample.
+fn Draft.new(kept: Proposal, is_kept: [Bool], heading: Heading?) -> Draft {
+  var positions = List<Position?>.filled(is_kept.size, none)
+  for rank, index in marked(is_kept) { positions[index] = kept.positions[rank] }
+  Draft { joint: kept.joint, positions, heading }
+}
 
 // Returns the plain search's joint of this kind for the kept samples, if it finds one that fits.
 pub fn fitted(
@@ -30,8 +40,7 @@ pub fn fitted(
   tolerance: Tolerance,
 ) -> Draft? {
   fit = best_fit(kind, only(targets, is_kept), only(poses, is_kept), tolerance)
-  if not fit.is_within(tolerance) { return none }
-  draft_of(fit.joint, fit.placements.map(placement => placement.position), is_kept)
+  draft_if_within(fit, is_kept, none, tolerance)
 }
 
 // Like `fitted`, for the draft's own kind, kept samples and heading.
@@ -43,16 +52,17 @@ fn Draft.refitted(self, targets: [Pose], poses: [Pose], tolerance: Tolerance) ->
   is_kept = @is_kept()
   heading = @heading else return fitted(@joint.kind(), is_kept, targets, poses, tolerance)
   fit = try fit_along(heading, @kept(), only(targets, is_kept), only(poses, is_kept), tolerance)
-  if not fit.is_within(tolerance) { return none }
-  Draft {
-    ..draft_of(fit.joint, fit.placements.map(placement => placement.position), is_kept),
-    heading,
-  }
+  draft_if_within(fit, is_kept, heading, tolerance)
+}
+
+// Takes a fit to the kept samples alone.
+fn draft_if_within(fit: Fit, is_kept: [Bool], heading: Heading?, tolerance: Tolerance) -> Draft? {
+  if fit.is_within(tolerance) { Draft(proposal_of(fit), is_kept, heading) } else { none }
 }
 
 // Returns none unless a joint along the heading explains every sample that the split keeps. It may
 // keep others too.
-pub fn finished_along(
+pub fn straighten_keeping_all(
   heading: Heading,
   split: Split,
   targets: [Pose],
@@ -65,23 +75,24 @@ pub fn finished_along(
       and keeps_to(straight.fit.joint, heading)
   }
 
-  positions = split.kept().placements.map(placement => placement.position)
-  leaning = Draft { ..draft_of(split.fit.joint, positions, split.is_kept), heading }
+  leaning = Draft(proposal_of(split.kept()), split.is_kept, heading)
   var draft = try leaning.refitted(targets, poses, tolerance)
-  if draft.keep_more(poses, tolerance) { return finished(draft, targets, poses, tolerance) }
+  if draft.keep_more(poses, tolerance) {
+    return split_after_refit(draft, targets, poses, tolerance)
+  }
+
   draft.split(targets, poses, tolerance)
 }
 
-// Takes a position for each kept sample.
-fn draft_of(joint: Joint, kept_positions: [Position], is_kept: [Bool]) -> Draft {
-  var positions = List<Position?>.filled(is_kept.size, none)
-  for rank, index in marked(is_kept) { positions[index] = kept_positions[rank] }
-  Draft { joint, positions }
-}
-
-// Returns none if the rules on steps or planes don't allow this joint for the kept samples. As in
+// Fits the joint again to the kept samples, and keeps any others that it then explains. Returns
+// none if the rules on steps or planes don't allow this joint for the kept samples. As in
 // `best_fit`, it aims at the targets and measures against the poses.
-pub fn finished(take rough: Draft, targets: [Pose], poses: [Pose], tolerance: Tolerance) -> Split? {
+pub fn split_after_refit(
+  take rough: Draft,
+  targets: [Pose],
+  poses: [Pose],
+  tolerance: Tolerance,
+) -> Split? {
   claim if result is some(split) {
     is_measured(split.fit, poses) and explains_kept(split, tolerance)
   }
@@ -97,11 +108,11 @@ pub fn finished(take rough: Draft, targets: [Pose], poses: [Pose], tolerance: To
   }
 
   // The joint explains the kept samples, although a search from scratch didn't end with it.
-  finished_as_is(draft, targets, poses, tolerance)
+  split_without_refit(draft, targets, poses, tolerance)
 }
 
-// Like `finished`, but doesn't fit the joint again.
-pub fn finished_as_is(
+// Like `split_after_refit`, but leaves the joint where it is, and only moves its home.
+pub fn split_without_refit(
   take rough: Draft,
   targets: [Pose],
   poses: [Pose],
@@ -119,7 +130,7 @@ pub fn finished_as_is(
   _ = draft.keep_more(poses, tolerance)
   if not draft.is_allowed(targets, tolerance) { return none }
   proposal = try restated(draft.kept(), tolerance, draft.heading)
-  draft_of(proposal.joint, proposal.positions, draft.is_kept()).split(targets, poses, tolerance)
+  Draft(proposal, draft.is_kept(), draft.heading).split(targets, poses, tolerance)
 }
 
 fn Draft.is_kept(self) -> List<Bool> { @positions.map(position => position is not none) }

@@ -18,7 +18,12 @@ fn finish(geometry: Geometry, angles: [F64], kept: [Int], poses: [Pose]) -> Spli
     if kept.has(index) { some(Position.angle(angles[index])) } else { none }
   })
 
-  finished(Draft { joint: Joint { home, geometry }, positions }, poses, poses, usual)
+  split_after_refit(
+    Draft { joint: Joint { home, geometry }, positions, heading: none },
+    poses,
+    poses,
+    usual,
+  )
 }
 
 fn has_angles(split: Split, angles: [F64]) -> Bool {
@@ -58,7 +63,7 @@ test "a distant ball isn't given for kept samples that fit a plane" {
     some(nearest_placing(joint, pose, Window.around(0.0), usual).position)
   })
 
-  expect finished(Draft { joint, positions }, poses, poses, usual) is none
+  expect split_after_refit(Draft { joint, positions, heading: none }, poses, poses, usual) is none
 }
 
 test "a restated joint reaches the same poses, with the first at home and the first step forward" {
@@ -90,7 +95,8 @@ test "a stray that only the straightened joint explains is kept, and fitted too"
   leaning = Joint { home: Pose.identity(), geometry: :sliding(poses[2].at / poses[2].at.length()) }
   positions = poses.map(pose => least_squares_position(leaning, pose, 0.0, usual))
   before = Split { fit: measure(leaning, positions, poses), is_kept: [false, true, true, false] }
-  after = finished_along(:plus_x, before, poses, poses, usual) else panic("there's no joint")
+  after =
+    straighten_keeping_all(:plus_x, before, poses, poses, usual) else panic("there's no joint")
   expect after.is_kept == [true, true, true, false] and after.fit.joint.geometry == :sliding(x_axis)
   expect is_same_pose(after.fit.joint.home, shifted(xyz(2.0, 0.0004, 0.0)))
   expect has_angles(after, [0.0, -2.0, -1.9, -2.0])

@@ -39,7 +39,7 @@ const max_batches = 8
 // along it, and every new fit is held to it.
 pub data Trial { joint: Joint, first: Int, heading: Heading? = none }
 
-pub data Survey { joint: Joint, placings: List<Placing>, heading: Heading? = none }
+pub data Survey { joint: Joint, placings: List<Placing>, heading: Heading? }
 
 pub fn Survey.new(trial: Trial, poses: [Pose], tolerance: Tolerance) -> Survey {
   joint = trial.joint
@@ -107,7 +107,7 @@ pub fn Survey.draft(self) -> Draft {
     if placing.error <= allowance { some(placing.position) } else { none }
   })
 
-  Draft { joint: @joint, positions }
+  Draft { joint: @joint, positions, heading: @heading }
 }
 
 // Looks for a joint that explains all of the members, and otherwise surveys the one that it ended

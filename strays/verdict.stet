@@ -7,7 +7,7 @@ import ../motion/heading { Heading }
 import ../motion/input { Tolerance }
 import ../search/search { best_fit }
 import ./consensus { best_survey, survey_along }
-import ./draft { Draft, finished, finished_along, finished_as_is, fitted }
+import ./draft { fitted, split_after_refit, split_without_refit, straighten_keeping_all }
 import ./flags { is_clear }
 import ./limits { StrayLimits, are_within, stray_count }
 import ./screening { must_have_strays }
@@ -114,9 +114,12 @@ fn split_along(
       and keeps_to(straight.fit.joint, heading)
   }
 
-  if finished_along(heading, split, targets, poses, tolerance) is some(straight) { return straight }
+  if straighten_keeping_all(heading, split, targets, poses, tolerance) is some(straight) {
+    return straight
+  }
+
   survey = try survey_along(heading, split, targets, tolerance, limits)
-  finished(Draft { ..survey.draft(), heading }, targets, poses, tolerance)
+  split_after_refit(survey.draft(), targets, poses, tolerance)
 }
 
 // Returns a joint of this kind whose strays are within the limits if it finds one, and otherwise
@@ -150,9 +153,9 @@ fn best_split(
 
   rough = try survey
   split = if rough.is_past_refitting(limits) {
-    finished_as_is(rough.draft(), targets, poses, tolerance)
+    split_without_refit(rough.draft(), targets, poses, tolerance)
   } else {
-    finished(rough.draft(), targets, poses, tolerance)
+    split_after_refit(rough.draft(), targets, poses, tolerance)
   }
 
   of_kind(kind, try split)
@@ -182,7 +185,7 @@ fn simplified(
   for kind in Kind.all {
     if Int(kind) >= Int(split.fit.joint.kind()) { break }
     draft = fitted(kind, split.is_kept, targets, poses, tolerance) else continue
-    simpler = of_kind(kind, finished(draft, targets, poses, tolerance) else continue)
+    simpler = of_kind(kind, split_after_refit(draft, targets, poses, tolerance) else continue)
     if are_within(simpler.is_kept, limits) { return simpler }
   }
 
