@@ -71,18 +71,23 @@ pub fn identify(samples: [Sample], tolerance: Tolerance, straightened: Bool = fa
   }
 
   poses = input.relative_poses(samples, tolerance)
+  (targets, capped) = for_searches(poses, samples, tolerance)
+  var finding = choice.choose(targets, poses, capped)
+  if straightened { finding = choice.straighten(finding, targets, poses, capped) }
 
+  proof fit.wider_angle_fits(finding.fit(), capped, tolerance)
+  proof choice.no_turn_is_enough(finding.fit(), poses, tolerance)
+  proof choice.no_turn_is_enough(finding.fit(), poses, capped)
+  finding
+}
+
+// Returns the targets that the searches aim at, and the tolerance that they work to. The targets
+// are the samples' relative poses, snapped so that rounding doesn't steer a search.
+fn for_searches(poses: [Pose], samples: [Sample], tolerance: Tolerance) -> (List<Pose>, Tolerance) {
   // No two rotations are over half a turn apart, so a wider tolerance would let nothing more fit.
   // It would only change how the searches weigh the angles, and can lead them astray.
-  limits = Tolerance { ..tolerance, angle: min(tolerance.angle, pi) }
-  targets = snapped(poses, input.place_rounding(samples), limits)
-  var finding = choice.choose(targets, poses, limits)
-  if straightened { finding = choice.straighten(finding, targets, poses, limits) }
-
-  proof fit.wider_angle_fits(finding.fit(), limits, tolerance)
-  proof choice.no_turn_is_enough(finding.fit(), poses, tolerance)
-  proof choice.no_turn_is_enough(finding.fit(), poses, limits)
-  finding
+  capped = Tolerance { ..tolerance, angle: min(tolerance.angle, pi) }
+  (snapped(poses, input.place_rounding(samples), capped), capped)
 }
 
 // Every angle tolerance of half a turn or more gives the same answer, to the last bit.
@@ -142,8 +147,7 @@ pub fn identify_with_strays(
 
   poses = input.relative_poses(samples, tolerance)
   counted = stray_limits.checked_limits(limits, samples.size)
-  capped = Tolerance { ..tolerance, angle: min(tolerance.angle, pi) }
-  targets = snapped(poses, input.place_rounding(samples), capped)
+  (targets, capped) = for_searches(poses, samples, tolerance)
   var answer = verdict.choose(targets, poses, capped, counted)
   if straightened {
     answer = verdict.straighten(answer, targets, poses, capped, counted)
