@@ -71,7 +71,7 @@ fn Objective.new(tolerance: Tolerance, penalty: F64) -> Objective {
 pub fn refine<M: Model>(guess: Estimate<M>, poses: [Pose], tolerance: Tolerance) -> Estimate<M> {
   objective = Objective(tolerance, 0.0)
   least_squares = objective.minimize(guess, poses)
-  Survey { worst, lower_bound } = objective.survey(least_squares, poses)
+  ErrorRange { worst, lower_bound } = objective.error_range(least_squares, poses)
   if worst <= 1.0 or lower_bound > hopeless_bound { return least_squares }
   pull_in(least_squares, poses, tolerance, 1) else least_squares
 }
@@ -108,10 +108,10 @@ pub fn first_to_fit<M: Model>(
       var whole = Estimate { ..partial, coordinates }
       for rank, index in chosen { whole.coordinates[index] = partial.coordinates[rank] }
 
-      // The chosen poses fit, so any strays are new.
-      strays = worst_strays(whole, poses, tolerance)
-      if strays.is_empty() { return whole }
-      chosen.append(strays)
+      // The chosen poses fit, so any outliers are new.
+      outliers = worst_outliers(whole, poses, tolerance)
+      if outliers.is_empty() { return whole }
+      chosen.append(outliers)
     }
   }
 
@@ -134,7 +134,7 @@ pub fn refine_briefly<M: Model>(
 ) -> Estimate<M> {
   objective = Objective(tolerance, 0.0)
   least_squares = objective.minimize(guess, poses)
-  Survey { worst, lower_bound } = objective.survey(least_squares, poses)
+  ErrorRange { worst, lower_bound } = objective.error_range(least_squares, poses)
   if worst <= 1.0 or lower_bound > hopeless_bound { return least_squares }
   fit_near(least_squares, poses, tolerance) else least_squares
 }
@@ -147,19 +147,23 @@ pub fn improve<M: Model>(fitting: Estimate<M>, poses: [Pose], tolerance: Toleran
 }
 
 pub fn explains<M: Model>(estimate: Estimate<M>, poses: [Pose], tolerance: Tolerance) -> Bool {
-  worst_strays(estimate, poses, tolerance).is_empty()
+  worst_outliers(estimate, poses, tolerance).is_empty()
 }
 
 // Returns the indexes of up to a batch of the poses that are furthest out of tolerance.
-fn worst_strays<M: Model>(estimate: Estimate<M>, poses: [Pose], tolerance: Tolerance) -> List<Int> {
-  var strays = List<(F64, Int)>()
+fn worst_outliers<M: Model>(
+  estimate: Estimate<M>,
+  poses: [Pose],
+  tolerance: Tolerance,
+) -> List<Int> {
+  var outliers = List<(F64, Int)>()
   for index, coordinates in estimate.coordinates {
     error = estimate.model.error(poses[index], coordinates).in_tolerances(tolerance)
     size = max(error.turn.length(), error.shift.length())
-    if size > allowance { strays.push((size, index)) }
+    if size > allowance { outliers.push((size, index)) }
   }
 
-  strays.sorted_by(stray => stray.0).last_items(batch_size).map(stray => stray.1)
+  outliers.sorted_by(outlier => outlier.0).last_items(batch_size).map(outlier => outlier.1)
 }
 
 fn pull_in<M: Model>(
@@ -172,7 +176,7 @@ fn pull_in<M: Model>(
   for stage in first_stage..=last_stage {
     objective = Objective(tolerance, 10.0.powi(stage))
     estimate = objective.minimize(estimate, poses)
-    Survey { worst, lower_bound } = objective.survey(estimate, poses)
+    ErrorRange { worst, lower_bound } = objective.error_range(estimate, poses)
     if worst <= if stage == last_stage { allowance } else { 1.0 } { return estimate }
     if lower_bound > hopeless_bound { break }
   }
@@ -183,9 +187,9 @@ fn pull_in<M: Model>(
 // `worst` is the largest error. At an objective's minimum, no joint nearby has a largest error
 // under `lower_bound`, since the estimate also minimizes the weighted mean square that it's the
 // root of.
-data Survey { worst: F64, lower_bound: F64 }
+data ErrorRange { worst: F64, lower_bound: F64 }
 
-fn Objective.survey<M: Model>(self, estimate: Estimate<M>, poses: [Pose]) -> Survey {
+fn Objective.error_range<M: Model>(self, estimate: Estimate<M>, poses: [Pose]) -> ErrorRange {
   var worst = 0.0, squares = 0.0, weights = 0.0
   for index, coordinates in estimate.coordinates {
     error = estimate.model.error(poses[index], coordinates).in_tolerances(@tolerance)
@@ -196,7 +200,7 @@ fn Objective.survey<M: Model>(self, estimate: Estimate<M>, poses: [Pose]) -> Sur
     }
   }
 
-  Survey { worst, lower_bound: (squares / weights).sqrt() }
+  ErrorRange { worst, lower_bound: (squares / weights).sqrt() }
 }
 
 fn Objective.minimize<M: Model>(self, take guess: Estimate<M>, poses: [Pose]) -> Estimate<M> {

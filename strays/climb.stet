@@ -31,7 +31,7 @@ pub fn climbed(
 
   // Samples that are barely out can spoil a joint that was good already.
   if is_better(start, best, limits) { best = start }
-  if best.count_within(1.0) == 0 { return none }
+  if best.kept_count() == 0 { return none }
   if is_hopeless(best, limits) { return best }
 
   // Many trials spread to the same joint, and would make the same moves from there.
@@ -61,7 +61,7 @@ pub fn is_better(survey: Survey, other: Survey, limits: StrayLimits) -> Bool {
 }
 
 fn rank(survey: Survey, limits: StrayLimits) -> (Bool, Int) {
-  is_kept = survey.within(1.0)
+  is_kept = survey.is_kept()
   (not are_within(is_kept, limits), stray_count(is_kept))
 }
 
@@ -80,7 +80,7 @@ fn spread(take start: Survey, poses: [Pose], tolerance: Tolerance) -> Survey {
       if wider.count_within(near_error) > next.count_within(near_error) { next = wider }
     }
 
-    if next.count_within(1.0) == 0 { break }
+    if next.kept_count() == 0 { break }
     survey = next
     if not has_spread(survey, before) { break }
   }
@@ -112,13 +112,12 @@ fn next_move(
 
 // Whether a move gained too little, for how far it is from the limits.
 fn is_creeping(next: Survey, before: Survey, limits: StrayLimits) -> Bool {
-  next.is_out_of_reach(limits)
-    and 20 * stray_count(next.within(1.0)) > 19 * stray_count(before.within(1.0))
+  next.is_out_of_reach(limits) and 20 * next.stray_count() > 19 * before.stray_count()
 }
 
 // Returns sets of samples that a nearby joint might explain, with the boldest first.
 fn member_sets(survey: Survey, limits: StrayLimits) -> List<List<Bool>> {
-  is_kept = survey.within(1.0)
+  is_kept = survey.is_kept()
   if not is_kept.has(false) { return [] }
 
   var sets = [near_error, 2.0, 1.5, 1.2, 1.0].map(limit => survey.within(limit))

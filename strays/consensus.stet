@@ -12,7 +12,7 @@ import ../search/describe { Proposal, restated }
 import ../search/search { best_fit }
 import ./climb { Trails, climbed, fewest_needed, is_better, is_hopeless }
 import ./draft { step_orders }
-import ./limits { StrayLimits, are_within, stray_count }
+import ./limits { StrayLimits, are_within }
 import ./split { Split }
 import ./subsets { marked, thinned, unmarked }
 import ./survey { Survey, Trial, core_size, far_error, hopeful_error, long_recording, near_error }
@@ -55,7 +55,7 @@ pub fn best_survey(
 ) -> Survey? {
   var trails = Trails()
   best = try from_draws(kind, edit trails, poses, tolerance, limits)
-  if are_within(best.within(1.0), limits) { return best }
+  if best.meets(limits) { return best }
   from_scratch(best, edit trails, poses, tolerance, limits) else best
 }
 
@@ -76,7 +76,7 @@ fn from_draws(
 
     for trial in most_promising(ratings) {
       survey = climbed(trial, edit trails, poses, tolerance, limits) else continue
-      if are_within(survey.within(1.0), limits) { return survey }
+      if survey.meets(limits) { return survey }
       if best is some(other) and errors_are_to_blame(survey, other, limits) {
         return if is_better(survey, other, limits) { survey } else { other }
       }
@@ -92,7 +92,7 @@ fn from_draws(
 // Whether two climbs passed near enough of the samples, and missed the limits about alike. Further
 // climbs would only meet the same errors. A short recording that nearly fits still gets those.
 fn errors_are_to_blame(one: Survey, other: Survey, limits: StrayLimits) -> Bool {
-  (count, other_count) = (stray_count(one.within(1.0)), stray_count(other.within(1.0)))
+  (count, other_count) = (one.stray_count(), other.stray_count())
   8 * (count - other_count).abs() <= count and [one, other].all(miss => {
     are_within(miss.within(hopeful_error), limits)
       and (miss.placings.size > long_recording or miss.is_out_of_reach(limits))
@@ -118,7 +118,7 @@ pub fn survey_along(
     joint = start.refitted(is_member, poses, tolerance).joint
     trial = Trial { joint, first: marked(is_member)[0], heading }
     survey = climbed(trial, edit trails, poses, tolerance, limits) else continue
-    if are_within(survey.within(1.0), limits) { return survey }
+    if survey.meets(limits) { return survey }
   }
 
   none
@@ -159,7 +159,7 @@ fn from_scratch(
     trial = trial_for(miss.joint.kind(), thinned(marked(is_member), core_size), poses, tolerance)
       else continue
     survey = climbed(trial, edit trails, poses, tolerance, limits) else continue
-    if are_within(survey.within(1.0), limits) { return survey }
+    if survey.meets(limits) { return survey }
   }
 
   none
@@ -167,7 +167,7 @@ fn from_scratch(
 
 // Returns the strays that are in runs over the limit, or all of them if there are no such runs.
 fn to_blame(survey: Survey, limits: StrayLimits) -> List<Int> {
-  strays = unmarked(survey.within(1.0))
+  strays = unmarked(survey.is_kept())
   var in_long_runs = List<Int>()
   for rank in limits.in_a_row..strays.size {
     if strays[rank] - strays[rank - limits.in_a_row] == limits.in_a_row {

@@ -24,7 +24,7 @@ pub fn must_have_strays(
 
   if poses.size <= long_recording { return false }
 
-  is_kept = survey.within(1.0)
+  is_kept = survey.is_kept()
   strays = thinned(unmarked(is_kept), screening_count)
   few = (thinned(marked(is_kept), screening_count) + strays).sorted().map(index => poses[index])
   match survey.joint.geometry {

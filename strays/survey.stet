@@ -80,6 +80,16 @@ pub fn Survey.count_within(self, limit: F64) -> Int {
   @placings.count(placing => placing.error <= limit * allowance)
 }
 
+// Marks the samples that the joint explains.
+pub fn Survey.is_kept(self) -> List<Bool> { @within(1.0) }
+
+pub fn Survey.kept_count(self) -> Int { @count_within(1.0) }
+
+pub fn Survey.stray_count(self) -> Int { @placings.size - @kept_count() }
+
+// Whether the strays are within both limits.
+pub fn Survey.meets(self, limits: StrayLimits) -> Bool { are_within(@is_kept(), limits) }
+
 // Whether the recording is long, and too much of it is beyond any hope for this joint. The kinds
 // that are passed over would otherwise take most of the time, as when a lid is mostly shut.
 pub fn Survey.is_long_miss(self, limits: StrayLimits) -> Bool {
@@ -89,7 +99,7 @@ pub fn Survey.is_long_miss(self, limits: StrayLimits) -> Bool {
 // Whether there are so many strays that small shifts of the joint can't bring them within the
 // limits.
 pub fn Survey.is_out_of_reach(self, limits: StrayLimits) -> Bool {
-  excess(@within(1.0), StrayLimits { ..limits, in_all: limits.in_all + limits.in_all / 8 }) > reach
+  excess(@is_kept(), StrayLimits { ..limits, in_all: limits.in_all + limits.in_all / 8 }) > reach
 }
 
 // Whether a fit to all of the kept samples would be slow, and would still be a miss.
