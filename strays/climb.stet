@@ -1,19 +1,20 @@
 // Improves a trial joint, by fitting it to the samples that it nearly explains.
 import ../motion/geometry { Pose }
 import ../motion/input { Tolerance }
+import ./giving_up { is_worth_improving, is_worth_moving }
 import ./limits { StrayLimits, are_within, excess, stray_count }
 import ./subsets { unmarked }
-import ./survey { Survey, Trial, hopeful_error, near_error }
+import ./survey { Survey, Trial, few_samples, hopeful_error, near_error }
 
 // A climb that's going anywhere needs fewer steps than these.
 const max_spreads = 30
 const max_moves = 16
 
+// A joint is still spreading if it comes near over one more sample for every this many.
+const near_per_spread = 20
+
 // How many of the nearest strays are each tried alone.
 const single_count = 3
-
-// Among this few samples, those that are near can be too few to say where the others should be.
-const few_samples = 32
 
 // Where a search's climbs have ended, by the sets of samples that they began their moves with.
 pub type Trails = Map<List<List<Bool>>, Survey>
@@ -32,7 +33,7 @@ pub fn climbed(
   // Samples that are barely out can spoil a joint that was good already.
   if is_better(start, best, limits) { best = start }
   if best.kept_count() == 0 { return none }
-  if is_hopeless(best, limits) { return best }
+  if not is_worth_improving(best, limits) { return best }
 
   // Many trials spread to the same joint, and would make the same moves from there.
   trail = member_sets(best, limits)
@@ -45,14 +46,6 @@ pub fn climbed(
 
   trails[trail] = best
   best
-}
-
-// Whether small gains aren't worth the time. No limits allow a joint that's far from half of the
-// samples.
-pub fn is_hopeless(survey: Survey, limits: StrayLimits) -> Bool {
-  count = survey.placings.size
-  (count > few_samples and 2 * survey.count_within(near_error) <= count)
-    or survey.is_long_miss(limits)
 }
 
 // Whether a survey is within the limits while the other isn't, or else has fewer strays.
@@ -89,7 +82,7 @@ fn spread(take start: Survey, poses: [Pose], tolerance: Tolerance) -> Survey {
 }
 
 fn has_spread(survey: Survey, before: Int) -> Bool {
-  survey.count_within(near_error) > before + before / 20
+  survey.count_within(near_error) > before + before / near_per_spread
 }
 
 // Returns the first better survey that one of the sets of samples leads to.
@@ -104,15 +97,10 @@ fn next_move(
     if tried.has(is_member) or not is_member.has(true) { continue }
     tried.add(is_member)
     next = survey.refitted(is_member, poses, tolerance)
-    if is_better(next, survey, limits) and not is_creeping(next, survey, limits) { return next }
+    if is_better(next, survey, limits) and is_worth_moving(survey, next, limits) { return next }
   }
 
   none
-}
-
-// Whether a move gained too little, for how far it is from the limits.
-fn is_creeping(next: Survey, before: Survey, limits: StrayLimits) -> Bool {
-  next.is_out_of_reach(limits) and 20 * next.stray_count() > 19 * before.stray_count()
 }
 
 // Returns sets of samples that a nearby joint might explain, with the boldest first.

@@ -10,8 +10,9 @@ import ../motion/heading { Heading }
 import ../motion/input { Tolerance, allowance }
 import ../search/describe { Proposal, restated }
 import ../search/search { best_fit }
-import ./climb { Trails, climbed, fewest_needed, is_better, is_hopeless }
+import ./climb { Trails, climbed, fewest_needed, is_better }
 import ./draft { step_orders }
+import ./giving_up { is_worth_drawing_on, is_worth_improving }
 import ./limits { StrayLimits, are_within }
 import ./split { Split }
 import ./subsets { marked, thinned, unmarked }
@@ -77,7 +78,7 @@ fn from_draws(
     for trial in most_promising(ratings) {
       survey = climbed(trial, edit trails, poses, tolerance, limits) else continue
       if survey.meets(limits) { return survey }
-      if best is some(other) and errors_are_to_blame(survey, other, limits) {
+      if best is some(other) and not is_worth_drawing_on(survey, other, limits) {
         return if is_better(survey, other, limits) { survey } else { other }
       }
 
@@ -87,16 +88,6 @@ fn from_draws(
   }
 
   best
-}
-
-// Whether two climbs passed near enough of the samples, and missed the limits about alike. Further
-// climbs would only meet the same errors. A short recording that nearly fits still gets those.
-fn errors_are_to_blame(one: Survey, other: Survey, limits: StrayLimits) -> Bool {
-  (count, other_count) = (one.stray_count(), other.stray_count())
-  8 * (count - other_count).abs() <= count and [one, other].all(miss => {
-    are_within(miss.within(hopeful_error), limits)
-      and (miss.placings.size > long_recording or miss.is_out_of_reach(limits))
-  })
 }
 
 // Looks for a joint along the heading whose strays are within the limits. The split's joint has to
@@ -150,7 +141,7 @@ fn from_scratch(
   tolerance: Tolerance,
   limits: StrayLimits,
 ) -> Survey? {
-  if is_hopeless(miss, limits) { return none }
+  if not is_worth_improving(miss, limits) { return none }
 
   var sets: List<List<Bool>> = [miss.within(near_error)]
   sets.push_unique(fewest_needed(miss, limits))

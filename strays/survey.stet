@@ -10,7 +10,7 @@ import ../search/search { longest_step }
 import ../search/solver { Estimate, refine_briefly }
 import ../search/swing { as_swing }
 import ./draft { Draft, step_orders }
-import ./limits { StrayLimits, are_within, excess }
+import ./limits { StrayLimits, are_within }
 import ./passing { Window }
 import ./placing { Placing, nearest_placing }
 import ./subsets { marked, only, thinned }
@@ -27,8 +27,8 @@ pub const far_error = 100.0
 // Over this many samples, the searches skip slow steps that are very unlikely to help.
 pub const long_recording = 600
 
-// Small shifts of a joint may explain this many more samples, and an eighth of the limit in all.
-const reach = 8
+// Among this few samples, those that are near can be too few to say where the others should be.
+pub const few_samples = 32
 
 // `refitted` starts with this many of its samples, and then adds a batch of the worst at a time.
 pub const core_size = 96
@@ -89,23 +89,6 @@ pub fn Survey.stray_count(self) -> Int { @placings.size - @kept_count() }
 
 // Whether the strays are within both limits.
 pub fn Survey.meets(self, limits: StrayLimits) -> Bool { are_within(@is_kept(), limits) }
-
-// Whether the recording is long, and too much of it is beyond any hope for this joint. The kinds
-// that are passed over would otherwise take most of the time, as when a lid is mostly shut.
-pub fn Survey.is_long_miss(self, limits: StrayLimits) -> Bool {
-  @placings.size > long_recording and not are_within(@within(hopeful_error), limits)
-}
-
-// Whether there are so many strays that small shifts of the joint can't bring them within the
-// limits.
-pub fn Survey.is_out_of_reach(self, limits: StrayLimits) -> Bool {
-  excess(@is_kept(), StrayLimits { ..limits, in_all: limits.in_all + limits.in_all / 8 }) > reach
-}
-
-// Whether a fit to all of the kept samples would be slow, and would still be a miss.
-pub fn Survey.is_past_refitting(self, limits: StrayLimits) -> Bool {
-  @is_long_miss(limits) or (@placings.size > long_recording and @is_out_of_reach(limits))
-}
 
 // Orders samples from the nearest to the furthest. Errors are rounded, so that ties stay ties.
 pub fn Survey.nearest_first(self, indexes: [Int]) -> List<Int> {

@@ -9,6 +9,7 @@ import ../search/search { best_fit }
 import ./consensus { best_survey, survey_along }
 import ./draft { fitted, split_after_refit, split_without_refit, straighten_keeping_all }
 import ./flags { is_clear }
+import ./giving_up { is_worth_refitting }
 import ./limits { StrayLimits, are_within, stray_count }
 import ./screening { must_have_strays }
 import ./split { Split, explains_kept }
@@ -152,10 +153,10 @@ fn best_split(
   }
 
   rough = try survey
-  split = if rough.is_past_refitting(limits) {
-    split_without_refit(rough.draft(), targets, poses, tolerance)
-  } else {
+  split = if is_worth_refitting(rough, limits) {
     split_after_refit(rough.draft(), targets, poses, tolerance)
+  } else {
+    split_without_refit(rough.draft(), targets, poses, tolerance)
   }
 
   of_kind(kind, try split)
