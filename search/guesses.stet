@@ -13,7 +13,11 @@ import ./turning {
 import ./twist { Sweep, Twist, difference }
 
 // Returns at least one guess, with the likeliest first.
-pub fn guesses(kind: TrackKind, poses: [Pose], tolerance: Tolerance) -> List<Estimate<Track>> {
+pub fn usual_guesses(
+  kind: TrackKind,
+  poses: [Pose],
+  tolerance: Tolerance,
+) -> List<Estimate<Track>> {
   line = widest_direction(scatter(poses.map(pose => pose.at)))
   match kind {
     :fixed | :sliding => [from_travel(kind, line, poses, tolerance)]
@@ -40,10 +44,10 @@ pub fn guesses(kind: TrackKind, poses: [Pose], tolerance: Tolerance) -> List<Est
   }
 }
 
-// The first guesses take their directions from all of the poses, so the errors of a long rest can
+// The usual guesses take their directions from all of the poses, so the errors of a long rest can
 // outweigh a brief movement. These take them from the largest turn and the longest shift alone.
 // They also allow for errors in a screw's steps.
-pub fn second_guesses(
+pub fn largest_move_guesses(
   kind: TrackKind,
   poses: [Pose],
   tolerance: Tolerance,

@@ -7,7 +7,7 @@ fn has_exact_guess(kind: TrackKind, places: [F64], seed: u32) -> Bool {
   across = turn.unit_perpendicular() else panic("it has a length")
   track = Track(kind, random_pose(edit rng), Twist { turn, shift: across + turn * 0.02 }, usual)
   poses = places.map(place => track.pose_at(place / max(track.rate.turn.length(), 1.0)))
-  guesses(kind, poses, usual).any(guess => {
+  usual_guesses(kind, poses, usual).any(guess => {
     List.filled_by(poses.size, index => index).all(index => {
       is_same_pose(guess.model.pose_at(guess.coordinates[index].x), poses[index])
     })

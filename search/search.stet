@@ -6,13 +6,13 @@ import ../motion/geometry { Pose }
 import ../motion/heading { Heading }
 import ../motion/input { Tolerance, allowance }
 import ./ball { Ball, guess_ball }
-import ./coarse { fit_by_places, is_coarse }
 import ./describe { Proposal, as_track, describe_ball, describe_track }
-import ./faint { blind_guesses, is_faint, outermost }
+import ./faint { is_faint, outermost }
 import ./gentle { find_gentle_ball }
-import ./guesses { guesses, place_guesses, second_guesses }
+import ./guesses { usual_guesses }
 import ./plane { fits_plane }
-import ./solver { Estimate, fit_near, improve, refine, refine_stiffly }
+import ./solver { Estimate, refine }
+import ./stages { Stage }
 import ./track { Track, TrackKind }
 
 const screening_count = 150
@@ -73,34 +73,12 @@ fn search_tracks(kind: TrackKind, targets: [Pose], poses: [Pose], tolerance: Tol
   claim is_measured(result, poses) and result.joint.kind() == kind.joint
 
   var misses = List<Fit>()
-  for guess in guesses(kind, targets, tolerance) {
-    fit = measure_solved(kind, refine(guess, targets, tolerance), poses, tolerance) else continue
-    if fit.is_within(tolerance) { return fit }
-    misses.push(fit)
-  }
-
-  if kind != :fixed and is_faint(targets, tolerance) {
-    for guess in blind_guesses(kind, targets, tolerance) {
-      estimate = refine_stiffly(guess, targets, tolerance) else continue
+  for stage in Stage.all {
+    for guess in stage.guesses(kind, targets, tolerance) {
+      estimate = stage.solve(guess, targets, tolerance) else continue
       fit = measure_solved(kind, estimate, poses, tolerance) else continue
       if fit.is_within(tolerance) { return fit }
-    }
-  }
-
-  // Least squares would lead these back to the errors of a long rest, so they start stiffly.
-  for guess in second_guesses(kind, targets, tolerance) {
-    estimate = fit_near(guess, targets, tolerance) else continue
-    fit = measure_solved(kind, improve(estimate, targets, tolerance), poses, tolerance)
-      else continue
-    if fit.is_within(tolerance) { return fit }
-  }
-
-  if is_coarse(tolerance) {
-    for guess in place_guesses(kind, targets, tolerance) + guesses(kind, targets, tolerance) {
-      estimate = fit_by_places(guess, targets, tolerance) else continue
-      fit = measure_solved(kind, improve(estimate, targets, tolerance), poses, tolerance)
-        else continue
-      if fit.is_within(tolerance) { return fit }
+      if stage == :usual { misses.push(fit) }
     }
   }
 
@@ -111,7 +89,7 @@ fn search_tracks(kind: TrackKind, targets: [Pose], poses: [Pose], tolerance: Tol
 }
 
 fn unrefined(kind: TrackKind, targets: [Pose], poses: [Pose], tolerance: Tolerance) -> Fit {
-  measure_track(kind, guesses(kind, targets, tolerance)[0], poses)
+  measure_track(kind, usual_guesses(kind, targets, tolerance)[0], poses)
     else panic("the first guess has an axis")
 }
 

@@ -12,7 +12,7 @@ test "a search's miss is the best of those that its guesses led to" {
   (poses, tolerance) = (scene.samples.map(sample => sample.moving), scene.tolerance)
   kind = each(TrackKind.hinged, TrackKind.screw)
   miss = search_tracks(kind, poses, poses, tolerance)
-  for guess in guesses(kind, poses, tolerance) {
+  for guess in usual_guesses(kind, poses, tolerance) {
     other = measure_track(kind, refine(guess, poses, tolerance), poses) else continue
     expect worst_residual(miss, tolerance) <= worst_residual(other, tolerance)
   }
