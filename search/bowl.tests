@@ -1,9 +1,9 @@
 import random
-import ../tests/helpers { coarse, is_near, random_pose, usual, z_axis }
+import ../tests/helpers { rough, is_near, random_pose, usual, z_axis }
 import ../tests/scenes { pendulum }
 
 test "a pendulum's bowl curves around its hook" {
-  [bowl] = guess_bowls(:curved, pendulum(2.0, 0.1, 0.0), coarse) else panic("there isn't just one")
+  [bowl] = guess_bowls(:curved, pendulum(2.0, 0.1, 0.0), rough) else panic("there isn't just one")
   expect is_near(bowl.middle + bowl.normal / bowl.curvature, Vector.zero(), 1e-4)
   expect is_near(bowl.upright / bowl.curvature, z_axis * 2.0, 1e-4)
 }

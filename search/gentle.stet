@@ -1,4 +1,5 @@
-// A wider search for a ball, for when the measured rotations are too coarse to point to its center.
+// A wider search for a gentle ball, which tilts too little for its measured rotations to point to
+// its center.
 import ../motion/geometry { Pose, Vector }
 import ../motion/input { Tolerance }
 import ./ball { Ball }

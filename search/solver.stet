@@ -69,11 +69,30 @@ fn Objective.new(tolerance: Tolerance, penalty: F64) -> Objective {
 // Least squares alone would miss joints that fit, since it lets one sample go out of tolerance to
 // suit many others. So if it leaves any out, they're pulled in by a penalty that keeps growing.
 pub fn refine<M: Model>(guess: Estimate<M>, poses: [Pose], tolerance: Tolerance) -> Estimate<M> {
+  refine_by(guess, poses, tolerance, start => pull_in(start, poses, tolerance, 1))
+}
+
+// Like `refine`, but gives up sooner, for a search that tries many sets of poses that can't fit.
+pub fn refine_briefly<M: Model>(
+  guess: Estimate<M>,
+  poses: [Pose],
+  tolerance: Tolerance,
+) -> Estimate<M> {
+  refine_by(guess, poses, tolerance, start => fit_near(start, poses, tolerance))
+}
+
+// `pull` is given the least-squares estimate, if that leaves an error out and there's still hope.
+fn refine_by<M: Model>(
+  guess: Estimate<M>,
+  poses: [Pose],
+  tolerance: Tolerance,
+  pull: fn(Estimate<M>) -> Estimate<M>?,
+) -> Estimate<M> {
   objective = Objective(tolerance, 0.0)
   least_squares = objective.minimize(guess, poses)
   ErrorRange { worst, lower_bound } = objective.error_range(least_squares, poses)
   if worst <= 1.0 or lower_bound > hopeless_bound { return least_squares }
-  pull_in(least_squares, poses, tolerance, 1) else least_squares
+  pull(least_squares) else least_squares
 }
 
 // Like `refine`, but starts with a stiff penalty, and returns none if it finds nothing within the
@@ -124,19 +143,6 @@ pub fn fit_near<M: Model>(guess: Estimate<M>, poses: [Pose], tolerance: Toleranc
   first_to_fit([guess.model], poses, tolerance, (model, index) => {
     objective.settle(model, poses[index], guess.coordinates[index]).0
   })
-}
-
-// Like `refine`, but gives up sooner, for a search that tries many sets of poses that can't fit.
-pub fn refine_briefly<M: Model>(
-  guess: Estimate<M>,
-  poses: [Pose],
-  tolerance: Tolerance,
-) -> Estimate<M> {
-  objective = Objective(tolerance, 0.0)
-  least_squares = objective.minimize(guess, poses)
-  ErrorRange { worst, lower_bound } = objective.error_range(least_squares, poses)
-  if worst <= 1.0 or lower_bound > hopeless_bound { return least_squares }
-  fit_near(least_squares, poses, tolerance) else least_squares
 }
 
 // Refines an estimate that fits, which may only have been made to suit a few of the poses. Returns

@@ -1,5 +1,5 @@
 import random
-import ../tests/helpers { coarse, is_near, origin, random_direction, z_axis }
+import ../tests/helpers { rough, is_near, origin, random_direction, z_axis }
 import ../tests/scenes { pendulum }
 import ./bowl { guess_bowls }
 import ./linear { max_unknowns }
@@ -7,7 +7,7 @@ import ./linear { max_unknowns }
 const poses = pendulum(2.0, 0.1, 0.0)
 
 fn hanging() -> Swing {
-  swing_in(guess_bowls(:curved, poses, coarse)[0], poses, coarse) else panic("it has an arm")
+  swing_in(guess_bowls(:curved, poses, rough)[0], poses, rough) else panic("it has an arm")
 }
 
 fn step_of(parameter: Int, size: F64) -> List<F64> {
@@ -34,8 +34,8 @@ test "a bowl bends through flat to the other side, and never stops exactly there
 
 test "a ball on a long arm is the same as a swing, and one on a short arm isn't made one" {
   ball = hanging().ball()
-  expect as_swing(ball, poses, coarse) is some(swing)
+  expect as_swing(ball, poses, rough) is some(swing)
     and is_near(swing.ball().center, ball.center, 1e-4)
     and is_near(swing.ball().pivot, ball.pivot, 1e-4)
-  expect as_swing(Ball(poses[0].at + z_axis * 0.1, z_axis * 0.1, coarse), poses, coarse) is none
+  expect as_swing(Ball(poses[0].at + z_axis * 0.1, z_axis * 0.1, rough), poses, rough) is none
 }

@@ -3,7 +3,7 @@ import hinges { Joint, Kind, Pose, Position, identify }
 import math { pi, tau }
 import random
 import ./helpers {
-  carried_around, coarse, on_still_base, origin, shifted, turned, usual, x_axis, z_axis,
+  carried_around, rough, on_still_base, origin, shifted, turned, usual, x_axis, z_axis,
 }
 import ./scenes { random_scene }
 
@@ -79,7 +79,7 @@ test "an axis that isn't flagged is never far from the true one" (seed: u32) {
 // Each position may be a tolerance from its sample, and each sample a tolerance from the truth.
 test "a screw that's given never has much over half a turn between neighbors along its axis" {
   set_time_limit(120s)
-  tolerance = each(usual, coarse)
+  tolerance = each(usual, rough)
   var rng = random.new(1)
   for _ in 0..300 {
     arm = shifted(x_axis * [0.0, 0.1][rng.below(2)])

@@ -5,7 +5,7 @@ import math { tau }
 import random
 import ./flatness { has_plane }
 import ./helpers {
-  coarse, is_near, on_still_base, origin, shifted, turned, usual, x_axis, xyz, y_axis, z_axis,
+  rough, is_near, on_still_base, origin, shifted, turned, usual, x_axis, xyz, y_axis, z_axis,
 }
 import ./scenes { pendulum, random_puck, seen, with_rest }
 
@@ -21,8 +21,8 @@ fn expect_flagged_ball(poses: [Pose], tolerance: Tolerance, off_center: F64) {
     })
 }
 
-test "a pendulum whose angles are coarse is a flagged ball" {
-  expect_flagged_ball(pendulum(1.0, 0.1, 0.02), coarse, 0.01)
+test "a pendulum whose angles are rough is a flagged ball" {
+  expect_flagged_ball(pendulum(1.0, 0.1, 0.02), rough, 0.01)
 }
 
 test "a pendulum whose places are flat, but which tilts too much for a plane, is a flagged ball" {
@@ -30,21 +30,21 @@ test "a pendulum whose places are flat, but which tilts too much for a plane, is
 }
 
 test "a pendulum with no errors has its exact center" {
-  expect_flagged_ball(pendulum(1.0, 0.1, 0.0), coarse, 1e-6)
+  expect_flagged_ball(pendulum(1.0, 0.1, 0.0), rough, 1e-6)
 }
 
 test "a pendulum of any size has a joint, unless it fits a plane" {
-  error = each(0.1, 0.5, 0.99, -0.99) * coarse.angle
+  error = each(0.1, 0.5, 0.99, -0.99) * rough.angle
   poses = pendulum(each(0.001, 0.05, 1.0, 30.0, 1000.0), each(0.003, 0.02, 0.06, 0.1, 0.3), error)
-  expect identify(on_still_base(poses), coarse) is not :no_joint(_) or has_plane(poses, coarse)
+  expect identify(on_still_base(poses), rough) is not :no_joint(_) or has_plane(poses, rough)
 }
 
 test "a pendulum whose arm stretches has no joint" {
   poses = pendulum(1.0, 0.1, 0.02) + [shifted(z_axis * -1.01)]
-  expect identify(on_still_base(poses), coarse) is :no_joint(_)
+  expect identify(on_still_base(poses), rough) is :no_joint(_)
 }
 
-test "a table whose angles are coarse has no joint" {
+test "a table whose angles are rough has no joint" {
   poses = [
     Pose.identity(),
     shifted(xyz(0.1, 0.0, 0.0)).times(turned(origin, x_axis, 0.02)),
@@ -52,7 +52,7 @@ test "a table whose angles are coarse has no joint" {
     shifted(xyz(0.1, 0.1, 0.0)).times(turned(origin, z_axis, 0.02)),
   ]
 
-  expect identify(on_still_base(poses), coarse) is :no_joint(_)
+  expect identify(on_still_base(poses), rough) is :no_joint(_)
 }
 
 test "a weight that swings up to 7 degrees is a flagged ball, in a short recording or a long one" {
@@ -65,7 +65,7 @@ test "a weight that swings up to 7 degrees is a flagged ball, in a short recordi
       turned(origin, axis, 7.0.to_radians() * rng.float()).times(shifted(-z_axis))
     })
 
-    expect identify(seen(poses, 0.5, coarse, edit rng), coarse) is :too_slight(fit)
+    expect identify(seen(poses, 0.5, rough, edit rng), rough) is :too_slight(fit)
       and fit.joint.kind() == :ball
   }
 }
@@ -78,9 +78,9 @@ test "a gentle ball's center is fitted to all of its samples" {
     turned(origin, axis, 5.0.to_radians() * rng.float()).times(shifted(-z_axis))
   })
 
-  samples = seen(poses, 0.3, coarse, edit rng)
-  expect identify(samples, coarse) is :too_slight(forward)
-    and identify(samples.reversed(), coarse) is :too_slight(backward)
+  samples = seen(poses, 0.3, rough, edit rng)
+  expect identify(samples, rough) is :too_slight(forward)
+    and identify(samples.reversed(), rough) is :too_slight(backward)
     and (forward.joint.geometry, backward.joint.geometry) is (:ball(one), :ball(other))
     and is_near(one, other, 1e-5)
 }
@@ -95,14 +95,14 @@ test "a puck has no joint, even if its errors are nearly the tolerances" {
       shifted(place).times(turned(origin, z_axis, spin * rng.normal()))
     })
 
-    expect identify(seen(poses, 0.99, coarse, edit rng), coarse) is :no_joint(_)
+    expect identify(seen(poses, 0.99, rough, edit rng), rough) is :no_joint(_)
   }
 }
 
 test "a table with one bump is a ball just if the bump is too high for a plane" {
   corners = [x_axis, y_axis, -x_axis, -y_axis].map(corner => shifted(corner * 0.1))
-  expect identify(on_still_base(corners + [shifted(z_axis * 0.002)]), coarse) is :no_joint(_)
-  expect identify(on_still_base(corners + [shifted(z_axis * 0.00201)]), coarse) is :too_slight(fit)
+  expect identify(on_still_base(corners + [shifted(z_axis * 0.002)]), rough) is :no_joint(_)
+  expect identify(on_still_base(corners + [shifted(z_axis * 0.00201)]), rough) is :too_slight(fit)
     and fit.joint.kind() == :ball
 }
 
@@ -113,7 +113,7 @@ test "the slow search finds a puck's plane" (seed: u32) {
 }
 
 // One pendulum rises too far for a plane, and the other tilts too far.
-expect not has_plane(pendulum(1.0, 0.1, 0.02), coarse)
+expect not has_plane(pendulum(1.0, 0.1, 0.02), rough)
 expect not has_plane(pendulum(2.0, 0.02, 0.004), usual)
 
 test "a puck that wobbles for a long time before it moves has no joint" {

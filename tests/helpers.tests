@@ -6,8 +6,8 @@ import ../motion/input { Sample, Tolerance }
 // A millimeter and about half a degree.
 pub const usual = Tolerance { distance: 0.001, angle: 0.01 }
 
-// A millimeter and about three degrees.
-pub const coarse = Tolerance { distance: 0.001, angle: 0.05 }
+// A millimeter and about three degrees, which is well short of what the searches call coarse.
+pub const rough = Tolerance { distance: 0.001, angle: 0.05 }
 
 pub const origin = xyz(0.0, 0.0, 0.0)
 pub const x_axis = xyz(1.0, 0.0, 0.0)

@@ -8,8 +8,8 @@ import random
 import ./coarse_angles { wide_scene }
 import ./glitches { Recording, with_glitches }
 import ./helpers {
-  carried_around, carried_far, coarse, is_near, is_same_pose, on_still_base, origin, shifted,
-  turned, usual, x_axis, z_axis,
+  carried_around, carried_far, rough, is_near, is_same_pose, on_still_base, origin, shifted, turned,
+  usual, x_axis, z_axis,
 }
 import ./scenes { Scene, gentle_ball, pendulum, random_scene, random_turning, round_samples }
 
@@ -93,8 +93,8 @@ test "a measured joint is the same wherever the pair is carried" (kind: Kind, se
 test "a pendulum is the same flagged ball wherever the pair is carried" (seed: u32) {
   var rng = random.new(seed)
   samples = on_still_base(pendulum(1.0, 0.1, 0.02))
-  expect identify(samples, coarse) is :too_slight(_)
-  expect_unchanged_when_carried(samples, coarse, edit rng)
+  expect identify(samples, rough) is :too_slight(_)
+  expect_unchanged_when_carried(samples, rough, edit rng)
 }
 
 test "a gentle ball is the same wherever the pair is carried" {
