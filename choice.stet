@@ -1,7 +1,7 @@
 // Chooses among the kinds of joint, and says how far the choice can be trusted.
 import math { pi }
-import ./joints/fit { Fit, closest, is_measured, is_nearest_miss }
-import ./joints/joint { Joint, Kind, Position, amount_in, heading_of, is_straightened }
+import ./joints/fit { Fit, amounts_in, closest, is_measured, is_nearest_miss }
+import ./joints/joint { Joint, Kind, Position, heading_of, is_straightened }
 import ./motion/geometry { Pose }
 import ./motion/input { Tolerance, allowance }
 import ./motion/screw_form { fixes_axis, fixes_turning_axis, has_turned_enough, is_ten_tolerances }
@@ -206,9 +206,4 @@ pub fn full_range(fit: Fit) -> F64 {
 
   amounts = amounts_in(fit)
   (amounts.max() else panic("there is a sample")) - (amounts.min() else panic("there is a sample"))
-}
-
-// Returns the positions' distances or angles.
-pub fn amounts_in(fit: Fit) -> List<F64> {
-  fit.placements.map(placement => amount_in(placement.position))
 }

@@ -2,7 +2,7 @@
 // that proposed it believed.
 import ../motion/geometry { Pose }
 import ../motion/input { Tolerance, allowance }
-import ./joint { Joint, Position }
+import ./joint { Joint, Position, amount_in }
 
 // How far a sample is from the joint's pose at that sample's position. `distance` is between the
 // two places of the moving body's origin, and `angle` is that of the rotation between the poses.
@@ -13,6 +13,11 @@ pub data Placement { position: Position, residual: Residual }
 
 // A joint, with one placement for each sample, in the samples' order.
 pub data Fit { joint: Joint, placements: List<Placement> }
+
+// Returns the positions' distances or angles.
+pub fn amounts_in(fit: Fit) -> List<F64> {
+  fit.placements.map(placement => amount_in(placement.position))
+}
 
 // A residual that's over by less than a millionth of the tolerance counts as rounding.
 pub fn Residual.is_within(self, tolerance: Tolerance) -> Bool {

@@ -1,10 +1,9 @@
 // Searches for the joint of one kind that explains the poses.
-import math { pi }
 import ../joints/fit { Fit, is_measured, measure, worst_residual }
 import ../joints/joint { Kind, keeps_to }
 import ../motion/geometry { Pose }
 import ../motion/heading { Heading }
-import ../motion/input { Tolerance, allowance }
+import ../motion/input { Tolerance }
 import ./ball { Ball, guess_ball }
 import ./describe { Proposal, as_track, describe_ball, describe_track }
 import ./faint { is_faint, outermost }
@@ -13,6 +12,7 @@ import ./guesses { usual_guesses }
 import ./plane { fits_plane }
 import ./solver { Estimate, refine }
 import ./stages { Stage }
+import ./steps { skips_turns }
 import ./track { Track, TrackKind }
 
 const screening_count = 150
@@ -110,28 +110,6 @@ fn measure_solved(
   fit = try measure_track(kind, estimate, poses)
   if kind == :screw and fit.is_within(tolerance) and skips_turns(fit, tolerance) { return none }
   fit
-}
-
-// How far apart a screw's neighboring positions may be. That's half a turn, but each position may
-// be a tolerance from its sample, and each sample a tolerance from the truth.
-pub fn longest_step(tolerance: Tolerance) -> F64 {
-  pi * allowance + min(4.0 * tolerance.angle, pi / 2.0)
-}
-
-// Whether two samples that are neighbors along the axis are over half a turn apart.
-fn skips_turns(screw: Fit, tolerance: Tolerance) -> Bool {
-  angles = screw.placements
-    .map(placement => {
-      :angle(angle) = placement.position else panic("a screw's positions are angles")
-      angle
-    })
-    .sorted()
-
-  for index in 1..angles.size {
-    if angles[index] - angles[index - 1] > longest_step(tolerance) { return true }
-  }
-
-  false
 }
 
 fn measure_track(kind: TrackKind, estimate: Estimate<Track>, poses: [Pose]) -> Fit? {

@@ -10,8 +10,8 @@ import ../motion/heading { Heading }
 import ../motion/input { Tolerance, allowance }
 import ../search/describe { Proposal, restated }
 import ../search/search { best_fit }
+import ../search/steps { step_orders }
 import ./climb { Trails, climbed, fewest_needed, is_better }
-import ./draft { step_orders }
 import ./giving_up { is_worth_drawing_on, is_worth_improving }
 import ./limits { StrayLimits, are_within }
 import ./split { Split }

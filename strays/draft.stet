@@ -5,13 +5,14 @@
 // the kept ones, and can still change. A `Split` is the measured answer.
 import ../joints/fit { Fit, is_measured, measure }
 import ../joints/joint { Joint, Kind, Position, amount_in, keeps_to }
-import ../motion/geometry { Pose, Vector }
+import ../motion/geometry { Pose }
 import ../motion/heading { Heading }
 import ../motion/input { Tolerance, allowance }
 import ../search/ball { is_seen_to_tilt }
 import ../search/describe { Proposal, proposal_of, restated }
 import ../search/plane { fits_plane }
-import ../search/search { best_fit, fit_along, longest_step }
+import ../search/search { best_fit, fit_along }
+import ../search/steps { has_short_steps, longest_step, step_orders }
 import ./passing { Window }
 import ./placing { least_squares_position, nearest_placing }
 import ./split { Split, explains_kept }
@@ -142,29 +143,13 @@ fn Draft.kept(self) -> Proposal {
 fn Draft.is_allowed(self, targets: [Pose], tolerance: Tolerance) -> Bool {
   match @joint.geometry {
     :fixed | :sliding(_) | :hinged(_) => true
-    :screw(axis, _) =>
-      step_orders(axis.direction, targets).any(order => @has_short_steps(order, tolerance))
+    :screw(axis, _) => step_orders(axis.direction, targets)
+      .any(order => has_short_steps(@angles_in(order), tolerance))
     :ball(_) => {
       kept = only(targets, @is_kept())
       is_seen_to_tilt(kept, tolerance) or not fits_plane(kept, tolerance)
     }
   }
-}
-
-// Returns the orders in which a screw's steps may be counted: as given, and along its axis.
-pub fn step_orders(direction: Vector, poses: [Pose]) -> [List<Int>; 2] {
-  given = List.filled_by(poses.size, index => index)
-  heights = poses.map(pose => pose.at.dot(direction))
-  [given, given.sorted_by(index => heights[index])]
-}
-
-fn Draft.has_short_steps(self, order: [Int], tolerance: Tolerance) -> Bool {
-  angles = @angles_in(order)
-  for rank in 1..angles.size {
-    if (angles[rank] - angles[rank - 1]).abs() > longest_step(tolerance) { return false }
-  }
-
-  true
 }
 
 fn Draft.angles_in(self, order: [Int]) -> List<F64> {
@@ -180,7 +165,7 @@ fn Draft.keep_more(edit self, poses: [Pose], tolerance: Tolerance) -> Bool {
     loop {
       earlier = @is_kept()
       for order in orders {
-        if not @has_short_steps(order, tolerance) { continue }
+        if not has_short_steps(@angles_in(order), tolerance) { continue }
         @keep_between(order, poses, tolerance)
         @keep_between(order.reversed(), poses, tolerance)
       }

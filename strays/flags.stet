@@ -2,9 +2,9 @@
 // Motion that does last is still flagged by any of five doubts, which NOTES.md lists by name.
 import math { pi }
 import ../choice {
-  amounts_in, choose, fits_either_hand, full_range, is_all_half_turns, is_enough, is_half_turns,
+  choose, fits_either_hand, full_range, is_all_half_turns, is_enough, is_half_turns,
 }
-import ../joints/fit { Fit }
+import ../joints/fit { Fit, amounts_in }
 import ../motion/geometry { Pose }
 import ../motion/input { Tolerance }
 import ../motion/screw_form { has_turned_enough, is_ten_tolerances }

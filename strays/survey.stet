@@ -6,10 +6,10 @@ import ../motion/heading { Heading }
 import ../motion/input { Tolerance, allowance }
 import ../search/ball { Ball }
 import ../search/describe { Proposal, as_track, describe_ball, describe_track }
-import ../search/search { longest_step }
 import ../search/solver { Estimate, refine_briefly }
+import ../search/steps { longest_step, step_orders }
 import ../search/swing { as_swing }
-import ./draft { Draft, step_orders }
+import ./draft { Draft }
 import ./limits { StrayLimits, are_within }
 import ./passing { Window }
 import ./placing { Placing, nearest_placing }
