@@ -1,5 +1,6 @@
 // Improves a trial joint, by fitting it to the samples that it nearly explains.
 import ../motion/geometry { Pose }
+import ../motion/heading { Heading }
 import ../motion/input { Tolerance }
 import ./giving_up { is_worth_improving, is_worth_moving }
 import ./limits { StrayLimits, are_within, excess, stray_count }
@@ -19,6 +20,10 @@ const single_count = 3
 // Where a search's climbs have ended, by the sets of samples that they began their moves with.
 pub type Trails = Map<List<List<Bool>>, Survey>
 
+pub spec fn all_have_heading(trails: Trails, heading: Heading?) -> Bool {
+  every _, end in trails { end.heading == heading }
+}
+
 // Returns none if it ends with a joint that explains nothing.
 pub fn climbed(
   trial: Trial,
@@ -27,6 +32,11 @@ pub fn climbed(
   tolerance: Tolerance,
   limits: StrayLimits,
 ) -> Survey? {
+  claim if all_have_heading(old trails, trial.heading) {
+    all_have_heading(trails, trial.heading)
+      and if result is some(end) { end.heading == trial.heading }
+  }
+
   start = Survey(trial, poses, tolerance)
   var best = spread(start, poses, tolerance)
 
@@ -41,6 +51,8 @@ pub fn climbed(
 
   var tried = Set<List<Bool>>()
   for _ in 0..max_moves {
+    invariant best.heading == trial.heading
+
     best = next_move(best, edit tried, poses, tolerance, limits) else break
   }
 
@@ -60,6 +72,8 @@ fn rank(survey: Survey, limits: StrayLimits) -> (Bool, Int) {
 
 // A joint holds for some way past the samples that it was fitted to, so each fit reaches further.
 fn spread(take start: Survey, poses: [Pose], tolerance: Tolerance) -> Survey {
+  claim result.heading == start.heading
+
   var survey = start
   for _ in 0..max_spreads {
     before = survey.count_within(near_error)
@@ -93,6 +107,8 @@ fn next_move(
   tolerance: Tolerance,
   limits: StrayLimits,
 ) -> Survey? {
+  claim if result is some(next) { next.heading == survey.heading }
+
   for is_member in member_sets(survey, limits) {
     if tried.has(is_member) or not is_member.has(true) { continue }
     tried.add(is_member)

@@ -42,6 +42,8 @@ pub data Trial { joint: Joint, first: Int, heading: Heading? = none }
 pub data Survey { joint: Joint, placings: List<Placing>, heading: Heading? }
 
 pub fn Survey.new(trial: Trial, poses: [Pose], tolerance: Tolerance) -> Survey {
+  claim result.heading == trial.heading
+
   joint = trial.joint
   :screw(axis, _) = joint.geometry else {
     window = Window.around(0.0)
@@ -109,6 +111,8 @@ pub fn Survey.draft(self) -> Draft {
 // A few samples are enough to rule out most sets. So this works on a few, and adds the worst of the
 // rest whenever those fit.
 pub fn Survey.refitted(self, is_member: [Bool], poses: [Pose], tolerance: Tolerance) -> Survey {
+  claim result.heading == @heading
+
   members = marked(is_member)
   var is_core = List.filled(poses.size, false), survey = copy self
   for index in thinned(members, core_size) { is_core[index] = true }
