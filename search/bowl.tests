@@ -1,5 +1,5 @@
 import random
-import ../tests/helpers { rough, is_near, random_pose, usual, z_axis }
+import ../tests/helpers { is_near, random_pose, rough, usual, z_axis }
 import ../tests/scenes { pendulum }
 
 test "a pendulum's bowl curves around its hook" {

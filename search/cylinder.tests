@@ -1,5 +1,5 @@
 import random
-import ../tests/helpers { random_pose, shifted, turned, origin, usual, x_axis, z_axis }
+import ../tests/helpers { origin, random_pose, shifted, turned, usual, x_axis, z_axis }
 
 test "the cylinder of a screw is found, whether it's short or long" (seed: u32) {
   var rng = random.new(seed)

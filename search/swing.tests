@@ -1,5 +1,5 @@
 import random
-import ../tests/helpers { rough, is_near, origin, random_direction, z_axis }
+import ../tests/helpers { is_near, origin, random_direction, rough, z_axis }
 import ../tests/scenes { pendulum }
 import ./bowl { guess_bowls }
 import ./linear { max_unknowns }

@@ -1,7 +1,7 @@
 import random
 import ../search/describe { Proposal }
 import ../search/search { fit_along }
-import ../tests/straight_rules { leaning_scene }
+import ../tests/scenes { leaning_scene }
 import ./subsets { only }
 
 // The slow model: tries every set of strays that the limits allow, and returns the size of the

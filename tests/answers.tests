@@ -1,36 +1,12 @@
 // Checks answers against the samples and the true joint, without the package's own geometry.
-import hinges { Joint, Kind, Pose, Position, identify }
+import hinges { Kind, identify }
 import math { pi, tau }
 import random
+import ./explained { plain_angle, plain_pose_at }
 import ./helpers {
-  carried_around, rough, on_still_base, origin, shifted, turned, usual, x_axis, z_axis,
+  carried_around, on_still_base, origin, rough, shifted, turned, usual, x_axis, z_axis,
 }
 import ./scenes { random_scene }
-
-pub fn plain_pose_at(joint: Joint, position: Position) -> Pose {
-  motion = match (joint.geometry, position) {
-    (:fixed, :still) => Pose.identity()
-    (:sliding(direction), :distance(distance)) => shifted(direction * distance)
-    (:hinged(axis), :angle(angle)) => turned(axis.point, axis.direction, angle)
-    (:screw(axis, pitch), :angle(angle)) =>
-      shifted(axis.direction * (pitch * angle)).times(turned(axis.point, axis.direction, angle))
-    (:ball(center), :rotation(turn)) => Pose { turn, at: center - turn.rotate(center) }
-    else => panic("the position is for another joint")
-  }
-
-  motion.times(joint.home)
-}
-
-// The chord between two unit quaternions is twice the sine of a quarter of the angle.
-pub fn plain_angle(a: Pose, b: Pose) -> F64 {
-  var apart = 0.0, opposite = 0.0
-  for index, part in a.turn.parts {
-    apart += (part - b.turn.parts[index]).powi(2)
-    opposite += (part + b.turn.parts[index]).powi(2)
-  }
-
-  4.0 * (min(apart, opposite).sqrt() / 2.0).asin()
-}
 
 test "a joint puts the body where each sample saw it, give or take its residual" (
   kind: Kind,

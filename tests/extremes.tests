@@ -1,20 +1,14 @@
 // Tries long recordings, and sizes at the ends of what's allowed.
 import hinges {
-  Finding, Fit, Kind, Pose, Rotation, Sample, StrayLimits, Tolerance, identify,
-  identify_with_strays, to_screws,
+  Kind, Pose, Rotation, Sample, StrayLimits, Tolerance, identify, identify_with_strays, to_screws,
 }
 import random
+import ./findings { fit_of }
 import ./helpers {
   on_still_base, origin, random_direction, random_pose, shifted, turned, usual, x_axis, y_axis,
   z_axis,
 }
 import ./scenes { random_scene }
-
-fn fit_of(finding: Finding) -> Fit {
-  match finding {
-    :found(fit) | :too_slight(fit) | :no_joint(fit) => fit
-  }
-}
 
 test "a screw is followed through 300 turns" {
   var rng = random.new(1)

@@ -1,7 +1,7 @@
 // Checks that slight motion is flagged, on both sides of each joint's limit.
 import hinges { Kind, Pose, Tolerance, identify }
 import random
-import ./helpers { on_still_base, origin, shifted, turned, usual, x_axis, xyz, y_axis, z_axis }
+import ./helpers { origin, shifted, turned, usual, x_axis, xyz, z_axis }
 import ./scenes { seen }
 
 // Expects a joint of this kind, in frames that are askew.

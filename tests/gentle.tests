@@ -5,7 +5,7 @@ import math { tau }
 import random
 import ./flatness { has_plane }
 import ./helpers {
-  rough, is_near, on_still_base, origin, shifted, turned, usual, x_axis, xyz, y_axis, z_axis,
+  is_near, on_still_base, origin, rough, shifted, turned, usual, x_axis, xyz, y_axis, z_axis,
 }
 import ./scenes { pendulum, random_puck, seen, with_rest }
 

@@ -1,5 +1,5 @@
 // Spoils the samples of a known joint with glitches.
-import hinges { Pose, Sample, StrayLimits, Tolerance }
+import hinges { Sample, StrayLimits, Tolerance }
 import random
 import ./helpers { random_direction, random_pose, shifted }
 
@@ -49,4 +49,17 @@ pub fn with_glitches(truth: [Sample], tolerance: Tolerance, edit rng: random.Rng
   }
 
   Recording { samples, glitches, limits }
+}
+
+pub fn without(samples: [Sample], strays: [Int]) -> List<Sample> {
+  List
+    .filled_by(samples.size, index => index)
+    .filter(index => not strays.has(index))
+    .map(index => samples[index])
+}
+
+pub fn keep_to(strays: [Int], limits: StrayLimits) -> Bool {
+  strays.size <= limits.in_all and strays.all(first => {
+    strays.count(other => first <= other <= first + limits.in_a_row) <= limits.in_a_row
+  })
 }

@@ -23,6 +23,15 @@ pub fn turned(point: Vector, direction: Vector, angle: F64) -> Pose {
   Pose { turn, at: point - turn.rotate(point) }
 }
 
+// A far glitch.
+pub fn lifted(pose: Pose) -> Pose { shifted(z_axis * 0.3).times(pose) }
+
+pub fn with_lifted(poses: [Pose], indexes: [Int]) -> List<Pose> {
+  List.filled_by(poses.size, index => {
+    if indexes.has(index) { lifted(poses[index]) } else { poses[index] }
+  })
+}
+
 pub fn random_direction(edit rng: random.Rng) -> Vector {
   direction = xyz(rng.normal(), rng.normal(), rng.normal())
   direction / direction.length()

@@ -4,9 +4,10 @@ import hinges {
 }
 import math { pi, tau }
 import random
+import ./findings { is_at, verdict }
 import ./helpers { is_near, on_still_base, origin, random_pose, shifted, usual, xyz, z_axis }
 import ./scenes { random_scene }
-import ./straight { is_along, is_at, slide }
+import ./straight_helpers { is_along, slide }
 
 test "places on a sphere are a flagged ball, however large the angle tolerance is" {
   places = [
@@ -24,11 +25,6 @@ test "places on a sphere are a flagged ball, however large the angle tolerance i
   expect identify(on_still_base(places.map(place => shifted(place))), tolerance) is :too_slight(fit)
     and fit.joint.geometry is :ball(center)
     and is_near(center, origin, 0.001)
-}
-
-fn verdict(finding: Finding) -> (Kind, Bool)? {
-  :found(fit) | :too_slight(fit) = finding else return none
-  (fit.joint.kind(), finding is :too_slight(_))
 }
 
 // The rotations are as they were measured, or left out, or nonsense.

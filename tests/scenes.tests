@@ -1,9 +1,9 @@
 // Makes up the samples of a known joint, without calling any of the package's functions.
 import hinges { Kind, Pose, Rotation, Sample, Tolerance, Vector }
-import math { tau }
+import math { pi, tau }
 import random
 import ./helpers {
-  on_still_base, origin, random_direction, random_pose, shifted, turned, x_axis, xyz, y_axis,
+  on_still_base, origin, random_direction, random_pose, shifted, turned, usual, x_axis, xyz, y_axis,
   z_axis,
 }
 
@@ -231,4 +231,38 @@ pub fn nearly_square(scene: Scene, degrees: F64, edit rng: random.Rng) -> Scene 
   frame = turned(origin, bisector / bisector.length(), tau / 2.0)
   samples = on_still_base(scene.samples.map(sample => frame.times(sample.moving)))
   Scene { ..scene, direction, samples }
+}
+
+// Returns a joint that goes through one to five turns, or slides as far, in even steps or uneven
+// ones. Its errors are up to 90% of the tolerances. At pi, the rotations are left out.
+pub fn wide_scene(kind: Kind, angle: F64, edit rng: random.Rng) -> Scene {
+  tolerance = Tolerance { ..usual, angle }
+  arm = 0.02 * 50.0.pow(rng.float())
+  pitch = if kind == :screw { 0.001 * 100.0.pow(rng.float()) * rng.normal().sign() } else { 0.0 }
+  (turns, steps_per_turn) = ([1, 2, 5][rng.below(3)], 4 + rng.below(9))
+  unevenness = [0.0, 0.9][rng.below(2)]
+  poses = List.filled_by(turns * steps_per_turn + rng.below(2), step => {
+    amount = tau * (F64(step) + unevenness * rng.float()) / F64(steps_per_turn)
+    motion = match kind {
+      :fixed => shifted(origin)
+      :sliding => shifted(z_axis * (arm * amount))
+      :hinged | :screw => shifted(z_axis * (pitch * amount)).times(turned(origin, z_axis, amount))
+      :ball => turned(origin, random_direction(edit rng), amount)
+    }
+
+    motion.times(shifted(x_axis * arm))
+  })
+
+  var samples = seen(poses, 0.9, tolerance, edit rng)
+  if angle == pi {
+    for edit sample in samples { sample.moving.turn = Rotation.identity() }
+  }
+
+  Scene { kind, direction: z_axis, samples, tolerance }
+}
+
+// The lean is often about what the tolerances can take up, and sometimes over a degree.
+pub fn leaning_scene(kind: Kind, count: Int, edit rng: random.Rng) -> Scene {
+  scene = random_scene(kind, count, [0.0, 0.5, 0.9][rng.below(3)], edit rng)
+  nearly_square(scene, 1.5 * rng.float().powi(3), edit rng)
 }

@@ -1,11 +1,11 @@
 import hinges { Pose, Screw, Tolerance, identify, to_screw, to_screws }
 import math { pi }
 import random
+import ./findings { is_at }
 import ./helpers {
   carried_around, is_near, is_same_pose, on_still_base, origin, random_direction, random_pose,
   shifted, turned, usual, x_axis, xyz, y_axis, z_axis,
 }
-import ./straight { is_at }
 
 fn is_same_screw(a: Screw, b: Screw) -> Bool {
   is_near(a.axis.point, b.axis.point)

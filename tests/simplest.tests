@@ -1,5 +1,5 @@
 // Checks that a joint which fits is never passed over, even if it only just fits.
-import hinges { Fit, Kind, Pose, Sample, identify }
+import hinges { Kind, Pose, identify }
 import math { pi }
 import random
 import ./flatness { has_plane }

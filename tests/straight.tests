@@ -1,57 +1,14 @@
 // Plain cases of a straightened answer.
-import hinges { Finding, Fit, Joint, Pose, Position, Sample, Tolerance, Vector, identify }
+import hinges { Finding, Fit, Pose, Sample, Tolerance, Vector, identify }
 import math { pi }
+import ./findings { is_at }
 import ./helpers {
   is_near, on_still_base, origin, shifted, turned, usual, x_axis, xyz, y_axis, z_axis,
 }
-
-pub fn slide(step: Vector) -> List<Pose> { List.filled_by(11, k => shifted(step * F64(k))) }
+import ./straight_helpers { bolt, direction_of, door, expect_upright_door, is_along, slide }
 
 fn leaning(degrees: F64) -> Vector {
   xyz(degrees.to_radians().cos(), degrees.to_radians().sin(), 0.0)
-}
-
-// Turns the body about a line by `step` at a time, and slides it by `pitch` for each radian.
-fn turning(
-  home: Vector,
-  point: Vector,
-  along: Vector,
-  step: F64,
-  pitch: F64,
-  count: Int,
-) -> List<Pose> {
-  direction = along / along.length()
-  List.filled_by(count, k => {
-    angle = step * F64(k)
-    shifted(direction * (pitch * angle)).times(turned(point, direction, angle)).times(shifted(home))
-  })
-}
-
-pub fn door(lean: F64 = 0.001) -> List<Pose> {
-  turning(xyz(1.5, 2.0, 0.0), xyz(1.0, 2.0, 0.0), xyz(lean, 0.0, 1.0), 0.1, 0.0, 11)
-}
-
-pub fn bolt(pitch: F64 = 0.001) -> List<Pose> {
-  turning(x_axis * 0.02, origin, xyz(0.0, 1.0, 0.002), 0.5, pitch, 25)
-}
-
-pub fn direction_of(joint: Joint) -> Vector? {
-  match joint.geometry {
-    :fixed | :ball(_) => none
-    :sliding(direction) => direction
-    :hinged(axis) | :screw(axis, _) => axis.direction
-  }
-}
-
-// Compares bits, so that -0 isn't 0.
-pub fn is_along(joint: Joint, wanted: Vector) -> Bool {
-  direction_of(joint) is some(direction)
-    and [0, 1, 2].all(axis => direction.component(axis).bits() == wanted.component(axis).bits())
-}
-
-pub fn is_at(fit: Fit, index: Int, wanted: F64, limit: F64 = 1e-9) -> Bool {
-  fit.placements[index].position is :distance(amount) | :angle(amount)
-    and amount.is_near(wanted, limit)
 }
 
 fn straight_fit(poses: [Pose]) -> Fit {
@@ -84,12 +41,6 @@ test "nothing is straightened unless that's asked for" {
     and fit.joint.geometry is :sliding(direction)
     and is_near(direction, xyz(0.999998, 0.002, 0.0), 1e-8)
   expect identify(samples, usual, straightened: false) == identify(samples, usual)
-}
-
-pub fn expect_upright_door(fit: Fit) {
-  :hinged(axis) = fit.joint.geometry else panic("it isn't a hinge")
-  expect is_along(fit.joint, z_axis) and is_at(fit, 10, 1.0, 0.001)
-  expect is_near(axis.point, xyz(1.0, 2.0, 0.0), 0.001) and axis.point.z == 0.0
 }
 
 test "a door is straightened" { expect_upright_door(straight_fit(door())) }

@@ -2,21 +2,15 @@
 import hinges { Finding, Kind, Sample, StrayLimits, Tolerance, identify, identify_with_strays }
 import math { pi }
 import random
-import ./answers { plain_angle, plain_pose_at }
-import ./glitches { Recording, with_glitches }
-import ./helpers { carried_around, carried_far, xyz }
-import ./scenes { Scene, nearly_square, random_scene }
-import ./straight { direction_of, is_along }
-import ./stray_rules { error_at, fit_of, keep_to, without }
-import ./together { expect_same_finding }
+import ./explained { error_at, plain_angle, plain_pose_at }
+import ./findings { fit_of }
+import ./glitches { Recording, keep_to, with_glitches }
+import ./helpers { carried_around, carried_far }
+import ./sameness { expect_same_finding }
+import ./scenes { Scene, leaning_scene, nearly_square, random_scene }
+import ./straight_helpers { direction_of, is_along }
 
 const kinds_with_directions = [Kind.sliding, Kind.hinged, Kind.screw]
-
-// The lean is often about what the tolerances can take up, and sometimes over a degree.
-pub fn leaning_scene(kind: Kind, count: Int, edit rng: random.Rng) -> Scene {
-  scene = random_scene(kind, count, [0.0, 0.5, 0.9][rng.below(3)], edit rng)
-  nearly_square(scene, 1.5 * rng.float().powi(3), edit rng)
-}
 
 // Returns whether the joint was straightened, and expects nothing else to have changed.
 fn is_straightened(before: Finding, after: Finding) -> Bool {

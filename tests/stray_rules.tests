@@ -1,37 +1,20 @@
 // Checks the rules on strays for drawn recordings, against the true samples and the plain call.
 import hinges {
-  Finding, Fit, Kind, Pose, Position, Sample, StrayLimits, Tolerance, identify,
-  identify_with_strays,
+  Finding, Kind, Pose, Position, Sample, StrayLimits, Tolerance, identify, identify_with_strays,
 }
 import math { pi }
 import random
-import ./glitches { with_glitches }
+import ./explained { error_at }
+import ./findings { fit_of }
+import ./glitches { keep_to, with_glitches, without }
 import ./helpers {
   on_still_base, origin, random_direction, shifted, turned, usual, x_axis, xyz, z_axis,
 }
 import ./scenes { Scene, random_scene }
 
-pub fn fit_of(finding: Finding) -> Fit {
-  :found(fit) | :too_slight(fit) | :no_joint(fit) = finding
-  fit
-}
-
 // No joint at all comes after every kind.
 fn rank_of(finding: Finding) -> Int {
   if finding is :no_joint(_) { Kind.all.size } else { Int(fit_of(finding).joint.kind()) }
-}
-
-pub fn without(samples: [Sample], strays: [Int]) -> List<Sample> {
-  List
-    .filled_by(samples.size, index => index)
-    .filter(index => not strays.has(index))
-    .map(index => samples[index])
-}
-
-pub fn keep_to(strays: [Int], limits: StrayLimits) -> Bool {
-  strays.size <= limits.in_all and strays.all(first => {
-    strays.count(other => first <= other <= first + limits.in_a_row) <= limits.in_a_row
-  })
 }
 
 test "far glitches never hide a drawn joint, and don't pull it" {
@@ -68,13 +51,6 @@ test "the plain call's joint is given with no strays, unless a simpler kind has 
   if rank_of(answer.finding) == rank_of(plain) and plain is not :no_joint(_) {
     expect fit_of(answer.finding) == fit_of(plain) and answer.strays.is_empty()
   }
-}
-
-// Returns how far a pose is from the joint at a position, as the larger error in tolerances.
-pub fn error_at(fit: Fit, position: Position, pose: Pose, tolerance: Tolerance) -> F64 {
-  reached = fit.joint.pose_at(position) else panic("the position suits the joint")
-  angle = reached.turn.times(pose.turn.inverse()).to_rotation_vector().length()
-  max((reached.at - pose.at).length() / tolerance.distance, angle / tolerance.angle)
 }
 
 // The errors are up to 1.5 tolerances, so many samples are barely in or barely out.

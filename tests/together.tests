@@ -1,74 +1,25 @@
 // Checks that moving both bodies together changes nothing.
 import hinges {
-  Finding, Fit, Geometry, Kind, Line, Pose, Position, Sample, StrayLimits, Tolerance, Vector,
-  identify, identify_with_strays, to_screws,
+  Kind, Sample, StrayLimits, Tolerance, Vector, identify, identify_with_strays, to_screws,
 }
 import math { pi }
 import random
-import ./coarse_angles { wide_scene }
+import ./findings { verdict }
 import ./glitches { Recording, with_glitches }
 import ./helpers {
-  carried_around, carried_far, rough, is_near, is_same_pose, on_still_base, origin, shifted, turned,
-  usual, x_axis, z_axis,
+  carried_around, carried_far, is_near, is_same_pose, on_still_base, rough, shifted, turned, usual,
+  x_axis, z_axis,
 }
-import ./scenes { Scene, gentle_ball, pendulum, random_scene, random_turning, round_samples }
+import ./sameness { expect_same_finding, is_same_line }
+import ./scenes {
+  Scene, gentle_ball, pendulum, random_scene, random_turning, round_samples, wide_scene,
+}
 
 // How much two answers may differ by rounding.
 const near_limit = 1e-7
 
 // Map coordinates are rounded a million times as coarsely, and slight motion magnifies that.
 const far_limit = 1e-4
-
-// Rounding is relative, and the axis of a slight turn can be far away.
-fn is_same_point(a: Vector, b: Vector, limit: F64) -> Bool {
-  is_near(a, b, limit * (1.0 + a.length()))
-}
-
-fn is_same_line(a: Line, b: Line, limit: F64) -> Bool {
-  is_same_point(a.point, b.point, limit) and is_near(a.direction, b.direction, limit)
-}
-
-fn is_same_geometry(a: Geometry, b: Geometry, limit: F64) -> Bool {
-  match (a, b) {
-    (:fixed, :fixed) => true
-    (:sliding(one), :sliding(other)) | (:ball(one), :ball(other)) =>
-      is_same_point(one, other, limit)
-    (:hinged(one), :hinged(other)) => is_same_line(one, other, limit)
-    (:screw(one, pitch), :screw(other, other_pitch)) =>
-      is_same_line(one, other, limit) and pitch.is_near(other_pitch, limit * (1.0 + pitch.abs()))
-    else => false
-  }
-}
-
-fn is_same_position(a: Position, b: Position, limit: F64) -> Bool {
-  match (a, b) {
-    (:still, :still) => true
-    (:distance(one), :distance(other)) | (:angle(one), :angle(other)) => one.is_near(other, limit)
-    (:rotation(one), :rotation(other)) =>
-      is_same_pose(Pose { turn: one, at: origin }, Pose { turn: other, at: origin }, limit)
-    else => false
-  }
-}
-
-fn expect_same_fit(a: Fit, b: Fit, limit: F64) {
-  expect is_same_geometry(a.joint.geometry, b.joint.geometry, limit)
-  expect is_same_pose(a.joint.home, b.joint.home, limit)
-  expect a.placements.size == b.placements.size
-  for index, placement in a.placements {
-    other = b.placements[index]
-    expect is_same_position(placement.position, other.position, limit)
-    expect placement.residual.distance.is_near(other.residual.distance, limit)
-    expect placement.residual.angle.is_near(other.residual.angle, limit)
-  }
-}
-
-pub fn expect_same_finding(a: Finding, b: Finding, limit: F64) {
-  match (a, b) {
-    (:found(one), :found(other)) | (:too_slight(one), :too_slight(other)) =>
-      expect_same_fit(one, other, limit)
-    else => expect a is :no_joint(_) and b is :no_joint(_)
-  }
-}
 
 // Trackers also flip the signs of quaternions as they please.
 fn expect_unchanged_when_carried(samples: [Sample], tolerance: Tolerance, edit rng: random.Rng) {
@@ -134,11 +85,6 @@ test "a measured joint is the same in map coordinates" {
     far = carried_far(samples, edit rng)
     expect_same_finding(identify(samples, tolerance), identify(far, tolerance), far_limit)
   }
-}
-
-fn verdict(finding: Finding) -> (Kind, Bool)? {
-  :found(fit) | :too_slight(fit) = finding else return none
-  (fit.joint.kind(), finding is :too_slight(_))
 }
 
 test "a turn of any proportions keeps its kind and its flag wherever the pair is carried" {

@@ -4,19 +4,12 @@ import hinges {
 }
 import math { pi, tau }
 import random
+import ./findings { fit_of, summary, with_limits }
+import ./glitches { without }
 import ./helpers {
   is_near, on_still_base, origin, random_pose, shifted, turned, usual, x_axis, xyz, z_axis,
 }
 import ./scenes { seen }
-import ./stray_rules { fit_of, without }
-
-fn with_limits(poses: [Pose], in_all: Int, in_a_row: Int) -> FindingWithStrays {
-  identify_with_strays(on_still_base(poses), usual, StrayLimits { in_all, in_a_row })
-}
-
-fn summary(answer: FindingWithStrays) -> Text {
-  "{answer.finding.name} {fit_of(answer.finding).joint.kind()} {answer.strays}"
-}
 
 fn ends_at(answer: FindingWithStrays, wanted: F64) -> Bool {
   fit_of(answer.finding).placements.last()?.position is some(:angle(angle))
