@@ -1,7 +1,7 @@
 import math { pi }
 import random
 import ../tests/helpers {
-  is_same_pose, origin, random_pose, shifted, turned, x_axis, xyz, y_axis, z_axis,
+  is_same_pose, origin, random_pose, screwed, shifted, turned, x_axis, xyz, y_axis, z_axis,
 }
 
 const home = shifted(xyz(3.0, 0.0, 0.0))
@@ -59,7 +59,7 @@ test "a quaternion's length and sign make no difference to any joint's pose" (se
     (:fixed, :still, Pose.identity()),
     (:sliding(z_axis), :distance(2.0), shifted(z_axis * 2.0)),
     (:hinged(post), :angle(1.0), turned(x_axis, z_axis, 1.0)),
-    (:screw(post, 0.5), :angle(1.0), shifted(z_axis * 0.5).times(turned(x_axis, z_axis, 1.0))),
+    (:screw(post, 0.5), :angle(1.0), screwed(x_axis, z_axis, 1.0, 0.5)),
     (
       :ball(x_axis),
       :rotation(with_any_length(swing, edit rng)),

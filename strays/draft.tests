@@ -2,15 +2,11 @@ import math { tau }
 import ../joints/joint { Geometry }
 import ../motion/geometry { Line, Rotation }
 import ../tests/helpers {
-  is_same_pose, origin, shifted, turned, usual, x_axis, xyz, y_axis, z_axis,
+  bolt_at, is_same_pose, origin, shifted, usual, x_axis, xyz, y_axis, z_axis,
 }
 
 const home = shifted(x_axis * 0.5)
 const post = Line { point: origin, direction: z_axis }
-
-fn screwed(pitch: F64, angle: F64) -> Pose {
-  shifted(z_axis * (pitch * angle)).times(turned(origin, z_axis, angle)).times(home)
-}
 
 // Starts from a draft that keeps just these samples.
 fn finish(geometry: Geometry, angles: [F64], kept: [Int], poses: [Pose]) -> Split? {
@@ -34,7 +30,7 @@ fn has_angles(split: Split, angles: [F64]) -> Bool {
 
 test "every sample that fits is kept, and the first of them is at home" {
   angles = [0.0, 0.1, 0.2, 0.3, 3.9, 0.4]
-  var poses = angles.map(angle => screwed(0.0, angle))
+  var poses = angles.map(angle => bolt_at(angle, 0.5, 0.0))
   for index in [0, 4] { poses[index].at.z += 0.3 }
   split = finish(:hinged(post), angles, [2, 3], poses) else panic("there's no joint")
   expect split.is_kept == [false, true, true, true, false, true]
@@ -43,7 +39,7 @@ test "every sample that fits is kept, and the first of them is at home" {
 
 test "a screw keeps a sample at another turn only if that's within a step along its axis" {
   angles = [-4.0, -2.0, 0.0, 2.0, 4.0, 6.0, -1.0, 9.5]
-  poses = angles.map(angle => screwed(0.01, angle))
+  poses = angles.map(angle => bolt_at(angle, 0.5, 0.01))
   split = finish(:screw(post, 0.01), angles, [2, 3, 4], poses) else panic("there's no joint")
   expect split.is_kept == [true, true, true, true, true, true, true, false]
   expect has_angles(split, [0.0, 2.0, 4.0, 6.0, 8.0, 10.0, 3.0])
@@ -51,7 +47,7 @@ test "a screw keeps a sample at another turn only if that's within a step along 
 
 test "a screw isn't given if its kept samples are over half a turn apart" {
   angles = [0.0, 1.0, 3.0, 5.0, 6.0]
-  poses = angles.map(angle => screwed(0.01, angle))
+  poses = angles.map(angle => bolt_at(angle, 0.5, 0.01))
   poses_with_gap = poses[..2] + [shifted(y_axis)] + poses[3..]
   expect finish(:screw(post, 0.01), angles, [0, 1, 3, 4], poses_with_gap) is none
 }

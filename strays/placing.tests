@@ -3,7 +3,7 @@ import math { pi, tau }
 import random
 import ../joints/joint { Geometry, Kind }
 import ../tests/helpers {
-  origin, random_direction, random_pose, shifted, turned, usual, x_axis, z_axis,
+  origin, random_direction, random_pose, screwed, shifted, turned, usual, x_axis, z_axis,
 }
 
 data Case { joint: Joint, tolerance: Tolerance, near: F64, position: Position }
@@ -120,7 +120,7 @@ test "a pose that's half a turn away is placed above, however it was rounded" {
 }
 
 test "a pose that's very far along the axis is still placed by its turn" {
-  pose = shifted(z_axis * 1e10).times(turned(origin, z_axis, 2.0)).times(door.home)
+  pose = screwed(origin, z_axis, 2.0, 1e10).times(door.home)
   expect least_squares_position(door, pose, 0.0, usual) is :angle(angle)
     and angle.is_near(2.0, 1e-9)
 }

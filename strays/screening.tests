@@ -1,5 +1,5 @@
 import ../joints/joint { Geometry }
-import ../tests/helpers { origin, shifted, turned, usual, x_axis, z_axis }
+import ../tests/helpers { bolt_at, origin, shifted, usual, x_axis, z_axis }
 import ./survey { Trial }
 
 const home = shifted(x_axis * 0.5)
@@ -7,11 +7,7 @@ const post = Line { point: origin, direction: z_axis }
 
 // Moves one of 601 samples of a door that rises by `pitch` for each radian.
 fn is_screened_out(geometry: Geometry, pitch: F64, glitch: Pose) -> Bool {
-  var poses = List.filled_by(601, step => {
-    angle = 0.01 * F64(step)
-    shifted(z_axis * (pitch * angle)).times(turned(origin, z_axis, angle)).times(home)
-  })
-
+  var poses = List.filled_by(601, step => bolt_at(0.01 * F64(step), 0.5, pitch))
   poses[300] = glitch.times(poses[300])
   survey = Survey(Trial { joint: Joint { home, geometry }, first: 0 }, poses, usual)
   must_have_strays(survey, poses, usual, StrayLimits { in_all: 1, in_a_row: 1 })

@@ -4,7 +4,7 @@ import math { pi, tau }
 import random
 import ./explained { plain_angle, plain_pose_at }
 import ./helpers {
-  carried_around, on_still_base, origin, rough, shifted, turned, usual, x_axis, z_axis,
+  carried_around, on_still_base, origin, rough, screwed, shifted, usual, x_axis, z_axis,
 }
 import ./scenes { random_scene }
 
@@ -60,9 +60,8 @@ test "a screw that's given never has much over half a turn between neighbors alo
   for _ in 0..300 {
     arm = shifted(x_axis * [0.0, 0.1][rng.below(2)])
     poses = List.filled_by(3 + rng.below(2), _ => {
-      shifted(z_axis * (0.03 * rng.float()))
-        .times(turned(origin, z_axis, tau * rng.float()))
-        .times(arm)
+      (slide, angle) = (0.03 * rng.float(), tau * rng.float())
+      screwed(origin, z_axis, angle, slide).times(arm)
     })
 
     :found(fit) | :too_slight(fit) = identify(on_still_base(poses), tolerance) else continue

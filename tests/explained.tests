@@ -1,6 +1,6 @@
 // Works out again how well a joint explains its samples, for the tests.
 import hinges { Fit, Joint, Pose, Position, Tolerance }
-import ./helpers { shifted, turned }
+import ./helpers { screwed, shifted, turned }
 
 pub fn plain_pose_at(joint: Joint, position: Position) -> Pose {
   motion = match (joint.geometry, position) {
@@ -8,7 +8,7 @@ pub fn plain_pose_at(joint: Joint, position: Position) -> Pose {
     (:sliding(direction), :distance(distance)) => shifted(direction * distance)
     (:hinged(axis), :angle(angle)) => turned(axis.point, axis.direction, angle)
     (:screw(axis, pitch), :angle(angle)) =>
-      shifted(axis.direction * (pitch * angle)).times(turned(axis.point, axis.direction, angle))
+      screwed(axis.point, axis.direction, angle, pitch * angle)
     (:ball(center), :rotation(turn)) => Pose { turn, at: center - turn.rotate(center) }
     else => panic("the position is for another joint")
   }

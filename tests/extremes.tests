@@ -5,8 +5,8 @@ import hinges {
 import random
 import ./findings { fit_of }
 import ./helpers {
-  on_still_base, origin, random_direction, random_pose, shifted, turned, usual, x_axis, y_axis,
-  z_axis,
+  on_still_base, origin, random_direction, random_pose, screwed, shifted, turned, usual, x_axis,
+  y_axis, z_axis,
 }
 import ./scenes { random_scene }
 
@@ -14,8 +14,8 @@ test "a screw is followed through 300 turns" {
   var rng = random.new(1)
   poses = List.filled_by(4000, step => {
     angle = 0.5 * F64(step)
-    shifted(z_axis * (0.0002 * angle) + random_direction(edit rng) * 0.0009)
-      .times(turned(x_axis, z_axis, angle))
+    jitter = shifted(random_direction(edit rng) * 0.0009)
+    jitter.times(screwed(x_axis, z_axis, angle, 0.0002 * angle))
   })
 
   :found(fit) = identify(on_still_base(poses), usual) else panic("there's no joint")
@@ -101,7 +101,7 @@ test "valid input of any proportions is answered with strays too" {
 
 test "a long rail with a trace of a twist is answered" {
   poses = [0.0, 5e-5, -5e-5].map(twist => {
-    shifted(y_axis * if twist == 0.0 { 0.0 } else { 1e4 }).times(turned(origin, y_axis, twist))
+    screwed(origin, y_axis, twist, if twist == 0.0 { 0.0 } else { 1e4 })
   })
 
   expect identify(on_still_base(poses), Tolerance { distance: 1e-6, angle: 1e-6 }) succeeds
@@ -139,9 +139,7 @@ fn upright_of_any_proportions(edit rng: random.Rng) -> (List<Sample>, Tolerance)
   turn = [0.0, 1e-11, 1e-5, 0.3, 3.0][rng.below(5)]
   direction = turned(origin, y_axis, [0.0, 1e-12, 1e-6, 0.017][rng.below(4)]).turn.rotate(z_axis)
   samples = on_still_base(List.filled_by(2 + rng.below(6), step => {
-    shifted(direction * (slide * F64(step)))
-      .times(turned(origin, direction, turn * F64(step)))
-      .times(shifted(x_axis * arm))
+    screwed(origin, direction, turn * F64(step), slide * F64(step)).times(shifted(x_axis * arm))
   }))
 
   (samples, tolerance)

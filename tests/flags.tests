@@ -1,7 +1,7 @@
 // Checks that slight motion is flagged, on both sides of each joint's limit.
 import hinges { Kind, Pose, Tolerance, identify }
 import random
-import ./helpers { origin, shifted, turned, usual, x_axis, xyz, z_axis }
+import ./helpers { origin, screwed, shifted, turned, usual, x_axis, xyz, z_axis }
 import ./scenes { seen }
 
 // Expects a joint of this kind, in frames that are askew.
@@ -18,7 +18,7 @@ fn moved(kind: Kind, range: F64) -> List<Pose> {
     amount = range * fraction
     match kind {
       :sliding => shifted(z_axis * amount)
-      :screw => shifted(z_axis * amount).times(turned(x_axis, z_axis, amount))
+      :screw => screwed(x_axis, z_axis, amount, amount)
       else => turned(x_axis, z_axis, amount)
     }
   })
@@ -36,7 +36,7 @@ test "whole turns don't fix an axis that half a turn wouldn't" {
   (kind, pitch) = each((Kind.hinged, 0.0), (Kind.screw, 0.1))
   poses = List.filled_by(20, step => {
     angle = 1.5 * F64(step)
-    shifted(z_axis * (pitch * angle)).times(turned(x_axis, z_axis, angle))
+    screwed(x_axis, z_axis, angle, pitch * angle)
   })
 
   expect not is_flagged(kind, poses, Tolerance { ..usual, angle: 18.0.to_radians() }, 1)

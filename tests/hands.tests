@@ -2,18 +2,14 @@
 import hinges { Finding, Pose, Tolerance, identify, to_screws }
 import math { pi }
 import random
-import ./helpers { carried_around, on_still_base, origin, shifted, turned, x_axis, z_axis }
+import ./helpers { bolt_at, carried_around, on_still_base }
 import ./scenes { seen }
 
 const fine = Tolerance { distance: 0.0001, angle: 0.01 }
 const eight_half_turns: List<F64> = List.filled_by(9, step => F64(step))
 
 fn thread(pitch: F64, half_turns: [F64]) -> List<Pose> {
-  half_turns.map(count => {
-    shifted(z_axis * (pitch * count * pi))
-      .times(turned(origin, z_axis, count * pi))
-      .times(shifted(x_axis * 0.01))
-  })
+  half_turns.map(count => bolt_at(count * pi, 0.01, pitch))
 }
 
 fn left_hand_after(half_turns: [F64]) -> Finding {

@@ -23,6 +23,16 @@ pub fn turned(point: Vector, direction: Vector, angle: F64) -> Pose {
   Pose { turn, at: point - turn.rotate(point) }
 }
 
+// Turns about a line, and slides along it.
+pub fn screwed(point: Vector, direction: Vector, angle: F64, slide: F64) -> Pose {
+  shifted(direction * slide).times(turned(point, direction, angle))
+}
+
+// A body that starts `arm` along x, and slides by `pitch` for each radian that it turns about z.
+pub fn bolt_at(angle: F64, arm: F64, pitch: F64) -> Pose {
+  screwed(origin, z_axis, angle, pitch * angle).times(shifted(x_axis * arm))
+}
+
 // A far glitch.
 pub fn lifted(pose: Pose) -> Pose { shifted(z_axis * 0.3).times(pose) }
 

@@ -2,8 +2,8 @@ import hinges { Finding, Fit, Line, Pose, Rotation, identify }
 import math { pi, tau }
 import random
 import ./helpers {
-  is_near, is_same_pose, on_still_base, origin, random_direction, random_pose, shifted, turned,
-  usual, x_axis, xyz, y_axis, z_axis,
+  is_near, is_same_pose, on_still_base, origin, random_direction, random_pose, screwed, shifted,
+  turned, usual, x_axis, xyz, y_axis, z_axis,
 }
 
 const home = Pose {
@@ -24,8 +24,8 @@ fn found_after(motions: [Pose]) -> Fit {
 
 fn swung(angles: [F64]) -> List<Pose> { angles.map(angle => turned(post, z_axis, angle)) }
 
-fn screwed(pitch: F64, angles: [F64]) -> List<Pose> {
-  angles.map(angle => shifted(z_axis * (pitch * angle)).times(turned(post, z_axis, angle)))
+fn threaded(pitch: F64, angles: [F64]) -> List<Pose> {
+  angles.map(angle => screwed(post, z_axis, angle, pitch * angle))
 }
 
 fn has_positions(fit: Fit, amounts: [F64]) -> Bool {
@@ -87,7 +87,7 @@ test "a wheel's position counts whole turns, with its origin on the axle" {
 test "a cap is a screw, with either hand of thread" {
   pitch = each(0.004, -0.004) / tau
   angles = List.filled_by(12, step => 2.0 * F64(step))
-  fit = found_after(screwed(pitch, angles))
+  fit = found_after(threaded(pitch, angles))
   expect fit.joint.geometry is :screw(axis, found) and is_post(axis) and found.is_near(pitch, 1e-12)
   expect has_positions(fit, angles)
 }
@@ -104,8 +104,8 @@ test "a joystick is a ball" {
 
 test "the simpler joint is chosen until it stops fitting" {
   expect found_after([Pose.identity(), shifted(x_axis * 0.0019)]).joint.kind() == :fixed
-  expect found_after(screwed(0.0009, [0.0, 1.0, 2.0])).joint.kind() == :hinged
-  expect found_after(screwed(0.02, [0.0, 1.0, 2.0])).joint.kind() == :screw
+  expect found_after(threaded(0.0009, [0.0, 1.0, 2.0])).joint.kind() == :hinged
+  expect found_after(threaded(0.02, [0.0, 1.0, 2.0])).joint.kind() == :screw
 }
 
 test "a slide or a turn of less than ten tolerances is flagged" {
@@ -114,7 +114,7 @@ test "a slide or a turn of less than ten tolerances is flagged" {
   expect after([Pose.identity(), shifted(x_axis * 0.005), shifted(x_axis * -0.005)]) is :found(_)
   expect after(swung([0.0, 0.05, 0.099])) is :too_slight(fit) and fit.joint.kind() == :hinged
   expect after(swung([0.0, 0.05, -0.05])) is :found(_)
-  expect after(screwed(5.0, [0.0, 0.03, 0.06])) is :too_slight(fit) and fit.joint.kind() == :screw
+  expect after(threaded(5.0, [0.0, 0.03, 0.06])) is :too_slight(fit) and fit.joint.kind() == :screw
 }
 
 test "a ball that hardly tilts is flagged, however far it spins" {
@@ -155,8 +155,7 @@ test "a long pendulum that swings less than the angle tolerance is a flagged bal
 }
 
 test "a bolt that turns and then slides has no joint" {
-  slides =
-    [0.02, 0.04, 0.06].map(slide => shifted(z_axis * slide).times(turned(post, z_axis, pi / 2.0)))
+  slides = [0.02, 0.04, 0.06].map(slide => screwed(post, z_axis, pi / 2.0, slide))
   expect after(swung([0.0, 0.5, 1.0, pi / 2.0]) + slides) is :no_joint(_)
 }
 
@@ -173,7 +172,7 @@ expect identify([], usual) fails :no_samples
 
 test "a shaft that turns and slides freely isn't a screw with whole turns between its samples" {
   poses = [(0.0, 0.0), (1.2, 0.02), (-1.8, 0.003)].map(
-    ((angle, height)) => shifted(z_axis * height).times(turned(origin, z_axis, angle))
+    ((angle, height)) => screwed(origin, z_axis, angle, height)
   )
 
   expect identify(on_still_base(poses), usual) is :no_joint(_)

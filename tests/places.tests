@@ -2,7 +2,7 @@
 import hinges { Kind, Line, Pose, Tolerance, identify, to_screw, to_screws }
 import random
 import ./helpers {
-  carried_around, carried_far, on_still_base, origin, shifted, turned, x_axis, z_axis,
+  carried_around, carried_far, on_still_base, origin, screwed, shifted, turned, x_axis, z_axis,
 }
 import ./scenes { Turning, pendulum, random_turning }
 
@@ -11,9 +11,7 @@ const keen = Tolerance { distance: 0.01, angle: 0.0001 }
 
 fn door(arm: F64, turn: F64, rise: F64 = 0.0) -> List<Pose> {
   [0.0, 0.5, 1.0].map(part => {
-    shifted(z_axis * (part * rise))
-      .times(turned(origin, z_axis, part * turn))
-      .times(shifted(x_axis * arm))
+    screwed(origin, z_axis, part * turn, part * rise).times(shifted(x_axis * arm))
   })
 }
 

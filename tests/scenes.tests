@@ -3,8 +3,8 @@ import hinges { Kind, Pose, Rotation, Sample, Tolerance, Vector }
 import math { pi, tau }
 import random
 import ./helpers {
-  on_still_base, origin, random_direction, random_pose, shifted, turned, usual, x_axis, xyz, y_axis,
-  z_axis,
+  on_still_base, origin, random_direction, random_pose, screwed, shifted, turned, usual, x_axis,
+  xyz, y_axis, z_axis,
 }
 
 // The motion that a joint is put through, and how well it's measured.
@@ -36,7 +36,7 @@ pub fn random_scene(kind: Kind, count: Int, noise: F64, edit rng: random.Rng) ->
       :fixed => Pose.identity()
       :sliding => shifted(direction * amount)
       :hinged => turned(point, direction, 2.0 * amount)
-      :screw => shifted(direction * (pitch * amount)).times(turned(point, direction, amount))
+      :screw => screwed(point, direction, amount, pitch * amount)
       :ball => turned(point, random_direction(edit rng), amount)
     }
 
@@ -122,7 +122,7 @@ pub fn random_turning(kind: Kind, count: Int, noise: F64, edit rng: random.Rng) 
   poses = List.filled_by(count, _ => {
     angle = range * rng.float()
     axis = if kind == :ball { random_direction(edit rng) } else { direction }
-    exact = shifted(axis * (pitch * angle)).times(turned(point, axis, angle)).times(home)
+    exact = screwed(point, axis, angle, pitch * angle).times(home)
     with_errors(exact, noise, is_extreme, tolerance, edit rng)
   })
 
@@ -246,7 +246,7 @@ pub fn wide_scene(kind: Kind, angle: F64, edit rng: random.Rng) -> Scene {
     motion = match kind {
       :fixed => shifted(origin)
       :sliding => shifted(z_axis * (arm * amount))
-      :hinged | :screw => shifted(z_axis * (pitch * amount)).times(turned(origin, z_axis, amount))
+      :hinged | :screw => screwed(origin, z_axis, amount, pitch * amount)
       :ball => turned(origin, random_direction(edit rng), amount)
     }
 

@@ -4,7 +4,7 @@ import random
 import ./findings { is_at }
 import ./helpers {
   carried_around, is_near, is_same_pose, on_still_base, origin, random_direction, random_pose,
-  shifted, turned, usual, x_axis, xyz, y_axis, z_axis,
+  screwed, shifted, turned, usual, x_axis, xyz, y_axis, z_axis,
 }
 
 fn is_same_screw(a: Screw, b: Screw) -> Bool {
@@ -15,7 +15,7 @@ fn is_same_screw(a: Screw, b: Screw) -> Bool {
 }
 
 test "a quarter turn with a slide" {
-  motion = shifted(z_axis * -0.5).times(turned(xyz(1.0, 2.0, 7.0), z_axis, pi / 2.0))
+  motion = screwed(xyz(1.0, 2.0, 7.0), z_axis, pi / 2.0, -0.5)
   :clear(screw) = to_screw(motion, usual) else panic("it's flagged")
   axis = hinges.Line { point: xyz(1.0, 2.0, 0.0), direction: z_axis }
   expect is_same_screw(screw, Screw { axis, turn: pi / 2.0, slide: -0.5 })

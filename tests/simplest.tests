@@ -3,7 +3,7 @@ import hinges { Kind, Pose, identify }
 import math { pi }
 import random
 import ./flatness { has_plane }
-import ./helpers { on_still_base, origin, shifted, turned, usual, x_axis, y_axis, z_axis }
+import ./helpers { on_still_base, origin, screwed, shifted, turned, usual, x_axis, y_axis, z_axis }
 import ./scenes { Scene, gentle_ball, random_scene, seen, with_rest }
 
 fn kind_of(poses: [Pose]) -> Kind? {
@@ -139,7 +139,7 @@ test "a joint is found however long the body rests, and however it rattles meanw
 
 test "a cap that's measured at every half turn is a screw, although an angle is a little off" {
   poses = [0.0, pi + 0.001, 2.0 * pi, 3.0 * pi].map(angle => {
-    shifted(z_axis * (0.002 * angle)).times(turned(x_axis * 0.03, z_axis, angle))
+    screwed(x_axis * 0.03, z_axis, angle, 0.002 * angle)
   })
 
   expect kind_of(poses) == :screw
@@ -152,7 +152,7 @@ fn long_steps(pitch: F64, reversals: F64, edit rng: random.Rng) -> List<Pose> {
   List.filled_by(3 + rng.below(10), _ => {
     step = pi - [0.0, usual.angle, 3.0, 3.0][rng.below(4)] * rng.float()
     angle += if rng.chance(reversals) { -step } else { step }
-    shifted(z_axis * (pitch * angle)).times(turned(x_axis * arm, z_axis, angle))
+    screwed(x_axis * arm, z_axis, angle, pitch * angle)
   })
 }
 

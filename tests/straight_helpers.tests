@@ -1,7 +1,7 @@
 // Joints that are nearly square to the base, and checks of their directions, for the tests.
 import hinges { Fit, Joint, Pose, Vector }
 import ./findings { is_at }
-import ./helpers { is_near, origin, shifted, turned, x_axis, xyz, z_axis }
+import ./helpers { is_near, origin, screwed, shifted, x_axis, xyz, z_axis }
 
 pub fn slide(step: Vector) -> List<Pose> { List.filled_by(11, k => shifted(step * F64(k))) }
 
@@ -17,7 +17,7 @@ fn turning(
   direction = along / along.length()
   List.filled_by(count, k => {
     angle = step * F64(k)
-    shifted(direction * (pitch * angle)).times(turned(point, direction, angle)).times(shifted(home))
+    screwed(point, direction, angle, pitch * angle).times(shifted(home))
   })
 }
 

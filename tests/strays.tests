@@ -4,8 +4,8 @@ import math { tau }
 import random
 import ./findings { fit_of, summary, with_limits }
 import ./helpers {
-  is_near, lifted, on_still_base, origin, random_direction, shifted, turned, usual, with_lifted,
-  x_axis, xyz, z_axis,
+  bolt_at, is_near, lifted, on_still_base, origin, random_direction, shifted, turned, usual,
+  with_lifted, x_axis, xyz, z_axis,
 }
 
 fn door_at(angle: F64) -> Pose { turned(origin, z_axis, angle).times(shifted(x_axis * 0.5)) }
@@ -180,7 +180,7 @@ test "a puck with a glitch isn't taken for a distant ball" {
   expect with_limits(poses, 1, 1).finding is :no_joint(_)
 }
 
-fn cap_at(angle: F64) -> Pose { shifted(z_axis * (0.004 * angle)).times(door_at(angle)) }
+fn cap_at(angle: F64) -> Pose { bolt_at(angle, 0.5, 0.004) }
 
 test "a sample on a screw's thread is a stray only if it's over a step from the others" {
   var poses = List.filled_by(30, index => cap_at(0.5 * F64(index)))
@@ -256,10 +256,7 @@ test "true samples on either side of a glitch do" {
 
 // The cost has a peak at 5, where the rotation is out by half a turn, and a dip on each side of it.
 test "a screw's flipped stray gets the better of two positions that are close together" {
-  var poses = List.filled_by(20, index => {
-    shifted(z_axis * (0.0025 * F64(index))).times(door_at(0.5 * F64(index)))
-  })
-
+  var poses = List.filled_by(20, index => bolt_at(0.5 * F64(index), 0.5, 0.005))
   flip = turned(origin, xyz(1.0, 0.0, 0.1) / 1.01.sqrt(), tau / 2.0).turn
   poses[10] = Pose { ..lifted(poses[10]), turn: flip.times(poses[10].turn) }
   answer = with_limits(poses, 1, 1)
@@ -297,12 +294,7 @@ test "a glitch in the base's marker is a stray too" {
 test "a screw with strays is found on both sides of 600 samples" {
   set_time_limit(120s)
   (count, last) = each((600, 29.9), (601, 29.95))
-  var poses = List.filled_by(count, index => {
-    shifted(z_axis * (0.0001 * F64(index)))
-      .times(turned(origin, z_axis, 0.05 * F64(index)))
-      .times(shifted(x_axis * 0.02))
-  })
-
+  var poses = List.filled_by(count, index => bolt_at(0.05 * F64(index), 0.02, 0.002))
   for index in [0, 300, 301] { poses[index].at.x += 0.3 }
   answer = with_limits(poses, 3, 2)
   expect centered_summary(answer) == "found screw [0, 300, 301]"

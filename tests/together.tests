@@ -7,8 +7,8 @@ import random
 import ./findings { verdict }
 import ./glitches { Recording, with_glitches }
 import ./helpers {
-  carried_around, carried_far, is_near, is_same_pose, on_still_base, rough, shifted, turned, usual,
-  x_axis, z_axis,
+  carried_around, carried_far, is_near, is_same_pose, on_still_base, rough, screwed, usual, x_axis,
+  z_axis,
 }
 import ./sameness { expect_same_finding, is_same_line }
 import ./scenes {
@@ -102,7 +102,7 @@ test "a turn of any proportions keeps its kind and its flag wherever the pair is
 test "a thread that fits either hand gets the same one wherever the pair is carried" (seed: u32) {
   var rng = random.new(seed)
   poses = List.filled_by(3 + rng.below(7), step => {
-    shifted(z_axis * (-0.01 * F64(step))).times(turned(x_axis, z_axis, pi * F64(step)))
+    screwed(x_axis, z_axis, pi * F64(step), -0.01 * F64(step))
   })
 
   expect verdict(identify(on_still_base(poses), usual)) == some((Kind.screw, true))

@@ -7,7 +7,7 @@ import random
 import ./findings { fit_of, summary, with_limits }
 import ./glitches { without }
 import ./helpers {
-  is_near, on_still_base, origin, random_pose, shifted, turned, usual, x_axis, xyz, z_axis,
+  bolt_at, is_near, on_still_base, origin, random_pose, shifted, turned, usual, x_axis, xyz, z_axis,
 }
 import ./scenes { seen }
 
@@ -45,12 +45,6 @@ test "a knob that turned enough isn't flagged for a flipped marker" {
   var poses = List.filled_by(11, step => turned(origin, z_axis, 0.1 * F64(step)))
   poses[5] = flipped(poses[5])
   expect summary(with_limits(poses, 1, 1)) == "found hinged []"
-}
-
-fn bolt_at(angle: F64, arm: F64, pitch: F64) -> Pose {
-  shifted(z_axis * (pitch * angle))
-    .times(turned(origin, z_axis, angle))
-    .times(shifted(x_axis * arm))
 }
 
 // Returns the poses of a burst that leaves `from` and turns about a line through the origin. Most
