@@ -1,8 +1,7 @@
 // Checks the rules on straightened answers for drawn joints, against the answers without asking.
-import hinges { Finding, Kind, Sample, StrayLimits, Tolerance, identify, identify_with_strays }
-import math { pi }
+import hinges { Finding, Kind, StrayLimits, Tolerance, identify, identify_with_strays }
 import random
-import ./explained { error_at, plain_angle, plain_pose_at }
+import ./explained { expect_explained }
 import ./findings { fit_of }
 import ./glitches { Recording, keep_to, with_glitches }
 import ./helpers { carried_around, carried_far }
@@ -23,31 +22,6 @@ fn is_straightened(before: Finding, after: Finding) -> Bool {
   expect is_along(other, nearest) and nearest.length() == 1.0
   expect direction.dot(nearest).acos().to_degrees() <= 1.000001
   true
-}
-
-fn expect_explained(finding: Finding, strays: [Int], samples: [Sample], tolerance: Tolerance) {
-  fit = fit_of(finding)
-  var last_kept: F64? = none
-  for index, sample in samples {
-    placement = fit.placements[index]
-    predicted = plain_pose_at(fit.joint, placement.position)
-    expect placement.residual.distance.is_near((predicted.at - sample.moving.at).length(), 1e-9)
-    expect placement.residual.angle.is_near(plain_angle(predicted, sample.moving), 1e-9)
-    expect (error_at(fit, placement.position, sample.moving, tolerance) > 1.000001)
-      == strays.has(index)
-
-    :distance(amount) | :angle(amount) = placement.position else panic("it has no direction")
-    if not strays.has(index) {
-      if last_kept is none { expect amount == 0.0 }
-      last_kept = amount
-    } else if placement.position is :angle(angle) {
-      expect (angle - (last_kept else 0.0)).abs() <= pi * 1.000001
-      for step in -100..=100 {
-        nearby = angle + 0.02 * F64(step) * tolerance.angle
-        expect error_at(fit, :angle(nearby), sample.moving, tolerance) > 1.0
-      }
-    }
-  }
 }
 
 test "asking changes no kind or verdict, and a straightened joint explains every sample" {

@@ -1,10 +1,9 @@
 // Checks the rules on strays for drawn recordings, against the true samples and the plain call.
 import hinges {
-  Finding, Kind, Pose, Position, Sample, StrayLimits, Tolerance, identify, identify_with_strays,
+  Finding, Kind, Pose, Sample, StrayLimits, Tolerance, identify, identify_with_strays,
 }
-import math { pi }
 import random
-import ./explained { error_at }
+import ./explained { expect_explained }
 import ./findings { fit_of }
 import ./glitches { keep_to, with_glitches, without }
 import ./helpers {
@@ -61,24 +60,14 @@ test "a joint explains all but its strays, and can explain none of those" {
   Scene { samples, tolerance, .. } = random_scene(kind, 7 + rng.below(10), 1.5, edit rng)
   limits = StrayLimits { in_all: 3, in_a_row: 1 + rng.below(2) }
   answer = identify_with_strays(samples, tolerance, limits)
-  fit = fit_of(answer.finding)
   expect keep_to(answer.strays, limits) == (answer.finding is not :no_joint(_))
+  expect_explained(answer.finding, answer.strays, samples, tolerance)
 
-  var last_kept: F64? = none
-  for index, placement in fit.placements {
-    error = error_at(fit, placement.position, samples[index].moving, tolerance)
-    expect (error > 1.000001) == answer.strays.has(index)
-    :angle(angle) = placement.position else continue
-    if answer.strays.has(index) {
-      expect (angle - (last_kept else 0.0)).abs() <= pi * 1.000001
-
-      // The position is the least-squares one, so any that fits would be next to it.
-      for step in -100..=100 {
-        nearby = Position.angle(angle + 0.02 * F64(step) * tolerance.angle)
-        expect error_at(fit, nearby, samples[index].moving, tolerance) > 1.0
-      }
-    } else {
-      expect if last_kept is some(last) { (angle - last).abs() <= 4.0 } else { angle == 0.0 }
+  // No kept sample is much over half a turn from the one before it.
+  var last_kept = 0.0
+  for index, placement in fit_of(answer.finding).placements {
+    if placement.position is :angle(angle) and not answer.strays.has(index) {
+      expect (angle - last_kept).abs() <= 4.0
       last_kept = angle
     }
   }
