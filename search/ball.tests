@@ -12,7 +12,7 @@ fn swinging(edit rng: random.Rng) -> List<Pose> {
   List.filled_by(8, _ => turned(center, random_direction(edit rng), 0.5 + rng.float()).times(home))
 }
 
-test "exact poses give an exact guess, which describes them" (seed: u32) {
+test "exact poses give an exact guess at a ball, which describes them" (seed: u32) {
   var rng = random.new(seed)
   poses = swinging(edit rng)
   proposal = describe_ball(guess_ball(poses, usual), poses)
@@ -22,7 +22,7 @@ test "exact poses give an exact guess, which describes them" (seed: u32) {
   }
 }
 
-test "the solver finds its way back from a rough guess" (seed: u32) {
+test "the solver finds a ball again from a rough guess" (seed: u32) {
   var rng = random.new(seed)
   poses = swinging(edit rng)
   guess = guess_ball(poses, usual)

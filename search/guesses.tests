@@ -14,7 +14,7 @@ fn has_exact_guess(kind: TrackKind, places: [F64], seed: u32) -> Bool {
   })
 }
 
-test "exact poses give an exact guess" (kind: TrackKind, seed: u32) {
+test "exact poses give an exact guess at a track" (kind: TrackKind, seed: u32) {
   expect has_exact_guess(kind, [0.3, 1.0, -0.5, 2.0], seed)
 }
 

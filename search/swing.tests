@@ -14,7 +14,7 @@ fn step_of(parameter: Int, size: F64) -> List<F64> {
   List.filled_by(6, index => if index == parameter { size } else { 0.0 })
 }
 
-test "the slopes match finite differences" (seed: u32) {
+test "a swing's slopes match finite differences" (seed: u32) {
   var rng = random.new(seed), slopes = [Twist {}; max_unknowns]
   swing = hanging().stepped(List.filled_by(6, _ => 0.1 * rng.normal()))
   correction = random_direction(edit rng) * 0.05

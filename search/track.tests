@@ -24,7 +24,7 @@ test "each kind has as many parameters as its geometry does" {
   expect TrackKind.all.map(kind => random_track(kind, edit rng).parameter_count()) == [6, 7, 9, 10]
 }
 
-test "the slopes match finite differences" (kind: TrackKind, seed: u32) {
+test "a track's slopes match finite differences" (kind: TrackKind, seed: u32) {
   var rng = random.new(seed), slopes = [Twist {}; max_unknowns]
   track = random_track(kind, edit rng)
   at = rng.normal()
@@ -45,7 +45,7 @@ test "the slopes match finite differences" (kind: TrackKind, seed: u32) {
   }
 }
 
-test "the solver finds its way back from a rough guess" (kind: TrackKind, seed: u32) {
+test "the solver finds a track again from a rough guess" (kind: TrackKind, seed: u32) {
   var rng = random.new(seed)
   track = random_track(kind, edit rng)
   places = [-1.0, -0.4, 0.0, 0.3, 1.2]

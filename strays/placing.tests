@@ -77,7 +77,7 @@ test "no position costs less than the least-squares one" (kind: Kind, seed: u32)
 
 // A marker that's flipped or turned keeps about its place, so that its rotation and its place call
 // for different angles. The cost can then have two dips that are very close together.
-test "nor does one for a marker that's turned in place" {
+test "no position costs less than the least-squares one for a marker that's turned in place" {
   set_time_limit(120s)
   kind = each(Kind.hinged, Kind.screw, Kind.ball)
   turn = each(pi, pi - 0.02, pi / 2.0)

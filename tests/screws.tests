@@ -14,7 +14,7 @@ fn is_same_screw(a: Screw, b: Screw) -> Bool {
     and a.slide.is_near(b.slide, 1e-9)
 }
 
-test "a quarter turn with a slide" {
+test "a quarter turn with a slide has a clear screw about its own axis" {
   motion = screwed(xyz(1.0, 2.0, 7.0), z_axis, pi / 2.0, -0.5)
   :clear(screw) = to_screw(motion, usual) else panic("it's flagged")
   axis = hinges.Line { point: xyz(1.0, 2.0, 0.0), direction: z_axis }

@@ -61,7 +61,7 @@ test "a direction that's over one degree from the axis is left as it is" {
   expect unchanged(slide(direction * 0.003)) == "found sliding"
 }
 
-test "a flagged joint, a fixed one, a ball and a nearest miss are left as they are" {
+test "a flagged joint, a fixed one, a ball and a nearest miss aren't straightened" {
   expect unchanged(slide(leaning(0.5) * 0.0008)) == "too_slight sliding"
   expect unchanged(slide(leaning(0.5) * 0.0001)) == "found fixed"
 
@@ -73,7 +73,7 @@ test "a flagged joint, a fixed one, a ball and a nearest miss are left as they a
   expect unchanged(poses) == "no_joint"
 }
 
-test "the axes are the base's own, and not the tracker's" {
+test "a joint is straightened to the base's own axes, and not the tracker's" {
   carry = shifted(xyz(3.0, 4.0, 5.0)).times(turned(origin, z_axis, pi / 2.0))
   samples =
     slide(xyz(0.02, 0.00004, 0.0)).map(pose => Sample { base: carry, moving: carry.times(pose) })
@@ -113,6 +113,6 @@ fn ask(call: fn([Sample], Tolerance) -> Finding fails hinges.InputError) -> Find
   call(on_still_base(door()), usual)
 }
 
-test "a program can still pass the call as a function of two arguments" {
+test "a program can pass identify as a function of two arguments" {
   expect ask(identify) == identify(on_still_base(door()), usual)
 }

@@ -24,7 +24,7 @@ fn is_straightened(before: Finding, after: Finding) -> Bool {
   true
 }
 
-test "asking changes no kind or verdict, and a straightened joint explains every sample" {
+test "straightening changes no kind or verdict, and its joint explains every sample" {
   set_time_limit(120s)
   kind = each(kinds_with_directions)
   var rng = random.new(1), count = 0

@@ -26,7 +26,7 @@ test "a door with a stray is straightened" {
   expect fit.placements[4].residual.distance.is_near(0.3, 0.001)
 }
 
-test "a nearest miss with strays is left as it is" {
+test "a nearest miss with strays isn't straightened" {
   expect unchanged(with_lifted(door(), [4]), 0, 0) == "no_joint [4]"
 }
 

@@ -247,7 +247,7 @@ test "glitches on either side of a true sample don't add up to motion that lasts
   expect answer.finding is :too_slight(_)
 }
 
-test "true samples on either side of a glitch do" {
+test "true samples on either side of a glitch add up to motion that lasts" {
   set_time_limit(120s)
   rest = List.filled(12, door_at(0.0))
   answer = with_limits(rest + [door_at(0.8), lifted(door_at(0.0)), door_at(0.7)] + rest, 1, 1)

@@ -25,7 +25,7 @@ test "a flipped marker doesn't clear the flag of a knob that hardly turned" {
   expect summary(with_limits(poses, 1, 1)) == "too_slight hinged []"
 }
 
-test "nor does a burst that goes all the way round" {
+test "a burst that goes all the way round doesn't clear the flag of a knob that hardly turned" {
   var poses = List.filled_by(11, step => turned(origin, z_axis, 0.005 * F64(step)))
   poses[5] = turned(origin, z_axis, 2.0)
   poses[6] = turned(origin, z_axis, 4.0)
