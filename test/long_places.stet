@@ -3,8 +3,7 @@
 import hinges { Pose, Rotation, Sample, Tolerance, Vector }
 import math { pi, tau }
 import random
-import ./long_recordings { time_limit, tolerance }
-import ./tight_tolerances { normal_error }
+import ./helpers { normal_error, time_limit, tolerance }
 
 fn is_found(count: Int, rest: Int, turns: F64, seed: Int) -> Bool {
   var rng = random.new(seed)

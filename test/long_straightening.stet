@@ -1,8 +1,6 @@
 // Asks for straightened answers for 100,000 samples, with and without glitches.
 import hinges { Finding, Kind, Pose, Rotation, Sample, StrayLimits, Vector }
-import ./long_recordings { recording, time_limit, tolerance, with_glitches }
-
-const up = Vector { x: 0.0, y: 0.0, z: 1.0 }
+import ./helpers { jittery_recording, time_limit, tolerance, up, with_glitches }
 
 fn is_upright(finding: Finding) -> Bool {
   :found(fit) = finding else return false
@@ -36,7 +34,7 @@ fn gives_up_on_leaning_lid() -> Bool {
   }
 
   (spoiled, glitches) =
-    with_glitches(recording(:hinged, 0).map(sample => Sample { ..sample, base }))
+    with_glitches(jittery_recording(:hinged, 0).map(sample => Sample { ..sample, base }))
   limits = StrayLimits { in_all: 2 * glitches.size, in_a_row: 5 }
   start = Clock.monotonic()
   answer = hinges.identify_with_strays(spoiled, tolerance, limits, straightened: true)
@@ -47,7 +45,7 @@ fn gives_up_on_leaning_lid() -> Bool {
 
 fn main() -> u8 {
   for kind in [Kind.sliding, Kind.hinged, Kind.screw] {
-    if not is_straightened(recording(kind, 0)) { return 1 }
+    if not is_straightened(jittery_recording(kind, 0)) { return 1 }
   }
 
   if gives_up_on_leaning_lid() { 0 } else { 1 }
