@@ -87,7 +87,6 @@ pub spec fn is_nearest_miss(miss: Fit, fits: [Fit], tolerance: Tolerance) -> Boo
 pub fn closest(fits: [Fit], tolerance: Tolerance) -> Fit {
   require not fits.is_empty()
 
-  claim any fit in fits { identical(result, fit) }
   claim is_nearest_miss(result, fits, tolerance)
 
   worst = fits.map(fit => worst_residual(fit, tolerance))

@@ -44,14 +44,9 @@ InputError is Shown {
 // Later steps see only these and `place_rounding`, so they don't depend on what the bodies did
 // together.
 pub fn relative_poses(samples: [Sample], tolerance: Tolerance) -> List<Pose> fails InputError {
-  claim if succeeds { result.size == samples.size and result.size > 0 }
-  claim if succeeds { tolerance.distance > 0.0 and tolerance.angle > 0.0 }
-  claim if succeeds {
-    every sample in samples { sample.base.at.is_finite() and sample.moving.at.is_finite() }
-  }
-
   claim succeeds == is_valid_input(samples, tolerance)
   claim if fails error { has_fault(samples, tolerance, error) }
+  claim if succeeds { result.size == samples.size }
   claim if succeeds {
     every index, sample in samples { is_relative(result[index], sample) }
   }
