@@ -24,6 +24,10 @@ pub fn Verdict.split(self) -> read Split {
 }
 
 pub fn Verdict.finding(take self) -> Finding {
+  claim identical(result.fit(), @split().fit)
+  claim (result is :found(_)) == (self is :found(_))
+  claim (result is :no_joint(_)) == (self is :no_joint(_))
+
   match take self {
     :found(split) => :found(split.fit)
     :too_slight(split) => :too_slight(split.fit)
