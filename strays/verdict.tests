@@ -27,7 +27,7 @@ fn fewest_strays_along(
   counts.min()
 }
 
-// The search can miss, as README.md says, so this is a fixed sample.
+// The search can miss, as MEASUREMENTS.md says, so this is a fixed sample.
 test "a straight joint is found if some strays within the limits leave one, and with the fewest" {
   set_time_limit(300s)
   kind = each(Kind.sliding, Kind.hinged, Kind.screw)
