@@ -156,6 +156,9 @@ pub fn identify_with_strays(
   spec is_kept = answer.split().is_kept
   strays = unmarked(answer.split().is_kept)
   finding = answer.finding()
+
+  // Without this step, the claim on the kept samples takes a long search.
+  prove capped.angle * 1.000001 <= tolerance.angle * 1.000001
   prove is_kept.size == finding.fit().placements.size
     and every index, placement in finding.fit().placements {
       not is_kept[index] or placement.residual.is_within(capped)
