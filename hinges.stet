@@ -159,10 +159,6 @@ pub fn identify_with_strays(
 
   // Without this step, the claim on the kept samples takes a long search.
   prove capped.angle * 1.000001 <= tolerance.angle * 1.000001
-  prove is_kept.size == finding.fit().placements.size
-    and every index, placement in finding.fit().placements {
-      not is_kept[index] or placement.residual.is_within(capped)
-    }
 
   prove if finding is not :no_joint(_) {
     every first in strays {

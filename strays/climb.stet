@@ -20,7 +20,7 @@ const single_count = 3
 // Where a search's climbs have ended, by the sets of samples that they began their moves with.
 pub type Trails = Map<List<List<Bool>>, Survey>
 
-pub spec fn all_have_heading(trails: Trails, heading: Heading?) -> Bool {
+spec fn all_have_heading(trails: Trails, heading: Heading?) -> Bool {
   every _, end in trails { end.heading == heading }
 }
 

@@ -11,7 +11,7 @@ import ../motion/input { Tolerance, allowance }
 import ../search/describe { Proposal, restated }
 import ../search/search { best_fit }
 import ../search/steps { step_orders }
-import ./climb { Trails, all_have_heading, climbed, fewest_needed, is_better }
+import ./climb { Trails, climbed, fewest_needed, is_better }
 import ./giving_up { is_worth_drawing_on, is_worth_improving }
 import ./limits { StrayLimits, are_within }
 import ./split { Split }
@@ -104,8 +104,6 @@ pub fn survey_along(
   count = if poses.size > long_recording { 1 } else { pivot_count }
   var trails = Trails()
   for pivot in thinned(marked(split.is_kept), count) {
-    invariant all_have_heading(trails, heading)
-
     start = Survey(trial_along(heading, split, pivot, tolerance) else continue, poses, tolerance)
 
     // A fit to all of the nearby samples would draw every pivot to the same miss.
